@@ -1,0 +1,24 @@
+import ./facts { Fact }
+import ./things { Detail, Thing }
+
+// A lie settles one detail. If it mentions a thing, that thing exists for as long as the lie
+// stands.
+pub data Lie {
+  detail: Detail,
+  feet: u8,
+  mentions: Thing?,
+  facts: List<Fact>,
+  label: Text,
+  words: Text,
+}
+
+pub fn Lie.new(
+  detail: Detail,
+  feet: u8,
+  label: Str,
+  facts: [Fact],
+  words: Str,
+  mentions: Thing? = none,
+) -> Lie {
+  Lie { detail, feet, mentions, facts, label, words }
+}
