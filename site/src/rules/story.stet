@@ -49,3 +49,45 @@ pub fn Story.tell(edit self, lie: Lie) {
 
   @lies.push(lie)
 }
+
+// Withdraws the lie about this detail, and returns the lies that came down with it.
+pub fn Story.confess(edit self, detail: Detail) -> List<Lie> {
+  // The confessed lie is gone, and nothing new appears.
+  claim every lie in @lies { lie.detail != detail and (old @lies).has(lie) }
+
+  // Every other lie either still stands, or is reported as fallen.
+  claim every lie in old @lies { lie.detail == detail or @lies.has(lie) or result.has(lie) }
+
+  // A lie falls only if nothing that's left mentions what it was about.
+  claim every lie in result { (old @lies).has(lie) and not is_supported(lie.detail, @lies) }
+
+  // The story is put back up from the ground, since a lie may now rest on one that was told later.
+  var loose = @lies.filter(lie => lie.detail != detail), standing = List<Lie>()
+  while loose.find_where(lie => is_supported(lie.detail, standing)) is some(at) {
+    standing.push(loose.remove(at))
+  }
+
+  @lies = standing
+  loose
+}
+
+// What would come down with the lie about this detail, if it were confessed.
+pub fn Story.dependents(self, detail: Detail) -> List<Lie> {
+  var rehearsal = copy self
+  rehearsal.confess(detail)
+}
+
+// A confession never costs more than it has to. Any part of the story that could have been told
+// without the confessed lie is still there afterward.
+pub proof fn confession_spares(story: Story, detail: Detail, part: [Lie]) {
+  require is_grounded(part)
+  require every lie in part { story.lies.has(lie) and lie.detail != detail }
+  claim every lie in part { after_confessing(story, detail).lies.has(lie) }
+
+  if part.size > 0 { confession_spares(story, detail, part[..part.size - 1]) }
+}
+
+fn after_confessing(take story: Story, detail: Detail) -> Story {
+  _ = story.confess(detail)
+  story
+}
