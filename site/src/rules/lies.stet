@@ -1,4 +1,4 @@
-import ./facts { Fact }
+import ./facts { Fact, Topic }
 import ./things { Detail, Thing }
 
 // A lie settles one detail. If it mentions a thing, that thing exists for as long as the lie
@@ -22,3 +22,11 @@ pub fn Lie.new(
 ) -> Lie {
   Lie { detail, feet, mentions, facts, label, words }
 }
+
+pub fn Lie.disagrees(self, other: Lie, topic: Topic) -> Bool {
+  @facts.any(fact => fact.topic == topic and other.denies(fact))
+}
+
+pub fn Lie.clashes(self, other: Lie) -> Bool { @facts.any(fact => other.denies(fact)) }
+
+pub fn Lie.denies(self, fact: Fact) -> Bool { @facts.any(own => own.contradicts(fact)) }

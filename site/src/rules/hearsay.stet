@@ -1,0 +1,98 @@
+// Which guest knows which lie, and the contradictions that each of them can see.
+import ./facts { Topic }
+import ./guests { Guest }
+import ./lies { Lie }
+
+pub type Source = heard | told_by(Guest)
+
+type Memory { guest: Guest, lie: Lie, source: Source }
+
+pub type Hearsay { memories: List<Memory> }
+
+pub fn Hearsay.new() -> Hearsay { Hearsay { memories: [] } }
+
+pub fn Hearsay.knows(self, guest: Guest, lie: Lie) -> Bool {
+  @memories.any(memory => memory.guest == guest and memory.lie == lie)
+}
+
+pub fn Hearsay.source(self, guest: Guest, lie: Lie) -> Source? {
+  @memories.first_where(memory => memory.guest == guest and memory.lie == lie)?.source
+}
+
+// The lies come in the order that the guest learned them.
+pub fn Hearsay.known_to(self, guest: Guest) -> List<Lie> {
+  claim every lie: Lie { result.has(lie) == @knows(guest, lie) }
+
+  @memories.filter(memory => memory.guest == guest).map(memory => memory.lie)
+}
+
+pub fn Hearsay.hear(edit self, lie: Lie, listeners: [Guest]) {
+  claim every guest: Guest {
+    every other: Lie {
+      @knows(guest, other) == (old @knows(guest, other) or (other == lie and listeners.has(guest)))
+    }
+  }
+
+  @memories.append(listeners.map(guest => Memory { guest, lie, source: :heard }))
+}
+
+// The teller passes on all that they know. Returns the lies that were news to the listener.
+pub fn Hearsay.pass_on(edit self, teller: Guest, listener: Guest) -> List<Lie> {
+  claim every guest: Guest {
+    every lie: Lie {
+      @knows(guest, lie)
+        == (old @knows(guest, lie) or (guest == listener and old @knows(teller, lie)))
+    }
+  }
+
+  news = @known_to(teller).filter(lie => not @knows(listener, lie))
+  @memories.append(news.map(lie => Memory { guest: listener, lie, source: :told_by(teller) }))
+  news
+}
+
+// A confession is made to the whole house, so nobody holds a withdrawn lie against you.
+pub fn Hearsay.keep_only(edit self, standing: [Lie]) {
+  claim every guest: Guest {
+    every lie: Lie {
+      @knows(guest, lie) == (old @knows(guest, lie) and standing.has(lie))
+    }
+  }
+
+  @memories.retain(memory => standing.has(memory.lie))
+}
+
+pub data Contradiction { topic: Topic, first: Lie, second: Lie }
+
+// A guest doubts each topic once, and quotes the first two lies that they learned to disagree on
+// it.
+pub fn Hearsay.doubts(self, guest: Guest) -> List<Contradiction> {
+  // Nobody is accused over a lie that the guest doesn't know, or over two lies that agree.
+  claim every doubt in result {
+    @knows(guest, doubt.first)
+      and @knows(guest, doubt.second)
+      and doubt.first.disagrees(doubt.second, doubt.topic)
+  }
+
+  // No guest misses a contradiction between two lies that they do know.
+  claim every a in @known_to(guest) {
+    every b in @known_to(guest) {
+      every topic: Topic {
+        if a.disagrees(b, topic) { result.any(doubt => doubt.topic == topic) }
+      }
+    }
+  }
+
+  known = @known_to(guest)
+  Topic.all.filter_map(topic => contradiction_among(known, topic))
+}
+
+fn contradiction_among(lies: [Lie], topic: Topic) -> Contradiction? {
+  first = try lies.first_where(lie => lies.any(other => lie.disagrees(other, topic)))
+  second = try lies.first_where(other => first.disagrees(other, topic))
+  Contradiction { topic, first, second }
+}
+
+// A lie cracks when one guest knows both it and a lie that it clashes with.
+pub fn Hearsay.is_cracked(self, lie: Lie) -> Bool {
+  @memories.any(memory => memory.lie.clashes(lie) and @knows(memory.guest, lie))
+}
