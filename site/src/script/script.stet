@@ -1,0 +1,9 @@
+// Every lie that can be told.
+import ../rules/lies { Lie }
+import ../rules/things { Detail }
+import ./excuses
+
+const all_lies = excuses.answers
+
+// The answers run from a modest fib to a whopper.
+pub fn answers(detail: Detail) -> List<Lie> { all_lies.filter(lie => lie.detail == detail) }
