@@ -1,0 +1,148 @@
+// One dinner, from sitting down to dessert. The seed and the moves decide all that happens.
+import random
+import ../script/script
+import ./courses { Course }
+import ./guests { Guest }
+import ./hearsay { Hearsay }
+import ./lies { Lie }
+import ./questions { Question }
+import ./story { Story }
+import ./things { Detail }
+
+// A guest who doubts this many topics at once stops the meal.
+pub const doubt_limit = 3
+
+pub type Ending = dessert | exposed(Guest)
+
+pub type Stage = arriving | asking(Question) | clearing | returning | over(Ending)
+
+// An answer is given by its position among those on offer.
+pub type Move = carry_on | answer(Int)
+
+// What the latest move did.
+pub type Event = served | told(Lie) | compared(first_told: List<Lie>, second_told: List<Lie>)
+
+pub type Dinner {
+  seed: Int,
+  pub readonly story: Story = Story(),
+  pub readonly hearsay: Hearsay = Hearsay(),
+  pub readonly stage: Stage = :arriving,
+  pub readonly event: Event = :served,
+  pub readonly course: Course = :soup,
+  pub readonly answered: u8 = 0,
+}
+  // Whatever is being asked about is a real gap in the story.
+  claim if @stage is :asking(question) { @story.has_gap(question.detail) }
+  // All that a guest can hold against you is a lie that's still standing.
+  claim every guest: Guest {
+    every lie: Lie {
+      if @hearsay.knows(guest, lie) { @story.lies.has(lie) }
+    }
+  }
+
+pub fn Dinner.new(seed: Int) -> Dinner { Dinner { seed } }
+
+pub fn Dinner.question(self) -> Question? {
+  if @stage is :asking(question) { question } else { none }
+}
+
+pub fn Dinner.answers(self) -> List<Lie> {
+  :asking(question) = @stage else return []
+  script.answers(question.detail)
+}
+
+// The gaps that can be asked about, from the oldest invention's to the newest's.
+pub fn Dinner.open_gaps(self) -> List<Detail> {
+  claim every gap in result { @story.has_gap(gap) }
+
+  @story.gaps().sorted_by(gap => @story.lies.find_where(lie => lie.mentions == gap.thing) else 0)
+}
+
+// The score. A cracked lie adds nothing to it.
+pub fn Dinner.height(self) -> Int {
+  @story.lies.filter(lie => not @hearsay.is_cracked(lie)).sum(lie => Int(lie.feet))
+}
+
+// A move that isn't open at this stage does nothing.
+pub fn Dinner.play(edit self, move: Move) {
+  // A guest learns a lie only by listening as it's told, or from the other gossip between courses.
+  claim every guest: Guest {
+    every lie: Lie {
+      if @hearsay.knows(guest, lie) and not (old @hearsay).knows(guest, lie) {
+        match old @stage {
+          :asking(question) => question.listeners.has(guest) and lie.detail == question.detail
+          :clearing => (old self).would_be_told(guest, lie)
+          else => false
+        }
+      }
+    }
+  }
+
+  match move {
+    :carry_on => @carry_on()
+    :answer(position) => @answer(position)
+  }
+}
+
+spec fn Dinner.would_be_told(self, guest: Guest, lie: Lie) -> Bool {
+  (first, second) = @course.gossips
+  (guest == first and @hearsay.knows(second, lie))
+    or (guest == second and @hearsay.knows(first, lie))
+}
+
+fn Dinner.carry_on(edit self) {
+  match @stage {
+    :arriving if @story.has_gap(:noise) => {
+      @stage = :asking(Question { detail: :noise, asker: :margaret, listeners: Guest.all })
+    }
+    :clearing => @compare_notes()
+    :returning => @serve_next_course()
+    else => return
+  }
+}
+
+fn Dinner.answer(edit self, position: Int) {
+  question = @question() else return
+  lie = @answers().get(position) else return
+  @stage = :clearing
+  @story.tell(lie)
+  @hearsay.hear(lie, question.listeners)
+  @event = :told(lie)
+  @answered += 1
+  if @answered < @course.questions { @ask_after(question.asker) }
+  @stop_if_exposed()
+}
+
+fn Dinner.compare_notes(edit self) {
+  (first, second) = @course.gossips
+  first_told = @hearsay.pass_on(first, second)
+  second_told = @hearsay.pass_on(second, first)
+  @event = :compared(first_told, second_told)
+  @stage = :returning
+  @stop_if_exposed()
+}
+
+fn Dinner.serve_next_course(edit self) {
+  @event = :served
+  course = @course.next() else {
+    @stage = :over(:dessert)
+    return
+  }
+
+  @course = course
+  @answered = 0
+  @ask_after(:margaret)
+}
+
+// If the story has no gaps, nobody has anything to ask, and the course ends early.
+fn Dinner.ask_after(edit self, last_asker: Guest) {
+  var rng = random.stream(@seed, 256 * Int(@course) + @answered)
+  question = questions.choose(@open_gaps(), last_asker, edit rng)
+  @stage = if question is some(asked) { :asking(asked) } else { :clearing }
+}
+
+fn Dinner.stop_if_exposed(edit self) {
+  if Guest.all.first_where(guest => @hearsay.doubts(guest).size >= doubt_limit) is some(guest) {
+    @stage = :over(:exposed(guest))
+  }
+}
