@@ -6,21 +6,26 @@ import ./guests { Guest }
 import ./hearsay { Hearsay }
 import ./lies { Lie }
 import ./questions { Question }
-import ./story { Story }
+import ./story { Story, is_supported }
 import ./things { Detail }
 
 // A guest who doubts this many topics at once stops the meal.
 pub const doubt_limit = 3
 
-pub type Ending = dessert | exposed(Guest)
+pub type Ending = dessert | exposed(Guest) | came_clean
 
 pub type Stage = arriving | asking(Question) | clearing | returning | over(Ending)
 
 // An answer is given by its position among those on offer.
-pub type Move = carry_on | answer(Int)
+pub type Move = carry_on | answer(Int) | confess(Detail) | steer(Detail)
 
 // What the latest move did.
-pub type Event = served | told(Lie) | compared(first_told: List<Lie>, second_told: List<Lie>)
+pub type Event =
+  | served
+  | told(Lie)
+  | compared(first_told: List<Lie>, second_told: List<Lie>)
+  | confessed(lie: Lie, fallen: List<Lie>)
+  | steered
 
 pub type Dinner {
   seed: Int,
@@ -30,6 +35,11 @@ pub type Dinner {
   pub readonly event: Event = :served,
   pub readonly course: Course = :soup,
   pub readonly answered: u8 = 0,
+  // You may confess once in each course, and change the subject once.
+  pub readonly has_confessed: Bool = false,
+  pub readonly has_steered: Bool = false,
+  // A lie that you've owned up to can't be told again.
+  admitted: List<Lie> = [],
 }
   // Whatever is being asked about is a real gap in the story.
   claim if @stage is :asking(question) { @story.has_gap(question.detail) }
@@ -48,19 +58,35 @@ pub fn Dinner.question(self) -> Question? {
 
 pub fn Dinner.answers(self) -> List<Lie> {
   :asking(question) = @stage else return []
-  script.answers(question.detail)
+  @answers_to(question.detail)
+}
+
+fn Dinner.answers_to(self, detail: Detail) -> List<Lie> {
+  script.answers(detail).filter(lie => not @admitted.has(lie))
 }
 
 // The gaps that can be asked about, from the oldest invention's to the newest's.
 pub fn Dinner.open_gaps(self) -> List<Detail> {
   claim every gap in result { @story.has_gap(gap) }
 
-  @story.gaps().sorted_by(gap => @story.lies.find_where(lie => lie.mentions == gap.thing) else 0)
+  gaps = @story.gaps().filter(gap => not @answers_to(gap).is_empty())
+  gaps.sorted_by(gap => @story.lies.find_where(lie => lie.mentions == gap.thing) else 0)
 }
 
 // The score. A cracked lie adds nothing to it.
 pub fn Dinner.height(self) -> Int {
   @story.lies.filter(lie => not @hearsay.is_cracked(lie)).sum(lie => Int(lie.feet))
+}
+
+// The excuse itself can be confessed at any time, since that ends the dinner.
+pub fn Dinner.can_confess(self, detail: Detail) -> Bool {
+  is_standing = @story.lie_about(detail) is not none
+  is_standing and @stage is not :over(_) and (detail == :noise or not @has_confessed)
+}
+
+pub fn Dinner.can_steer_to(self, detail: Detail) -> Bool {
+  :asking(question) = @stage else return false
+  not @has_steered and detail != question.detail and @open_gaps().has(detail)
 }
 
 // A move that isn't open at this stage does nothing.
@@ -78,9 +104,22 @@ pub fn Dinner.play(edit self, move: Move) {
     }
   }
 
+  // Only a confession takes a lie away, and then only that lie or one that's lost all its support.
+  claim every lie in (old @story).lies {
+    @story.lies.has(lie)
+      or (move is :confess(detail)
+        and (lie.detail == detail or not is_supported(lie.detail, @story.lies)))
+  }
+
+  claim if move is :confess(detail) and (old self).can_confess(detail) {
+    @story.lie_about(detail) is none
+  }
+
   match move {
     :carry_on => @carry_on()
     :answer(position) => @answer(position)
+    :confess(detail) => @confess(detail)
+    :steer(detail) => @steer_to(detail)
   }
 }
 
@@ -113,6 +152,32 @@ fn Dinner.answer(edit self, position: Int) {
   @stop_if_exposed()
 }
 
+fn Dinner.confess(edit self, detail: Detail) {
+  if not @can_confess(detail) { return }
+  lie = @story.lie_about(detail) else return
+  fallen = @story.confess(detail)
+  @hearsay.keep_only(@story.lies)
+  @admitted.push(lie)
+  @has_confessed = true
+  @event = :confessed(lie, fallen)
+  if detail == :noise {
+    @stage = :over(:came_clean)
+  } else if @stage is :asking(question) and not @story.has_gap(question.detail) {
+    // The question was about something that has just ceased to exist.
+    asker = question.asker
+    @stage = :clearing
+    @ask_after(asker)
+  }
+}
+
+fn Dinner.steer_to(edit self, detail: Detail) {
+  if not @can_steer_to(detail) { return }
+  question = @question() else return
+  @stage = :asking(Question { ..question, detail })
+  @has_steered = true
+  @event = :steered
+}
+
 fn Dinner.compare_notes(edit self) {
   (first, second) = @course.gossips
   first_told = @hearsay.pass_on(first, second)
@@ -131,6 +196,8 @@ fn Dinner.serve_next_course(edit self) {
 
   @course = course
   @answered = 0
+  @has_confessed = false
+  @has_steered = false
   @ask_after(:margaret)
 }
 

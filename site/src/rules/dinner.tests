@@ -66,3 +66,72 @@ test "after the soup, Nan and Kit pool what they know, and the parents learn not
   expect dinner.hearsay.known_to(:margaret) == before.known_to(:margaret)
   expect dinner.hearsay.known_to(:gerald) == before.known_to(:gerald)
 }
+
+// The dog has been blamed, and has been given a vet.
+fn with_a_vet(seed: Int) -> Dinner {
+  var dinner = Dinner(seed)
+  for move in [Move.carry_on, :answer(0), :steer(:dog_vet), :answer(0)] { dinner.play(move) }
+  dinner
+}
+
+test "changing the subject keeps the audience, and works once in a course" (seed: u16) {
+  var dinner = Dinner(seed)
+  dinner.play(:carry_on)
+  dinner.play(:answer(0))
+  asked = dinner.question() else panic("the dog has gaps")
+  others = dinner.open_gaps().filter(gap => gap != asked.detail)
+  for gap in [Detail.goose_name, :noise, asked.detail, others[0], others[1]] {
+    dinner.play(:steer(gap))
+  }
+
+  expect dinner.question() == Question { ..asked, detail: others[0] }
+}
+
+test "once the vet is confessed, nobody asks about her, and that lie can't be told again" (
+  seed: u16,
+) {
+  var dinner = with_a_vet(seed)
+  dinner.play(:confess(:dog_vet))
+  expect dinner.question()?.detail.thing == :dog
+  expect dinner.answers_to(:dog_vet).map(lie => Int(lie.feet)) == [3, 5]
+}
+
+test "a second confession has to wait for the next course, unless it's the whole truth" {
+  var dinner = with_a_vet(1)
+  dinner.play(:confess(:dog_vet))
+  dinner.play(:answer(0))
+  latest = dinner.story.lies[1].detail
+  expect not dinner.can_confess(latest) and dinner.can_confess(:noise)
+
+  while dinner.course == :soup {
+    dinner.play(if dinner.question() is none { :carry_on } else { :answer(0) })
+  }
+
+  expect dinner.can_confess(latest) and not dinner.has_steered
+
+  dinner.play(:confess(:noise))
+  expect dinner.stage == :over(:came_clean) and dinner.story.lies == []
+}
+
+test "a gap whose answers have all been confessed isn't asked about again" {
+  var dinner = with_a_vet(1)
+  dinner.admitted = script.answers(:vet_name)
+  expect dinner.open_gaps() == [:dog_name, :dog_unseen, :vet_meeting, :vet_verdict]
+}
+
+test "whatever is played, a question has an answer, and too many doubts end the meal" (
+  seed: u16,
+  picks: [u8; 40],
+) {
+  var dinner = with_a_vet(seed)
+  for pick in picks {
+    var moves: List<Move> = [:carry_on, :carry_on, :answer(0), :answer(1), :answer(2)]
+    if dinner.open_gaps().last() is some(gap) { moves.push(:steer(gap)) }
+    if dinner.story.lies.get(1 + Int(pick) / 64) is some(lie) { moves.push(:confess(lie.detail)) }
+    dinner.play(moves[Int(pick) % moves.size])
+
+    expect dinner.answers().is_empty() == (dinner.question() is none)
+    is_doubted = Guest.all.any(guest => dinner.hearsay.doubts(guest).size >= 3)
+    expect is_doubted == (dinner.stage is :over(:exposed(_)))
+  }
+}
