@@ -1,9 +1,9 @@
 // What a lie lets slip about your own life. Each topic has two facts, which can't both be true.
 
 pub table Topic | title: Str       | retort: Str {
-  home          | "where you live" | "A houseboat. On the ninth floor."
+  home          | "where you live" | "That must have been quite a tide."
   money         | "your money"     | "I should like a word with your accountant."
-  family        | "your family"    | "An only child. With six sisters."
+  family        | "your family"    | "Do your sisters know?"
   summer        | "last summer"    | "Remind me which part of Peru Leeds is in."
   driving       | "your driving"   | "Then who has been driving the hearse?"
   nights        | "your nights"    | "Eight in the morning, is it?"

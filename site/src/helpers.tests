@@ -1,0 +1,37 @@
+// The page tests all play one dinner. If the dog is blamed, and the middle answer is always given,
+// it goes like this. Each of these lies is 3 feet tall, and the excuse is 2.
+//
+//   Lie                         Gives away    Heard by
+//   Little Keith                houseboat     Nan, Gerald
+//   The vet makes house calls   ninth floor   Gerald, Kit
+//   Faded by a rash             Peru          Nan, Kit
+//     (Nan and Kit compare notes.)
+//   Also Gerald                 sleepless     Margaret, Gerald
+//   It spells out words         early bed     Kit
+//   He's on my jury             broke         Margaret
+//   Knocks for a medium         hearse        Nan, Kit
+//     (Margaret and Gerald compare notes.)
+//   It's me with the rash       sleepless     Kit
+//   Madame Parsnip              can't drive   Margaret
+//   Guilty on all counts        sleepless     Gerald, Kit
+//   She removed my goose        Leeds         Nan, Kit
+import test_tabs { BrowserTab, css, open_tab }
+
+pub fn blame_the_dog() -> BrowserTab {
+  tab = open_tab("/")
+  tab.click("Sit down")
+  answer(tab, [1])
+  tab
+}
+
+// Gives the answers that have these numbers, and carries on through any pause that comes first.
+pub fn answer(tab: BrowserTab, numbers: [Int]) {
+  for number in numbers {
+    carry_on(tab)
+    tab.click(css(".answer:nth-child({number})"))
+  }
+}
+
+pub fn carry_on(tab: BrowserTab) {
+  while tab.count(css(".pause")) > 0 { tab.click(css(".pause button")) }
+}

@@ -1,0 +1,39 @@
+// What things are called, which changes once they've been given a name.
+import ../rules/story { Story }
+import ../rules/things { Detail, Thing }
+
+table naming_detail(thing: Thing) -> Detail? {
+  :dog        => :dog_name
+  :condition  => :condition_name
+  :ghost      => :ghost_name
+  :band       => :band_name
+  :vet        => :vet_name
+  :specialist => :specialist_name
+  :cousin     => :cousin_name
+  :nemesis    => :nemesis_name
+  :medium     => :medium_name
+  :goose      => :goose_name
+  :rash       => :rash_name
+  :trial      => none
+}
+
+pub fn name_of(thing: Thing, story: Story) -> Text {
+  detail = naming_detail(thing) else return thing.title
+  name = story.lie_about(detail)?.label else return thing.title
+  if name.strip_prefix("The ") is some(rest) { "the {rest}" } else { name }
+}
+
+pub fn question_about(detail: Detail, story: Story) -> Text {
+  thing = detail.thing else return detail.question
+  detail.question.replace("%", name_of(thing, story))
+}
+
+pub fn in_a_list(names: [Text]) -> Text {
+  if names.size < 2 { return names.join("") }
+  last = names.size - 1
+  "{names[..last].join(", ")} and {names[last]}"
+}
+
+expect in_a_list([]) == ""
+expect in_a_list(["Nan"]) == "Nan"
+expect in_a_list(["Nan", "Gerald", "Kit"]) == "Nan, Gerald and Kit"

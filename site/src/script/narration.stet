@@ -1,0 +1,100 @@
+// Puts what a move did into words.
+import ../rules/courses { Course }
+import ../rules/dinner { Dinner }
+import ../rules/facts { Topic }
+import ../rules/guests { Guest }
+import ../rules/hearsay { Contradiction, Hearsay }
+import ../rules/lies { Lie }
+import ./names { in_a_list, name_of }
+
+pub type Remark = aside(Text) | yours(Text) | accusation(guest: Guest, words: Text, evidence: Text)
+
+table arrival(course: Course) -> Str {
+  :soup   => "You sit. The chair makes a long, low, thoughtful noise. Four spoons stop moving."
+  :fish   => "The fish arrives with its head on. It doesn't seem to believe you either."
+  :roast  => "The roast arrives. Gerald sharpens the knife for longer than it needs."
+  :cheese => "The cheese arrives. From the kitchen comes the distant promise of trifle."
+}
+
+table interruption(guest: Guest) -> Str {
+  :nan      => "That's odd, dear."
+  :margaret => "One moment."
+  :gerald   => "Hold on."
+  :kit      => "Oh, this is good."
+}
+
+pub fn remarks(before: Dinner, after: Dinner) -> List<Remark> {
+  happenings(before, after)
+    + Topic.all.flat_map(topic => accusations(topic, before.hearsay, after.hearsay))
+}
+
+fn happenings(before: Dinner, after: Dinner) -> List<Remark> {
+  match after.event {
+    :served if after.stage is :over(_) => []
+    :served => [:aside(arrival(after.course))]
+    :told(lie) => [:yours(lie.words)]
+    :steered => [:aside("You knock over the salt, and the conversation rolls another way.")]
+    :confessed(lie, fallen) => [
+      :yours("Everyone, a small correction. “{lie.label}”? I made that up."),
+      :aside(collapse(fallen, before, after)),
+    ]
+    :compared(first_told, second_told) => {
+      (first, second) = after.course.gossips
+      [:aside(whisper(first, second, first_told)), :aside(whisper(second, first, second_told))]
+    }
+  }
+}
+
+fn quoted(lies: [Lie]) -> Text { in_a_list(lies.map(lie => "“{lie.label}”")) }
+
+fn whisper(teller: Guest, listener: Guest, news: [Lie]) -> Text {
+  if news.is_empty() {
+    return "{teller.title} has nothing new for {listener.title}."
+  }
+
+  "{teller.title} tells {listener.title} about {quoted(news)}."
+}
+
+fn collapse(fallen: [Lie], before: Dinner, after: Dinner) -> Text {
+  crash = if fallen.is_empty() {
+    "No other lie falls."
+  } else {
+    "It takes {quoted(fallen)} down with it."
+  }
+
+  lost = before.story.things().filter(thing => not after.story.things().has(thing))
+  if lost.is_empty() { return crash }
+  "{crash} There is a short silence for {in_a_list(lost.map(thing => name_of(thing, before.story)))}."
+}
+
+// If several guests spot the same thing at once, the first speaks for all of them.
+fn accusations(topic: Topic, before: Hearsay, after: Hearsay) -> List<Remark> {
+  spotters = Guest.all.filter(
+    guest => doubt_on(topic, guest, before) is none and doubt_on(topic, guest, after) is not none
+  )
+  guest = spotters.first() else return []
+  doubt = doubt_on(topic, guest, after) else panic("a spotter has this doubt")
+  charge = "You {version(doubt.first, topic)}, but you {version(doubt.second, topic)}?"
+  var evidence =
+    "{guest.title} {learned(guest, doubt.first, after)}, and {learned(guest, doubt.second, after)}."
+  if spotters.size > 1 {
+    evidence.add(" {in_a_list(spotters[1..].map(other => "{other.title}"))} noticed too.")
+  }
+
+  [:accusation(guest, "{interruption(guest)} {charge} {topic.retort}", evidence)]
+}
+
+fn doubt_on(topic: Topic, guest: Guest, hearsay: Hearsay) -> Contradiction? {
+  hearsay.doubts(guest).first_where(doubt => doubt.topic == topic)
+}
+
+fn version(lie: Lie, topic: Topic) -> Text {
+  lie.facts.first_where(fact => fact.topic == topic)?.phrase else panic("the lie is on this topic")
+}
+
+fn learned(guest: Guest, lie: Lie, hearsay: Hearsay) -> Text {
+  match hearsay.source(guest, lie) else panic("a guest only quotes what they know") {
+    :heard => "heard “{lie.label}”"
+    :told_by(teller) => "got “{lie.label}” from {teller.title}"
+  }
+}

@@ -1,0 +1,74 @@
+// What the player can do next.
+import ../evening
+import ../rules/lies { Lie }
+
+pub view Choices() {
+  live course = evening.now.course
+
+  <div id="choices" tabindex="-1">
+    match evening.now.stage {
+      :arriving => <Welcome/>
+      :asking(_) => <Answers/>
+      :clearing => {
+        (first, second) = @course.gossips
+        <Pause button="Let them talk">
+          "The plates are cleared. {first.title} and {second.title} {@course.errand}, and they're bound to compare notes."
+        </Pause>
+      }
+      :returning => {
+        next = @course.next()?.name else "dessert"
+        <Pause button="Bring on the {next}">"They come back, and smile at you."</Pause>
+      }
+      :over(_) => <p>"Dinner is over."</p>
+    }
+  </div>
+}
+
+view Welcome() {
+  <div class="paper welcome">
+    <h2>"Dinner with Sam's parents"</h2>
+    <p>
+      "You love Sam. Sam's mother is a magistrate, and Sam's father investigates fraud. "
+      "All that you have to do is sit down quietly and last until dessert."
+    </p>
+    <CarryOn label="Sit down"/>
+  </div>
+}
+
+view Pause(button: Str, children: view()) {
+  <div class="paper pause">
+    <p>children()</p>
+    <CarryOn label={button}/>
+  </div>
+}
+
+// The next choice appears where the last one was, so the second half of a double click is ignored.
+view CarryOn(label: Str) {
+  <button class="primary" on.click={if event.click_count < 2 { evening.play(:carry_on) }}>
+    {label}
+  </button>
+}
+
+view Answers() {
+  <div class="answers" role="group" aria-label="Your answers">
+    for position, lie in evening.now.answers() key position {
+      <button
+        class="plain answer"
+        on.click={if event.click_count < 2 { evening.play(:answer(position)) }}
+      >
+        <span class="words">{lie.words}</span>
+        <Stakes lie={lie}/>
+      </button>
+    }
+  </div>
+}
+
+view Stakes(lie: Lie) {
+  <span class="stakes">
+    <b>"+{lie.feet} ft"</b>
+    if lie.mentions is some(thing) {
+      verb = if evening.now.story.things().has(thing) { "props up" } else { "invents" }
+      <span class="mention">"{verb} {thing.title}"</span>
+    }
+  </span>
+}

@@ -1,0 +1,15 @@
+.talk { display: flex; flex: 1; flex-direction: column; justify-content: end; gap: 0.5rem; }
+.talk p { margin: 0; animation: appear 0.35s both; }
+
+.aside { color: var(--faded); font: italic 1rem/1.4 var(--font-heading); }
+
+.bubble { align-self: start; padding: 0.5rem 0.9rem; border-radius: 0.2rem 1rem 1rem; }
+.bubble b { margin-right: 0.6rem; font-size: 0.72rem; letter-spacing: 0.08em; text-transform: uppercase; }
+.bubble span { font: 1rem/1.35 var(--font-heading); }
+.bubble small { display: block; color: inherit; opacity: 0.85; }
+
+.yours { align-self: end; max-width: 88%; border-radius: 1rem 1rem 0.2rem; background: #ffffff14; }
+.talk .accusation { background: var(--alarm); color: white; animation-delay: 0.15s; }
+
+.talk .question { background: var(--guest); color: var(--ink); animation-delay: 0.25s; }
+.question span { font-size: 1.3rem; }
