@@ -1,26 +1,36 @@
-// The page's state. Only the seed and the moves are kept, and the rest is worked out from them.
+// The page's state. Only the seed and the moves are saved, and the rest is worked out from them.
+import json { Json }
+import storage
 import ./rules/dinner { Dinner, Move }
-import ./script/narration
+import ./script/narration { Remark }
 
-var seed = 1
-var moves: List<Move> = []
+data Record { seed: Int = 0, moves: List<Move> = [] }
+Record is Json
 
-pub live now = replay(@seed, @moves)
-pub live turn = @moves.size
+const seeds = 1_000_000_000
 
-pub live remarks: List<narration.Remark> = if @turn == 0 {
-  []
-} else {
-  narration.remarks(replay(@seed, @moves[..@turn - 1]), @now)
-}
+live saved = storage.slot("dinner", Record {})
+live record = @saved.value
 
-fn replay(from_seed: Int, played: [Move]) -> Dinner {
-  var replayed = Dinner(from_seed)
-  for move in played { replayed.play(move) }
+pub live turn = @record.moves.size
+pub live now = replay(@record.seed, @record.moves)
+pub live remarks = latest_remarks(@record, @now)
+
+fn replay(seed: Int, moves: [Move]) -> Dinner {
+  var replayed = Dinner(seed)
+  for move in moves { replayed.play(move) }
   replayed
 }
 
-// A move that changes nothing isn't recorded.
+fn latest_remarks(played: Record, after: Dinner) -> List<Remark> {
+  if after.stage == :arriving { return [] }
+  narration.remarks(replay(played.seed, played.moves[..played.moves.size - 1]), after)
+}
+
+// Each dinner draws its seed as you sit down. A move that changes nothing isn't recorded.
 pub fn play(move: Move) {
-  if replay(@seed, @moves + [move]) != @now { @moves.push(move) }
+  moves = @record.moves + [move]
+  if replay(@record.seed, moves) == @now { return }
+  seed = if @now.stage == :arriving { Random.below(seeds) } else { @record.seed }
+  @saved.set(Record { seed, moves })
 }

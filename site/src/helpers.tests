@@ -19,7 +19,7 @@ import test_tabs { BrowserTab, css, open_tab }
 
 pub fn blame_the_dog() -> BrowserTab {
   tab = open_tab("/")
-  tab.click("Sit down")
+  tab.store(:local, "dinner", `{"seed":1,"moves":["carry_on"]}`)
   answer(tab, [1])
   tab
 }

@@ -1,4 +1,5 @@
 // One dinner, from sitting down to dessert. The seed and the moves decide all that happens.
+import json { Json }
 import random
 import ../script/script
 import ./courses { Course }
@@ -18,6 +19,7 @@ pub type Stage = arriving | asking(Question) | clearing | returning | over(Endin
 
 // An answer is given by its position among those on offer.
 pub type Move = carry_on | answer(Int) | confess(Detail) | steer(Detail)
+pub Move is Json
 
 // What the latest move did.
 pub type Event =

@@ -1,4 +1,5 @@
 // What can be invented over dinner, and what the guests will want to know about each invention.
+import json { Json }
 
 pub table Thing | title: Str {
   dog           | "the dog"
@@ -56,3 +57,5 @@ pub table Detail    | thing: Thing? | label: Str       | question: Str {
   trial_lawyer      | :trial        | "Your lawyer?"   | "Who is representing you at %?"
   trial_witness     | :trial        | "Star witness?"  | "Will anyone speak up for you at %?"
 }
+
+pub Detail is Json
