@@ -1,6 +1,7 @@
 import ./evening
 import ./rules/courses { Course }
 import ./views/choices { Choices }
+import ./views/room { Room }
 import ./views/talk { Talk }
 
 view Page() {
@@ -11,6 +12,7 @@ view Page() {
     </header>
     <main>
       <section class="room" aria-label="The dining room">
+        <Room/>
         <Talk/>
         <Choices/>
       </section>

@@ -1,0 +1,23 @@
+import test_tabs { css }
+import ../helpers { answer, blame_the_dog }
+
+with test_tabs
+
+test "the place cards say who will hear your answer, and who has gone to gossip" {
+  tab = blame_the_dog()
+  expect tab.texts(css(".attention"))
+    == ["listening", "in the kitchen", "listening", "in headphones"]
+  answer(tab, [2, 2])
+  expect tab.texts(css(".attention"))
+    == ["listening", "in the kitchen", "at his crossword", "listening"]
+  answer(tab, [2])
+  expect tab.texts(css(".attention"))
+    == ["whispering", "at the table", "at the table", "whispering"]
+}
+
+test "each place card counts that guest's own doubts" {
+  tab = blame_the_dog()
+  answer(tab, [2; 8])
+  expect Guest.all.map(guest => tab.count(css(".guest-{guest.name} .raised"))) == [1, 1, 1, 2]
+  expect tab.name_of(css(".guest-kit .doubts")) == "2 of 3 doubts"
+}
