@@ -4,6 +4,7 @@ import ../rules/courses { Course }
 import ../rules/dinner { Dinner, doubt_limit }
 import ../rules/guests { Guest }
 import ./cast { Diner, Mood, Sam }
+import ./figments { Figments }
 
 const seat_width = 144
 const sams_seat = Guest.all.size
@@ -34,8 +35,9 @@ pub view Room() {
   live doubts = Guest.all.sum(guest => evening.now.hearsay.doubts(guest).size)
 
   <div class="scene">
-    <svg viewBox="0 20 720 215" role="img" aria-label="Sam's family, across the dinner table">
+    <svg viewBox="0 -20 720 255" role="img" aria-label="Sam's family, across the dinner table">
       <Wall/>
+      <Figments is_in_front={false}/>
       for guest in Guest.all {
         <Seat seat={Int(guest)}>
           if attention_of(guest, evening.now) != :gossiping {
@@ -53,6 +55,7 @@ pub view Room() {
       for seat in 0..=sams_seat {
         <g transform="translate({seat_x(seat)} 212)"><Plate/></g>
       }
+      <Figments is_in_front={true}/>
     </svg>
     <ul class="place-cards">
       for guest in Guest.all { <PlaceCard guest={guest}/> }
@@ -63,9 +66,9 @@ pub view Room() {
 
 view Wall() {
   <g stroke="none">
-    <rect width="720" height="235" fill="#24473f"/>
+    <rect y="-20" width="720" height="255" fill="#24473f"/>
     <path
-      d="M0 100h720"
+      d="M0 80h720"
       stroke="#2a5048"
       stroke-width="200"
       stroke-dasharray="18"
@@ -74,7 +77,7 @@ view Wall() {
     <path d="M0 152h720v40h-720z" fill="#3d2622"/>
     <path d="M0 149h720v5h-720z" fill="#6b4433"/>
     for x in [144, 576] {
-      <g transform="translate({x} 52)">
+      <g transform="translate({x} 22)">
         <circle r="62" fill="#ffd98a" opacity="0.07"/>
         <circle r="36" fill="#ffd98a" opacity="0.12"/>
         <path d="M-2 8h4v14h5v5h-14v-5h5z" fill="#c9963a"/>

@@ -21,3 +21,10 @@ test "each place card counts that guest's own doubts" {
   expect Guest.all.map(guest => tab.count(css(".guest-{guest.name} .raised"))) == [1, 1, 1, 2]
   expect tab.name_of(css(".guest-kit .doubts")) == "2 of 3 doubts"
 }
+
+test "each invention joins the party" {
+  tab = blame_the_dog()
+  expect tab.attribute(css(".figment"), "href") == "/things/dog.svg"
+  answer(tab, [1, 1])
+  expect tab.count(css(".figment")) == 2 and tab.count(css(".figment[href$='vet.svg']")) == 1
+}
