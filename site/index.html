@@ -5,6 +5,7 @@
   <meta name="viewport" content="width=device-width, initial-scale=1">
   <title>It Was the Chair</title>
   <meta name="description" content="Excuse one embarrassing noise at dinner, and then keep your story standing until dessert.">
+  <link rel="icon" href="/chair.svg">
   %SCRIPTS%
   %STYLES%
 </head>

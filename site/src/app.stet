@@ -2,6 +2,7 @@ import ./evening
 import ./rules/courses { Course }
 import ./views/choices { Choices }
 import ./views/room { Room }
+import ./views/story_panel { StoryPanel }
 import ./views/talk { Talk }
 
 view Page() {
@@ -16,6 +17,7 @@ view Page() {
         <Talk/>
         <Choices/>
       </section>
+      <StoryPanel/>
     </main>
   </div>
 }

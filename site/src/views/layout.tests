@@ -1,0 +1,48 @@
+import ../script/script
+
+fn story_from(picks: [u8]) -> Story {
+  var story = Story()
+  for pick in picks {
+    answers = story.gaps().flat_map(gap => script.answers(gap))
+    if answers.is_empty() { break }
+    lie = answers[Int(pick) % answers.size]
+    if story.has_gap(lie.detail) { story.tell(lie) }
+  }
+
+  story
+}
+
+test "every lie and every gap gets a bay of its own, inside the picture" (picks: [u8; 24]) {
+  story = story_from(picks)
+  plan = Layout(story)
+  expect plan.bays.size == story.lies.size + story.gaps().size
+  for i, bay in plan.bays {
+    expect (bay.lie is none) == story.has_gap(bay.detail)
+    expect 0 <= bay.at.x <= width - plank_width and bay.at.y >= -plan.height
+    for other in plan.bays[..i] {
+      expect (bay.at.x - other.at.x).abs() >= plank_width
+        or (bay.at.y - other.at.y).abs() >= plank_height
+    }
+  }
+}
+
+test "each mention is a pole, from its plank to that thing's deck" (picks: [u8; 24]) {
+  story = story_from(picks)
+  plan = Layout(story)
+  expect plan.poles.size == story.lies.count(lie => lie.mentions is not none)
+  for pole in plan.poles {
+    plank = plan.bays.first_where(bay => touches(pole.from, bay.at, plank_width, plank_height))
+    deck = plan.storeys.first_where(storey => touches(pole.to, storey.at, deck_width, 10))
+    expect deck is not none and plank?.lie?.mentions == deck?.thing
+  }
+}
+
+fn touches(point: Point, corner: Point, across: Int, down: Int) -> Bool {
+  0 <= point.x - corner.x <= across and 0 <= point.y - corner.y <= down
+}
+
+test "every label fits on a plank" {
+  for lie in Detail.all.flat_map(detail => script.answers(detail)) {
+    expect label_lines(lie.label).filter(line => line.char_count() > 16) == []
+  }
+}

@@ -1,0 +1,58 @@
+.scaffold { display: block; width: 100%; height: 100%; overflow: visible; user-select: none; }
+.floor { fill: #3d2622; }
+
+.thing-dog { --thing: #f2b872; }
+.thing-condition { --thing: #9fe0cf; }
+.thing-ghost { --thing: #d5e4ff; }
+.thing-band { --thing: #ff9d8f; }
+.thing-vet { --thing: #6fd6a8; }
+.thing-specialist { --thing: #86c3f5; }
+.thing-cousin { --thing: #ff9f5e; }
+.thing-nemesis { --thing: #b8a0f5; }
+.thing-medium { --thing: #ee9be0; }
+.thing-goose { --thing: #c9e67a; }
+.thing-rash { --thing: #ff8fa8; }
+.thing-trial { --thing: #f6d85c; }
+
+/* The whole building rocks on the back of the chair, and rocks harder with each crack. */
+.tower { transform-origin: 280px -106px; animation: sway 2.8s ease-in-out infinite alternate; }
+
+.storey, .bay { animation: appear 0.6s; transition: transform 0.5s; }
+.storey text { fill: var(--ink); font-size: 11px; font-weight: 700; letter-spacing: 0.08em; text-transform: uppercase; }
+.deck { fill: var(--thing); }
+.bracing { fill: none; stroke: #ffffff24; stroke-width: 2; }
+
+.pole path { stroke: var(--thing); stroke-dasharray: 1; stroke-width: 5; animation: extend 0.7s; }
+.clamp { fill: var(--thing); stroke: var(--ink); stroke-width: 2; }
+
+.bay text { font: 700 15px var(--font-heading); text-anchor: middle; }
+
+.gap rect { fill: #1e2447d9; stroke: #929ccf; stroke-dasharray: 5 4; stroke-width: 1.5; }
+.gap text { fill: #c3caf0; font-style: italic; font-weight: 400; }
+.asked rect { stroke: var(--gold); stroke-width: 3; animation: march 1s linear infinite; }
+.asked text { fill: var(--gold); font-weight: 700; }
+
+.plank { animation: land 0.45s ease-in; }
+.plank rect { fill: #f3d9a4; stroke: var(--ink); stroke-width: 1.5; }
+.plank text { fill: var(--ink); }
+.grain { stroke: #00000026; stroke-linecap: round; stroke-width: 1.5; }
+.cracked rect { fill: var(--alarm); }
+.cracked text { fill: white; }
+.crack { fill: var(--ink); }
+
+@keyframes sway {
+  from { rotate: calc(-1 * var(--sway)); }
+  to { rotate: var(--sway); }
+}
+
+@keyframes extend {
+  from { stroke-dashoffset: 1; }
+}
+
+@keyframes march {
+  to { stroke-dashoffset: -9; }
+}
+
+@keyframes land {
+  from { opacity: 0; translate: 0 -50px; }
+}

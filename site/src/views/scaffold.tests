@@ -1,0 +1,32 @@
+import test_tabs { css }
+import ../helpers { answer, blame_the_dog }
+
+with test_tabs
+
+test "blaming the dog builds one storey, with three gaps" {
+  tab = blame_the_dog()
+  expect tab.texts(css(".storey text")) == ["the dog"]
+  expect tab.texts(css(".plank text")) == ["It was my dog"]
+  expect tab.texts(css(".gap text")) == ["Name?", "Sees a vet?", "Why invisible?"]
+  expect tab.texts(css(".asked text")) == ["Name?"]
+}
+
+test "a spotted contradiction cracks both planks, and takes them out of the height" {
+  tab = blame_the_dog()
+  answer(tab, [2])
+  expect tab.texts(css(".height b")) == ["5 ft"]
+  answer(tab, [2])
+  expect tab.texts(css(".storey text")) == ["the dog", "your cousin", "the vet"]
+  expect tab.count(css(".pole")) == 3
+  expect tab.texts(css(".cracked text")) == ["Little Keith", "The vet makes", "house calls"]
+  expect tab.texts(css(".height b")) == ["2 ft"]
+}
+
+test "a contradiction that no one guest can see cracks nothing" {
+  tab = blame_the_dog()
+
+  // The parents think that you're up all night, and Kit that you're asleep by eight.
+  answer(tab, [2; 5])
+  expect tab.count(css(".cracked")) == 2
+  expect tab.texts(css(".height b")) == ["11 ft"]
+}
