@@ -12,7 +12,7 @@
   --alarm: #b3302a;
 }
 
-body { background: var(--night); }
+html, body, .app { background: var(--night); }
 
 .guest-nan { --guest: #d3b8f0; }
 .guest-margaret { --guest: #f5a9b0; }
@@ -36,6 +36,8 @@ main { --height: calc(100dvh - 4.5rem); display: grid; grid-template-columns: mi
 .paper h2 { margin: 0; font: 700 1.8rem/1.15 var(--font-heading); }
 .paper p { margin: 0; font: 1.05rem/1.4 var(--font-heading); }
 .paper button.primary { height: auto; padding: 0.7rem 1.4rem; background: var(--ink); color: var(--paper); font-size: 1rem; }
+dialog.paper[open] { display: grid; gap: 0.9rem; padding: 1.5rem; }
+dialog.paper > * { margin-block: 0; }
 .paper :focus-visible { outline-color: var(--ink); }
 
 @keyframes appear {

@@ -14,17 +14,18 @@ live record = @saved.value
 
 pub live turn = @record.moves.size
 pub live now = replay(@record.seed, @record.moves)
-pub live remarks = latest_remarks(@record, @now)
+pub live before = replay(@record.seed, @record.moves[..max(@turn - 1, 0)])
+
+pub live remarks: List<Remark> = if @now.stage == :arriving {
+  []
+} else {
+  narration.remarks(@before, @now)
+}
 
 fn replay(seed: Int, moves: [Move]) -> Dinner {
   var replayed = Dinner(seed)
   for move in moves { replayed.play(move) }
   replayed
-}
-
-fn latest_remarks(played: Record, after: Dinner) -> List<Remark> {
-  if after.stage == :arriving { return [] }
-  narration.remarks(replay(played.seed, played.moves[..played.moves.size - 1]), after)
 }
 
 // Each dinner draws its seed as you sit down. A move that changes nothing isn't recorded.

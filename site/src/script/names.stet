@@ -1,4 +1,5 @@
 // What things are called, which changes once they've been given a name.
+import ../rules/lies { Lie }
 import ../rules/story { Story }
 import ../rules/things { Detail, Thing }
 
@@ -27,6 +28,8 @@ pub fn question_about(detail: Detail, story: Story) -> Text {
   thing = detail.thing else return detail.question
   detail.question.replace("%", name_of(thing, story))
 }
+
+pub fn quoted(lies: [Lie]) -> Text { in_a_list(lies.map(lie => "“{lie.label}”")) }
 
 pub fn in_a_list(names: [Text]) -> Text {
   if names.size < 2 { return names.join("") }

@@ -5,7 +5,7 @@ import ../rules/facts { Topic }
 import ../rules/guests { Guest }
 import ../rules/hearsay { Contradiction, Hearsay }
 import ../rules/lies { Lie }
-import ./names { in_a_list, name_of }
+import ./names { in_a_list, name_of, quoted }
 
 pub type Remark = aside(Text) | yours(Text) | accusation(guest: Guest, words: Text, evidence: Text)
 
@@ -44,8 +44,6 @@ fn happenings(before: Dinner, after: Dinner) -> List<Remark> {
     }
   }
 }
-
-fn quoted(lies: [Lie]) -> Text { in_a_list(lies.map(lie => "“{lie.label}”")) }
 
 fn whisper(teller: Guest, listener: Guest, news: [Lie]) -> Text {
   if news.is_empty() {

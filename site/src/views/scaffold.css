@@ -25,7 +25,9 @@
 .pole path { stroke: var(--thing); stroke-dasharray: 1; stroke-width: 5; animation: extend 0.7s; }
 .clamp { fill: var(--thing); stroke: var(--ink); stroke-width: 2; }
 
-.bay text { font: 700 15px var(--font-heading); text-anchor: middle; }
+.bay { outline: none; cursor: pointer; }
+.bay:is(:hover, :focus-visible) rect { stroke: white; stroke-width: 3; }
+:is(.gap, .plank) text { font: 700 15px var(--font-heading); text-anchor: middle; }
 
 .gap rect { fill: #1e2447d9; stroke: #929ccf; stroke-dasharray: 5 4; stroke-width: 1.5; }
 .gap text { fill: #c3caf0; font-style: italic; font-weight: 400; }
@@ -39,6 +41,14 @@
 .cracked rect { fill: var(--alarm); }
 .cracked text { fill: white; }
 .crack { fill: var(--ink); }
+.at-risk { opacity: 0.45; }
+
+.debris { transform-origin: 64px 21px; opacity: 0; pointer-events: none; animation: fall 1.6s ease-in; }
+
+@keyframes fall {
+  0%, 80% { opacity: 1; }
+  100% { translate: 0 800px; rotate: var(--spin); }
+}
 
 @keyframes sway {
   from { rotate: calc(-1 * var(--sway)); }

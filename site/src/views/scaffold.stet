@@ -1,11 +1,19 @@
 // The story as a building: a storey for each invention, and a plank for each lie.
 import ../evening
 import ../rules/lies { Lie }
+import ../rules/things { Detail }
 import ./layout { Bay, Layout, Pole, Storey, deck_width, label_lines, plank_height, plank_width }
 
 const floor_depth = 16
 
-pub view Scaffold() {
+pub view Scaffold(on.inspect: Detail) {
+  var pointed_at: Detail? = none
+  live at_risk: List<Lie> = if @pointed_at is some(detail) {
+    evening.now.story.dependents(detail)
+  } else {
+    []
+  }
+
   live plan = Layout(evening.now.story)
   live cracks = evening.now.story.lies.count(lie => evening.now.hearsay.is_cracked(lie))
 
@@ -21,11 +29,19 @@ pub view Scaffold() {
     <g class="tower" style.--sway="{0.2 + F64(@cracks) * 0.12}deg">
       for storey in @plan.storeys { <Deck storey={storey}/> }
       for pole in @plan.poles { <Support pole={pole}/> }
-      for bay in @plan.bays { <BayView bay={bay}/> }
+      for bay in @plan.bays {
+        <BayButton
+          bay={bay}
+          is_at_risk={@at_risk.any(lie => lie.detail == bay.detail)}
+          on.point={@pointed_at = if value { bay.detail } else { none }}
+          on.press={on.inspect(bay.detail)}
+        />
+      }
       for pole in @plan.poles {
         <circle class="clamp thing-{pole.thing.name}" cx={pole.from.x} cy={pole.from.y} r="6"/>
       }
     </g>
+    if evening.now.event is :confessed(_, _) { <Debris key={evening.turn}/> }
   </svg>
 }
 
@@ -51,10 +67,23 @@ view Support(pole: Pole) {
   </g>
 }
 
-view BayView(bay: Bay) {
-  <g class="bay" style.transform="translate({bay.at.x}px, {bay.at.y}px)">
+view BayButton(bay: Bay, is_at_risk: Bool, on.point: Bool, on.press) {
+  live is_cracked = bay.lie is some(lie) and evening.now.hearsay.is_cracked(lie)
+
+  <g
+    class="bay"
+    role="button"
+    tabindex="0"
+    aria-label={if @is_cracked { "{bay_name(bay)} (cracked)" } else { bay_name(bay) }}
+    style.transform="translate({bay.at.x}px, {bay.at.y}px)"
+    on.click={on.press()}
+    on.keydown.enter.prevent={on.press()}
+    on.keydown.space.prevent={on.press()}
+    on.pointerenter={on.point(true)}
+    on.pointerleave={on.point(false)}
+  >
     if bay.lie is some(lie) {
-      <Plank lie={lie}/>
+      <Plank label={lie.label} is_cracked={@is_cracked} is_at_risk={is_at_risk}/>
     } else {
       <g class="gap" class.asked={evening.now.question()?.detail == bay.detail}>
         <rect width={plank_width} height={plank_height - 2} rx="4"/>
@@ -64,19 +93,33 @@ view BayView(bay: Bay) {
   </g>
 }
 
-view Plank(lie: Lie) {
-  live is_cracked = evening.now.hearsay.is_cracked(lie)
+fn bay_name(bay: Bay) -> Text {
+  if bay.lie is some(lie) { return lie.label }
+  thing = bay.detail.thing else return bay.detail.label
+  "{thing.title}: {bay.detail.label}"
+}
 
-  <g class="plank" class.cracked={@is_cracked}>
+// A confession takes effect at once, and what it withdrew is drawn again here so that it can fall.
+view Debris() {
+  <g aria-hidden="true">
+    for i, bay in Layout(evening.before.story).bays {
+      lie = bay.lie else continue
+      if evening.now.story.lies.has(lie) { continue }
+      <g transform="translate({bay.at.x} {bay.at.y})">
+        <g class="debris" style.--spin="{i * 47 % 160 - 80}deg"><Plank label={lie.label}/></g>
+      </g>
+    }
+  </g>
+}
+
+view Plank(label: Str, is_cracked: Bool = false, is_at_risk: Bool = false) {
+  <g class="plank" class.cracked={is_cracked} class.at-risk={is_at_risk}>
     <rect width={plank_width} height={plank_height} rx="4"/>
     <path class="grain" d="M8 5h30M70 38h46M6 37h14"/>
-    if @is_cracked {
-      <path
-        class="crack"
-        d="M14 0l-5 10 5 5-7 14 12-15-5-5 8-9zM112 42l6-9-3-5 8-10-3 10 3 5-4 9z"
-      />
+    if is_cracked {
+      <path class="crack" d="M9 0l-4 7 3 3-5 10 10-11-3-3 7-6zM112 42l7-6-2-3 8-8-3 8 3 3-5 6z"/>
     }
-    <Label text={lie.label}/>
+    <Label text={label}/>
   </g>
 }
 

@@ -1,0 +1,110 @@
+// A closer look at one bay of the scaffold: a lie to confess, or a gap to steer the talk toward.
+import widgets/dialog
+import ../evening
+import ../rules/dinner { Move }
+import ../rules/guests { Guest }
+import ../rules/lies { Lie }
+import ../rules/things { Detail }
+import ../script/names { in_a_list, question_about, quoted }
+
+pub view Inspector(detail: Detail, on.close) {
+  fn decide(move: Move?) {
+    if move is some(chosen) { evening.play(chosen) }
+    on.close()
+  }
+
+  <dialog.Dialog class="light paper" aria-label="A closer look" on.close={on.close()}>
+    if evening.now.story.lie_about(detail) is some(lie) {
+      <AboutLie lie={lie} on.decide={decide(value)}/>
+    } else {
+      <AboutGap detail={detail} on.decide={decide(value)}/>
+    }
+  </dialog.Dialog>
+}
+
+view AboutLie(lie: Lie, on.decide: Move?) {
+  live clashes = evening.now.story.lies.filter(other => other.clashes(lie))
+  live dependents = evening.now.story.dependents(lie.detail)
+
+  <h2>{lie.label}</h2>
+  <p>"“{lie.words}”"</p>
+  <dl>
+    <dt>"Worth"</dt>
+    <dd>
+      if evening.now.hearsay.is_cracked(lie) {
+        "nothing while it's cracked, and {lie.feet} ft if mended"
+      } else {
+        "{lie.feet} ft"
+      }
+    </dd>
+    <dt>"Known to"</dt>
+    <dd>{in_a_list(Guest.all.filter_map(guest => knower(guest, lie)))}</dd>
+    <dt>"Clashes with"</dt>
+    <dd>
+      if @clashes.is_empty() { "nothing" } else { "{quoted(@clashes)}" }
+    </dd>
+    <dt>"Would bring down"</dt>
+    <dd>
+      if @dependents.is_empty() { "no other lie" } else { "{quoted(@dependents)}" }
+    </dd>
+  </dl>
+  <Offer
+    label={if lie.detail == :noise { "Admit that it was the chair" } else { "Confess it" }}
+    is_allowed={evening.now.can_confess(lie.detail)}
+    on.answer={on.decide(if value { :confess(lie.detail) } else { none })}
+  >
+    if lie.detail == :noise {
+      "Everything rests on this one, so confessing it ends the dinner."
+    } else if evening.now.has_confessed {
+      "You've already confessed during this course."
+    } else {
+      "You can confess one lie in each course."
+    }
+  </Offer>
+}
+
+fn knower(guest: Guest, lie: Lie) -> Text? {
+  match try evening.now.hearsay.source(guest, lie) {
+    :heard => "{guest.title}"
+    :told_by(teller) => "{guest.title} (from {teller.title})"
+  }
+}
+
+view AboutGap(detail: Detail, on.decide: Move?) {
+  <h2>"A gap in your story"</h2>
+  <p>"“{question_about(detail, evening.now.story)}”"</p>
+  <Offer
+    label="Change the subject to this"
+    is_allowed={evening.now.can_steer_to(detail)}
+    on.answer={on.decide(if value { :steer(detail) } else { none })}
+  >
+    if evening.now.question() is none {
+      "Nobody is asking you anything just now."
+    } else if evening.now.question()?.detail == detail {
+      "This is what you're being asked right now."
+    } else if evening.now.has_steered {
+      "You've already changed the subject during this course."
+    } else {
+      "Once in each course, you can answer this in place of what you were asked."
+    }
+  </Offer>
+}
+
+view Offer(label: Str, is_allowed: Bool, children: view(), on.answer: Bool) {
+  live is_over = evening.now.stage is :over(_)
+
+  if not @is_over { <small>children()</small> }
+  <footer>
+    <button autofocus on.click={on.answer(false)}>"Leave it"</button>
+    if not @is_over {
+      // The dialog may open under the pointer, halfway through a double click.
+      <button
+        class="primary"
+        disabled={not is_allowed}
+        on.click={if event.click_count < 2 { on.answer(true) }}
+      >
+        {label}
+      </button>
+    }
+  </footer>
+}

@@ -1,0 +1,54 @@
+import test_tabs { css }
+import ../helpers { answer, blame_the_dog }
+
+with test_tabs
+
+test "a plank says who knows it, what it clashes with and what rests on it alone" {
+  tab = blame_the_dog()
+  answer(tab, [2; 7])
+  tab.click("Little Keith (cracked)")
+  expect tab.texts(css("dd")) == [
+    "nothing while it's cracked, and 3 ft if mended",
+    "Nan, Gerald and Kit (from Nan)",
+    "“The vet makes house calls”",
+    "“Also Gerald”, “He's on my jury” and “Knocks for a medium”",
+  ]
+}
+
+test "confessing the cousin takes his trial too, but the rash keeps the medium up" {
+  tab = blame_the_dog()
+  answer(tab, [2; 7])
+  tab.hover("Little Keith (cracked)")
+  expect tab.count(css(".plank.at-risk")) == 3
+
+  tab.click("Little Keith (cracked)")
+  tab.click("Confess it")
+  expect tab.texts(css(".storey text")) == ["the dog", "the vet", "the rash", "the medium"]
+  expect tab.count(css(".bay .plank")) == 4 and tab.count(css(".figment")) == 4
+  expect tab.texts(css(".height b")) == ["11 ft"]
+  expect tab.count(css(".raised")) == 0
+  expect tab.has_text(css(".talk"), "There is a short silence for Also Gerald and the trial.")
+
+  tab.click("Faded by a rash")
+  expect tab.is_disabled("Confess it")
+}
+
+test "thinking better of a confession costs nothing" {
+  tab = blame_the_dog()
+  answer(tab, [1])
+  tab.press_in("Biscuit", "enter")
+  tab.press("escape")
+  tab.click("Biscuit")
+  tab.click("Leave it")
+  tab.click("Biscuit")
+  expect tab.is_enabled("Confess it")
+}
+
+test "a gap can be answered in place of the question, once in a course" {
+  tab = blame_the_dog()
+  tab.click("the dog: Why invisible?")
+  tab.click("Change the subject to this")
+  expect tab.texts(css(".question span")) == ["I've looked everywhere. Why can't I see the dog?"]
+  tab.click("the dog: Name?")
+  expect tab.is_disabled("Change the subject to this")
+}
