@@ -14,4 +14,9 @@ header { display: flex; flex-wrap: wrap; align-items: center; justify-content: s
 .height { margin: 0; color: var(--faded); font: italic 1rem var(--font-heading); }
 .height b { color: var(--gold); font: 700 1.8rem var(--font-heading); }
 
-.drawing { flex: 1; min-height: 0; }
+.lifelines { display: flex; flex-wrap: wrap; gap: 0.3rem; margin: 0.3rem 1rem 0; padding: 0; list-style: none; }
+.lifelines li { margin: 0; padding: 0.1rem 0.6rem; border: 1px solid #f0b84880; border-radius: 1rem; font-size: 0.78rem; }
+.lifelines .spent { border-color: #ffffff26; color: #a2a8cc; }
+
+.sheet { flex: 1; min-height: 0; margin: 0; padding: 0; }
+.sheet-beliefs { --background: transparent; --border: #ffffff26; overflow: auto; padding: 0.8rem 1rem; }

@@ -1,18 +1,61 @@
+// Your story so far, as a scaffold or as a table of who knows what.
+import widgets/tabs
 import ../evening
 import ../rules/things { Detail }
+import ./beliefs { Beliefs }
 import ./inspector { Inspector }
 import ./scaffold { Scaffold }
 
+table Sheet | title: Str {
+  scaffold  | "Scaffold"
+  beliefs   | "Who knows what"
+}
+
 pub view StoryPanel() {
+  var sheet = Sheet.scaffold
   var inspected: Detail? = none
 
   <section class="story" aria-label="Your story">
     <header>
       <p class="height"><b>"{evening.now.height()} ft"</b>" of tall tale"</p>
+      <tabs.Tabs
+        id="sheets"
+        aria-label="Views of your story"
+        items={Sheet.all}
+        selected={@sheet}
+        on.select={@sheet = value}
+      >
+        view label(item) { {item.title} }
+      </tabs.Tabs>
     </header>
-    <div class="drawing"><Scaffold on.inspect={@inspected = value}/></div>
+    if @sheet == :scaffold and evening.now.can_confess(:noise) { <Lifelines/> }
+    <tabs.Panel id="sheets" class="sheet sheet-{@sheet.name}">
+      match @sheet {
+        :scaffold => <Scaffold on.inspect={@inspected = value}/>
+        :beliefs => <Beliefs/>
+      }
+    </tabs.Panel>
     if @inspected is some(detail) {
       <Inspector detail={detail} on.close={@inspected = none}/>
     }
   </section>
+}
+
+view Lifelines() {
+  <ul class="lifelines">
+    <li class.spent={evening.now.has_confessed}>
+      if evening.now.has_confessed {
+        "No confession left in this course"
+      } else {
+        "Pick a plank to confess it"
+      }
+    </li>
+    <li class.spent={evening.now.has_steered}>
+      if evening.now.has_steered {
+        "No change of subject left in this course"
+      } else {
+        "Pick a gap to change the subject"
+      }
+    </li>
+  </ul>
 }
