@@ -11,7 +11,9 @@ const seeds = 1_000_000_000
 
 live saved = storage.slot("dinner", Record {})
 live record = @saved.value
+live best = storage.slot("tallest", 0)
 
+pub live tallest = @best.value
 pub live turn = @record.moves.size
 pub live now = replay(@record.seed, @record.moves)
 pub live before = replay(@record.seed, @record.moves[..max(@turn - 1, 0)])
@@ -34,4 +36,7 @@ pub fn play(move: Move) {
   if replay(@record.seed, moves) == @now { return }
   seed = if @now.stage == :arriving { Random.below(seeds) } else { @record.seed }
   @saved.set(Record { seed, moves })
+  if @now.stage == :over(:dessert) and @now.height() > @tallest { @best.set(@now.height()) }
 }
+
+pub fn start_over() { @saved.set(Record {}) }

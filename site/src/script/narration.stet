@@ -34,6 +34,9 @@ fn happenings(before: Dinner, after: Dinner) -> List<Remark> {
     :served => [:aside(arrival(after.course))]
     :told(lie) => [:yours(lie.words)]
     :steered => [:aside("You knock over the salt, and the conversation rolls another way.")]
+    :confessed(_, _) if after.stage is :over(_) => [
+      :yours("Stop. None of it is true. It was the chair."),
+    ]
     :confessed(lie, fallen) => [
       :yours("Everyone, a small correction. “{lie.label}”? I made that up."),
       :aside(collapse(fallen, before, after)),

@@ -2,6 +2,8 @@
 
 .welcome { display: grid; justify-items: start; gap: 1rem; padding: 1.8rem; }
 .welcome p { font-size: 1.15rem; }
+.farewell { display: grid; gap: 0.6rem; animation: appear 0.6s; }
+.farewell footer { display: flex; flex-wrap: wrap; align-items: center; gap: 0.4rem 1rem; }
 .pause { display: flex; flex-wrap: wrap; align-items: center; gap: 1rem; }
 .pause p { flex: 1 1 16rem; }
 

@@ -1,6 +1,8 @@
 // What the player can do next.
 import ../evening
+import ../rules/dinner { Ending }
 import ../rules/lies { Lie }
+import ../script/endings
 
 pub view Choices() {
   live course = evening.now.course
@@ -19,7 +21,7 @@ pub view Choices() {
         next = @course.next()?.name else "dessert"
         <Pause button="Bring on the {next}">"They come back, and smile at you."</Pause>
       }
-      :over(_) => <p>"Dinner is over."</p>
+      :over(ending) => <Farewell ending={ending}/>
     }
   </div>
 }
@@ -32,6 +34,23 @@ view Welcome() {
       "All that you have to do is sit down quietly and last until dessert."
     </p>
     <CarryOn label="Sit down"/>
+  </div>
+}
+
+view Farewell(ending: Ending) {
+  live epilogue = endings.epilogue(ending, evening.now)
+
+  <div class="paper farewell">
+    <h2>{@epilogue.headline}</h2>
+    for paragraph in @epilogue.paragraphs { <p>{paragraph}</p> }
+    <footer>
+      <button class="primary" on.click={if event.click_count < 2 { evening.start_over() }}>
+        "Come to dinner again"
+      </button>
+      if evening.tallest > 0 {
+        <small>"Your tallest tale to reach dessert: {evening.tallest} ft"</small>
+      }
+    </footer>
   </div>
 }
 

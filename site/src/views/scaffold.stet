@@ -26,7 +26,11 @@ pub view Scaffold(on.inspect: Detail) {
   >
     <rect class="floor" x="-2000" width="5000" height={floor_depth}/>
     <image href="/chair.svg" x={layout.width / 2 - 56} y="-110" width="112" height="112"/>
-    <g class="tower" style.--sway="{0.2 + F64(@cracks) * 0.12}deg">
+    <g
+      class="tower"
+      class.toppled={evening.now.stage is :over(:exposed(_))}
+      style.--sway="{0.2 + F64(@cracks) * 0.12}deg"
+    >
       for storey in @plan.storeys { <Deck storey={storey}/> }
       for pole in @plan.poles { <Support pole={pole}/> }
       for bay in @plan.bays {

@@ -1,0 +1,75 @@
+// How the evening is remembered.
+import ../rules/dinner { Dinner, Ending }
+import ../rules/guests { Guest }
+import ../rules/things { Thing }
+import ./names { in_a_list, name_of }
+
+pub data Epilogue { headline: Text, paragraphs: List<Text> }
+
+const most_consequences = 4
+
+table rank(feet: Int) -> Str {
+  0..=14  => "a small heap of fibs"
+  15..=29 => "a serviceable lean-to"
+  30..=44 => "a handsome folly"
+  45..=57 => "a local landmark"
+  else    => "a hazard to aircraft"
+}
+
+// As in a question, % stands for the thing's name.
+table consequence(thing: Thing) -> Str {
+  :dog        => "Nan is knitting a coat for %."
+  :condition  => "Gerald is running a marathon in aid of %."
+  :ghost      => "A place will be laid for % at Christmas."
+  :band       => "Margaret has booked % for her ruby wedding."
+  :vet        => "The family cat is being transferred to %."
+  :specialist => "Gerald would like % to look at his knee."
+  :cousin     => "Nan has a friend who'd be perfect for %."
+  :nemesis    => "Kit is making a six-part series about %."
+  :medium     => "Nan wants % to ask Grandad where the stopcock is."
+  :goose      => "You're sent home with leftovers for %."
+  :rash       => "Your napkin has been burned, on account of %."
+  :trial      => "Margaret has asked to preside at %."
+}
+
+table denunciation(guest: Guest) -> Str {
+  :nan      => "Nan pats your hand. “I was married to a bigamist, dear, and he kept notes.”"
+  :margaret => "Margaret brings down the pepper mill like a gavel, and asks you to rise."
+  :gerald   => "Gerald turns his crossword round. It has been a diagram all along."
+  :kit      => "Kit takes a microphone out of the flowers. “And that's our season finale.”"
+}
+
+pub fn epilogue(ending: Ending, meal: Dinner) -> Epilogue {
+  match ending {
+    :dessert => Epilogue {
+      headline: "Dessert! You built {rank(meal.height())}.",
+      paragraphs: [
+        consequences(meal),
+        "As you leave, Margaret sinks into your chair. It makes the noise. She looks you in the eye. “That,” she says, “was my horse.”",
+      ],
+    }
+    :exposed(guest) => {
+      topics = meal.hearsay.doubts(guest).map(doubt => "{doubt.topic.title}")
+      Epilogue {
+        headline: "{guest.title} has found you out.",
+        paragraphs: [
+          denunciation(guest),
+          "You've given two accounts of {in_a_list(topics)}. There will be no trifle.",
+        ],
+      }
+    }
+    :came_clean => Epilogue {
+      headline: "“It was the chair.”",
+      paragraphs: [
+        "Gerald sits on it eleven times, from a range of heights. It doesn't make a sound.",
+        "It's the first true thing that you've said all evening, and nobody will ever believe it.",
+      ],
+    }
+  }
+}
+
+fn consequences(meal: Dinner) -> Text {
+  var things = meal.story.things()
+  things.truncate(most_consequences)
+  things.map(thing => consequence(thing).replace("%", name_of(thing, meal.story))).join(" ")
+}

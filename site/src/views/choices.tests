@@ -1,0 +1,50 @@
+import test_tabs { BrowserTab, css }
+import ../helpers { answer, blame_the_dog, carry_on }
+
+with test_tabs
+
+// Only the excuse and four fibs of one foot are left uncracked.
+fn scrape_through_to_dessert(tab: BrowserTab) {
+  answer(tab, [1; 12])
+  answer(tab, [2, 1])
+  carry_on(tab)
+}
+
+test "at dessert the story is measured, and the record outlasts the next dinner" {
+  tab = blame_the_dog()
+  scrape_through_to_dessert(tab)
+  expect tab.texts(css("[aria-current=step]")) == ["Dessert"]
+  expect tab.texts(css(".height b")) == ["6 ft"]
+  expect tab.texts(css(".farewell h2")) == ["Dessert! You built a small heap of fibs."]
+  expect tab.has_text(css(".farewell"), "Nan is knitting a coat for Biscuit.")
+
+  tab.click("Come to dinner again")
+  expect tab.count(css(".plank")) == 0 and tab.count(css(".raised")) == 0
+  tab.click("Sit down")
+  answer(tab, [3])
+  tab.click("I'm haunted")
+  tab.click("Admit that it was the chair")
+  expect tab.texts(css(".farewell h2")) == ["“It was the chair.”"]
+  expect tab.is_visible("Your tallest tale to reach dessert: 6 ft")
+}
+
+test "a shorter story doesn't replace the record" {
+  tab = blame_the_dog()
+  tab.store(:local, "tallest", "40")
+  scrape_through_to_dessert(tab)
+  expect tab.is_visible("Your tallest tale to reach dessert: 40 ft")
+}
+
+test "a guest's third doubt ends the dinner, and it's then too late to confess" {
+  tab = blame_the_dog()
+  answer(tab, [2; 11])
+  expect tab.texts(css(".farewell h2")) == ["Kit has found you out."]
+  expect tab.has_text(
+    css(".farewell"),
+    "two accounts of where you live, last summer and your nights.",
+  )
+  expect tab.stored(:local, "tallest") is none
+
+  tab.click("Little Keith (cracked)")
+  expect tab.texts(css("dialog button")) == ["Leave it"]
+}
