@@ -1,5 +1,5 @@
 // Which guest knows which lie, and the contradictions that each of them can see.
-import ./facts { Topic }
+import ./facts { Fact, Topic }
 import ./guests { Guest }
 import ./lies { Lie }
 
@@ -13,6 +13,11 @@ pub fn Hearsay.new() -> Hearsay { Hearsay { memories: [] } }
 
 pub fn Hearsay.knows(self, guest: Guest, lie: Lie) -> Bool {
   @memories.any(memory => memory.guest == guest and memory.lie == lie)
+}
+
+// Whether the guest knows a lie in which you claimed this about yourself.
+pub fn Hearsay.is_aware(self, guest: Guest, fact: Fact) -> Bool {
+  @memories.any(memory => memory.guest == guest and memory.lie.facts.has(fact))
 }
 
 pub fn Hearsay.source(self, guest: Guest, lie: Lie) -> Source? {

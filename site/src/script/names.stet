@@ -1,4 +1,5 @@
 // What things are called, which changes once they've been given a name.
+import ../rules/guests { Guest }
 import ../rules/lies { Lie }
 import ../rules/story { Story }
 import ../rules/things { Detail, Thing }
@@ -27,6 +28,10 @@ pub fn name_of(thing: Thing, story: Story) -> Text {
 pub fn question_about(detail: Detail, story: Story) -> Text {
   thing = detail.thing else return detail.question
   detail.question.replace("%", name_of(thing, story))
+}
+
+pub fn guest_list(some_guests: [Guest]) -> Text {
+  in_a_list(some_guests.map(guest => "{guest.title}"))
 }
 
 pub fn quoted(lies: [Lie]) -> Text { in_a_list(lies.map(lie => "“{lie.label}”")) }

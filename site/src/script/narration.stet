@@ -5,7 +5,7 @@ import ../rules/facts { Topic }
 import ../rules/guests { Guest }
 import ../rules/hearsay { Contradiction, Hearsay }
 import ../rules/lies { Lie }
-import ./names { in_a_list, name_of, quoted }
+import ./names { guest_list, in_a_list, name_of, quoted }
 
 pub type Remark = aside(Text) | yours(Text) | accusation(guest: Guest, words: Text, evidence: Text)
 
@@ -78,9 +78,7 @@ fn accusations(topic: Topic, before: Hearsay, after: Hearsay) -> List<Remark> {
   charge = "You {version(doubt.first, topic)}, but you {version(doubt.second, topic)}?"
   var evidence =
     "{guest.title} {learned(guest, doubt.first, after)}, and {learned(guest, doubt.second, after)}."
-  if spotters.size > 1 {
-    evidence.add(" {in_a_list(spotters[1..].map(other => "{other.title}"))} noticed too.")
-  }
+  if spotters.size > 1 { evidence.add(" {guest_list(spotters[1..])} noticed too.") }
 
   [:accusation(guest, "{interruption(guest)} {charge} {topic.retort}", evidence)]
 }

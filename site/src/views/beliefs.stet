@@ -19,9 +19,9 @@ fn row_for(fact: Fact) -> Row {
 }
 
 fn belief(guest: Guest, fact: Fact) -> Text {
-  known = evening.now.hearsay.known_to(guest)
-  if not known.any(lie => lie.facts.has(fact)) { return "–" }
-  if known.any(lie => lie.denies(fact)) { "doubts" } else { "believes" }
+  hearsay = evening.now.hearsay
+  if not hearsay.is_aware(guest, fact) { return "–" }
+  if hearsay.known_to(guest).any(lie => lie.denies(fact)) { "doubts" } else { "believes" }
 }
 
 pub view Beliefs() {

@@ -27,6 +27,8 @@
 
 .answer:hover { background: white; translate: 0 -3px; }
 .words { flex: 1; font: 1rem/1.3 var(--font-heading); }
+.kick { padding: 0.25rem 0.45rem; border-radius: 0.35rem; background: #f7dc94; font-size: 0.75rem; line-height: 1.25; }
+.kick.sharp { background: var(--alarm); color: white; }
 .stakes { display: flex; align-items: baseline; gap: 0.5rem; color: #66593f; font-size: 0.75rem; }
 .stakes b { color: var(--ink); white-space: nowrap; }
 

@@ -1,8 +1,11 @@
 // What the player can do next.
 import ../evening
+import ../preferences
 import ../rules/dinner { Ending }
 import ../rules/lies { Lie }
+import ../rules/warnings { Warning }
 import ../script/endings
+import ../script/names { guest_list }
 
 pub view Choices() {
   live course = evening.now.course
@@ -76,10 +79,25 @@ view Answers() {
         on.click={if event.click_count < 2 { evening.play(:answer(position)) }}
       >
         <span class="words">{lie.words}</span>
+        if preferences.wants_kicks {
+          for warning in warnings.about(lie, evening.now) { <Kick warning={warning}/> }
+        }
         <Stakes lie={lie}/>
       </button>
     }
   </div>
+}
+
+// Sam kicks you under the table when you're about to contradict yourself.
+view Kick(warning: Warning) {
+  <span class="kick" class.sharp={not warning.listening.is_empty()}>
+    "You said you {warning.fact.phrase}. "
+    if warning.listening.is_empty() {
+      <b>"Keep this from {guest_list(warning.aware)}."</b>
+    } else {
+      <b>"{guest_list(warning.listening)} will notice."</b>
+    }
+  </span>
 }
 
 view Stakes(lie: Lie) {

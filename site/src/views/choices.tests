@@ -48,3 +48,18 @@ test "a guest's third doubt ends the dinner, and it's then too late to confess" 
   tab.click("Little Keith (cracked)")
   expect tab.texts(css("dialog button")) == ["Leave it"]
 }
+
+test "Sam warns of a clash, and says whether anyone listening would notice" {
+  tab = blame_the_dog()
+  answer(tab, [2])
+  expect tab.texts(css(".kick")) == ["You said you live on a houseboat. Gerald will notice."]
+
+  answer(tab, [2; 3])
+  expect tab.is_visible("After the fish, Margaret and Gerald will compare notes.")
+  expect tab.texts(css(".kick"))
+    == ["You said you are up all night. Keep this from Margaret and Gerald."]
+
+  tab.click("warning kicks")
+  tab.reload()
+  expect tab.count(css(".answer")) == 3 and tab.count(css(".kick")) == 0
+}

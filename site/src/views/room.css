@@ -35,6 +35,11 @@ svg {
 .place-cards .listening, .place-cards .gossiping { background: var(--guest); }
 .place-cards .distracted { color: #75684f; }
 
+.place-cards label { display: flex; justify-content: center; align-items: center; gap: 0.3rem; min-height: 0; color: inherit; font: inherit; }
+.place-cards input { margin: 0; }
+
+.forecast { margin: 0; padding: 0.2rem; background: #eadcb9; color: var(--ink); font: italic 0.92rem var(--font-heading); text-align: center; }
+
 .doubts { display: flex; gap: 2px; }
 .doubts i { width: 0.6rem; height: 0.6rem; border: 1px solid; border-radius: 50%; }
 .doubts .raised { border-color: var(--alarm); background: var(--alarm); }

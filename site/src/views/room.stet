@@ -1,5 +1,6 @@
 // The table as you see it from the chair, with a place card for each guest.
 import ../evening
+import ../preferences
 import ../rules/courses { Course }
 import ../rules/dinner { Dinner, doubt_limit }
 import ../rules/guests { Guest }
@@ -34,7 +35,7 @@ fn mood_of(guest: Guest, now: Dinner) -> Mood {
 pub view Room() {
   live doubts = Guest.all.sum(guest => evening.now.hearsay.doubts(guest).size)
 
-  <div class="scene">
+  <div class="light scene">
     <svg viewBox="0 -20 720 255" role="img" aria-label="Sam's family, across the dinner table">
       <Wall/>
       <Figments is_in_front={false}/>
@@ -59,8 +60,14 @@ pub view Room() {
     </svg>
     <ul class="place-cards">
       for guest in Guest.all { <PlaceCard guest={guest}/> }
-      <li><b>"Sam"</b><span>"on your side"</span></li>
+      <SamsCard/>
     </ul>
+    if evening.now.question() is not none {
+      (first, second) = evening.now.course.gossips
+      <p class="forecast">
+        "After the {evening.now.course.name}, {first.title} and {second.title} will compare notes."
+      </p>
+    }
   </div>
 }
 
@@ -148,5 +155,19 @@ view PlaceCard(guest: Guest) {
         :gossiping => "whispering"
       }
     </span>
+  </li>
+}
+
+view SamsCard() {
+  <li>
+    <b>"Sam"</b>
+    <label>
+      <input
+        type="checkbox"
+        checked={preferences.wants_kicks}
+        on.change={preferences.set_kicks(checked)}
+      />
+      "warning kicks"
+    </label>
   </li>
 }
