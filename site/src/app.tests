@@ -6,33 +6,34 @@ with test_tabs
 test "sitting down makes a noise, which has four excuses" {
   tab = open_tab("/")
   tab.click("Sit down")
-  expect tab.texts(css(".question span")) == ["Good heavens. What was that?"]
+  expect tab.texts(css(".talk .question span")) == ["Good heavens. What was that?"]
   expect tab.texts(css(".mention"))
     == ["invents the dog", "invents your condition", "invents the ghost", "invents your band"]
 }
 
 test "once the dog has a name, the guests use it" {
   tab = blame_the_dog()
-  expect tab.texts(css(".question > *")) == ["Nan", "And what is this dog of yours called?"]
+  expect tab.texts(css(".talk .question > *")) == ["Nan", "And what is this dog of yours called?"]
   answer(tab, [1])
-  expect tab.texts(css(".question > *")) == ["Gerald", "He sounds unwell. Does Biscuit see a vet?"]
+  expect tab.texts(css(".talk .question > *"))
+    == ["Gerald", "He sounds unwell. Does Biscuit see a vet?"]
 }
 
 test "only the guest who heard both lies objects, until the others compare notes" {
   tab = blame_the_dog()
   answer(tab, [2, 2])
-  expect tab.texts(css(".accusation > *")) == [
+  expect tab.texts(css(".talk .accusation > *")) == [
     "Gerald",
     "Hold on. You live on a houseboat, but you live on the ninth floor? That must have been quite a tide.",
     "Gerald heard “Little Keith”, and heard “The vet makes house calls”.",
   ]
 
   answer(tab, [2])
-  expect tab.count(css(".accusation")) == 0
+  expect tab.count(css(".talk .accusation")) == 0
   tab.click("Let them talk")
-  expect tab.texts(css(".aside"))
+  expect tab.texts(css(".talk .aside"))
     == ["Nan tells Kit about “Little Keith”.", "Kit tells Nan about “The vet makes house calls”."]
-  expect tab.texts(css(".accusation small"))
+  expect tab.texts(css(".talk .accusation small"))
     == ["Nan heard “Little Keith”, and got “The vet makes house calls” from Kit. Kit noticed too."]
 
   tab.click("Bring on the fish")
@@ -71,4 +72,14 @@ test "dinner goes on when the browser can't save it" {
   tab.set_storage_full(true)
   answer(tab, [1, 1])
   expect tab.is_visible("I've looked everywhere. Why can't I see Biscuit?")
+}
+
+test "what was said earlier can be read back" {
+  tab = blame_the_dog()
+  answer(tab, [1])
+  expect tab.texts(css(".earlier span")) == [
+    "Good heavens. What was that?",
+    "That was my dog. He's under the table, and he's very sorry.",
+    "And what is this dog of yours called?",
+  ]
 }

@@ -2,7 +2,7 @@
 import json { Json }
 import storage
 import ./rules/dinner { Dinner, Move }
-import ./script/narration { Remark }
+import ./script/narration
 
 data Record { seed: Int = 0, moves: List<Move> = [] }
 Record is Json
@@ -18,11 +18,7 @@ pub live turn = @record.moves.size
 pub live now = replay(@record.seed, @record.moves)
 pub live before = replay(@record.seed, @record.moves[..max(@turn - 1, 0)])
 
-pub live remarks: List<Remark> = if @now.stage == :arriving {
-  []
-} else {
-  narration.remarks(@before, @now)
-}
+pub live transcript = narration.transcript(@record.seed, @record.moves)
 
 fn replay(seed: Int, moves: [Move]) -> Dinner {
   var replayed = Dinner(seed)

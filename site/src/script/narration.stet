@@ -1,13 +1,17 @@
 // Puts what a move did into words.
 import ../rules/courses { Course }
-import ../rules/dinner { Dinner }
+import ../rules/dinner { Dinner, Move }
 import ../rules/facts { Topic }
 import ../rules/guests { Guest }
 import ../rules/hearsay { Contradiction, Hearsay }
 import ../rules/lies { Lie }
-import ./names { guest_list, in_a_list, name_of, quoted }
+import ./names { guest_list, in_a_list, name_of, question_about, quoted }
 
-pub type Remark = aside(Text) | yours(Text) | accusation(guest: Guest, words: Text, evidence: Text)
+pub type Remark =
+  | aside(Text)
+  | question(asker: Guest, words: Text)
+  | yours(Text)
+  | accusation(guest: Guest, words: Text, evidence: Text)
 
 table arrival(course: Course) -> Str {
   :soup   => "You sit. The chair makes a long, low, thoughtful noise. Four spoons stop moving."
@@ -23,7 +27,24 @@ table interruption(guest: Guest) -> Str {
   :kit      => "Oh, this is good."
 }
 
-pub fn remarks(before: Dinner, after: Dinner) -> List<Remark> {
+// The remarks that each move led to, ending with the next question if there was one.
+pub fn transcript(seed: Int, moves: [Move]) -> List<List<Remark>> {
+  var meal = Dinner(seed), turns = List<List<Remark>>()
+  for move in moves {
+    before = copy meal
+    meal.play(move)
+    if meal != before { turns.push(remarks(before, meal) + next_question(meal)) }
+  }
+
+  turns
+}
+
+fn next_question(meal: Dinner) -> List<Remark> {
+  question = meal.question() else return []
+  [:question(question.asker, question_about(question.detail, meal.story))]
+}
+
+fn remarks(before: Dinner, after: Dinner) -> List<Remark> {
   happenings(before, after)
     + Topic.all.flat_map(topic => accusations(topic, before.hearsay, after.hearsay))
 }

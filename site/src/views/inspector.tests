@@ -48,7 +48,8 @@ test "a gap can be answered in place of the question, once in a course" {
   tab = blame_the_dog()
   tab.click("the dog: Why invisible?")
   tab.click("Change the subject to this")
-  expect tab.texts(css(".question span")) == ["I've looked everywhere. Why can't I see the dog?"]
+  expect tab.texts(css(".talk .question span"))
+    == ["I've looked everywhere. Why can't I see the dog?"]
   expect tab.texts(css(".spent")) == ["No change of subject left in this course"]
   tab.click("the dog: Name?")
   expect tab.is_disabled("Change the subject to this")

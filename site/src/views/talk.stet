@@ -1,16 +1,21 @@
-// What has just been said, and the question that's hanging in the air.
+// The conversation so far. The latest exchange always shows, and the rest gets any room that's
+// left.
 import ../evening
-import ../script/names { question_about }
 import ../script/narration { Remark }
 
 pub view Talk() {
+  live latest = max(evening.transcript.size - 1, 0)
+
+  <div class="earlier" role="region" aria-label="Said earlier">
+    <div>
+      for turn, remarks in evening.transcript[..@latest] key turn {
+        for i, remark in remarks key i { <Line remark={remark}/> }
+      }
+    </div>
+  </div>
   <div class="talk" aria-live="polite">
-    for i, remark in evening.remarks key (evening.turn, i) { <Line remark={remark}/> }
-    if evening.now.question() is some(question) {
-      <p key={evening.turn} class="bubble question guest-{question.asker.name}">
-        <b>{question.asker.title}</b>
-        <span>{question_about(question.detail, evening.now.story)}</span>
-      </p>
+    if evening.transcript.last() is some(remarks) {
+      for i, remark in remarks key (@latest, i) { <Line remark={remark}/> }
     }
   </div>
 }
@@ -19,6 +24,9 @@ view Line(remark: Remark) {
   match remark {
     :aside(words) => <p class="aside">{words}</p>
     :yours(words) => <p class="bubble yours"><b class="sr-only">"You"</b><span>{words}</span></p>
+    :question(asker, words) => {
+      <p class="bubble question guest-{asker.name}"><b>{asker.title}</b><span>{words}</span></p>
+    }
     :accusation(guest, words, evidence) => {
       <p class="bubble accusation">
         <b>{guest.title}</b>
