@@ -1,4 +1,6 @@
+import icons { Icon }
 import ./evening
+import ./preferences
 import ./rules/courses { Course }
 import ./views/choices { Choices }
 import ./views/room { Room }
@@ -10,6 +12,16 @@ view Page() {
     <header>
       <h1>"It Was the Chair"</h1>
       <Menu/>
+      <div class="tools">
+        <button
+          class="ghost icon"
+          aria-label="Sound"
+          aria-pressed={preferences.wants_sound}
+          on.click={preferences.set_sound(not preferences.wants_sound)}
+        >
+          <Icon name={if preferences.wants_sound { icons.volume_2 } else { icons.volume_x }}/>
+        </button>
+      </div>
     </header>
     <main>
       <section class="room" aria-label="The dining room">

@@ -5,7 +5,9 @@ with test_tabs
 
 test "sitting down makes a noise, which has four excuses" {
   tab = open_tab("/")
+  expect tab.count(css(".noise")) == 0
   tab.click("Sit down")
+  expect tab.count(css(".noise")) == 1
   expect tab.texts(css(".talk .question span")) == ["Good heavens. What was that?"]
   expect tab.texts(css(".mention"))
     == ["invents the dog", "invents your condition", "invents the ghost", "invents your band"]
@@ -82,4 +84,12 @@ test "what was said earlier can be read back" {
     "That was my dog. He's under the table, and he's very sorry.",
     "And what is this dog of yours called?",
   ]
+}
+
+test "the sound stays off once it's turned off" {
+  tab = open_tab("/")
+  expect tab.attribute("Sound", "aria-pressed") == "true"
+  tab.click("Sound")
+  tab.reload()
+  expect tab.attribute("Sound", "aria-pressed") == "false"
 }

@@ -1,8 +1,10 @@
 // The page's state. Only the seed and the moves are saved, and the rest is worked out from them.
 import json { Json }
 import storage
+import ./preferences
 import ./rules/dinner { Dinner, Move }
 import ./script/narration
+import ./sound { Sound }
 
 data Record { seed: Int = 0, moves: List<Move> = [] }
 Record is Json
@@ -33,6 +35,20 @@ pub fn play(move: Move) {
   seed = if @now.stage == :arriving { Random.below(seeds) } else { @record.seed }
   @saved.set(Record { seed, moves })
   if @now.stage == :over(:dessert) and @now.height() > @tallest { @best.set(@now.height()) }
+  if preferences.wants_sound and sound_of(@now) is some(effect) { sound.play(effect) }
 }
+
+fn sound_of(meal: Dinner) -> Sound? {
+  match meal.event {
+    :served if meal.story.lies.is_empty() => :chair
+    :told(lie) => if meal.hearsay.is_cracked(lie) { :creak } else { :knock }
+    :confessed(_, _) => :tumble
+    else => none
+  }
+}
+
+expect sound_of(replay(1, [:carry_on])) == :chair
+expect sound_of(replay(1, [:carry_on, :answer(0), :answer(1)])) == :knock
+expect sound_of(replay(1, [:carry_on, :answer(0), :answer(1), :answer(1)])) == :creak
 
 pub fn start_over() { @saved.set(Record {}) }

@@ -17,8 +17,10 @@
 //   She removed my goose        Leeds         Nan, Kit
 import test_tabs { BrowserTab, css, open_tab }
 
+// The sound is off, since the simulated browser has none. Other tests play it in Chromium.
 pub fn blame_the_dog() -> BrowserTab {
   tab = open_tab("/")
+  tab.store(:local, "sound", "false")
   tab.store(:local, "dinner", `{"seed":1,"moves":["carry_on"]}`)
   answer(tab, [1])
   tab

@@ -16,7 +16,7 @@
 
 /* The whole building rocks on the back of the chair, and rocks harder with each crack. */
 .tower { transform-origin: 280px -106px; animation: sway 2.8s ease-in-out infinite alternate; }
-.toppled { rotate: 7deg; animation: topple 1.4s; }
+.toppled { rotate: 4deg; animation: topple 1.4s; }
 
 .storey, .bay { animation: appear 0.6s; transition: transform 0.5s; }
 .storey text { fill: var(--ink); font-size: 11px; font-weight: 700; letter-spacing: 0.08em; text-transform: uppercase; }
@@ -59,7 +59,7 @@
 @keyframes topple {
   0% { rotate: 0deg; }
   30% { rotate: -5deg; }
-  70% { rotate: 10deg; }
+  70% { rotate: 8deg; }
 }
 
 @keyframes extend {

@@ -2,20 +2,13 @@
 import ../evening
 import ../rules/lies { Lie }
 import ../rules/things { Detail }
+import ./culprit { Culprit }
 import ./layout { Bay, Layout, Pole, Storey, deck_width, label_lines, plank_height, plank_width }
 
 const floor_depth = 16
 
 pub view Scaffold(on.inspect: Detail) {
-  var pointed_at: Detail? = none
-  live at_risk: List<Lie> = if @pointed_at is some(detail) {
-    evening.now.story.dependents(detail)
-  } else {
-    []
-  }
-
   live plan = Layout(evening.now.story)
-  live cracks = evening.now.story.lies.count(lie => evening.now.hearsay.is_cracked(lie))
 
   <svg
     class="scaffold"
@@ -25,28 +18,41 @@ pub view Scaffold(on.inspect: Detail) {
     aria-label="Your lies"
   >
     <rect class="floor" x="-2000" width="5000" height={floor_depth}/>
-    <image href="/chair.svg" x={layout.width / 2 - 56} y="-110" width="112" height="112"/>
-    <g
-      class="tower"
-      class.toppled={evening.now.stage is :over(:exposed(_))}
-      style.--sway="{0.2 + F64(@cracks) * 0.12}deg"
-    >
-      for storey in @plan.storeys { <Deck storey={storey}/> }
-      for pole in @plan.poles { <Support pole={pole}/> }
-      for bay in @plan.bays {
-        <BayButton
-          bay={bay}
-          is_at_risk={@at_risk.any(lie => lie.detail == bay.detail)}
-          on.point={@pointed_at = if value { bay.detail } else { none }}
-          on.press={on.inspect(bay.detail)}
-        />
-      }
-      for pole in @plan.poles {
-        <circle class="clamp thing-{pole.thing.name}" cx={pole.from.x} cy={pole.from.y} r="6"/>
-      }
-    </g>
+    if evening.now.story.lies.is_empty() {
+      <Culprit/>
+    } else {
+      <image href="/chair.svg" x={layout.width / 2 - 56} y="-110" width="112" height="112"/>
+      <Tower plan={@plan} on.inspect={on.inspect(value)}/>
+    }
     if evening.now.event is :confessed(_, _) { <Debris key={evening.turn}/> }
   </svg>
+}
+
+// Pointing at a plank fades the ones that would fall with it.
+view Tower(plan: Layout, on.inspect: Detail) {
+  var pointed_at: Detail? = none
+  live at_risk = @pointed_at.map(detail => evening.now.story.dependents(detail)) else []
+  live cracks = evening.now.story.lies.count(lie => evening.now.hearsay.is_cracked(lie))
+
+  <g
+    class="tower"
+    class.toppled={evening.now.stage is :over(:exposed(_))}
+    style.--sway="{0.2 + F64(@cracks) * 0.1}deg"
+  >
+    for storey in plan.storeys { <Deck storey={storey}/> }
+    for pole in plan.poles { <Support pole={pole}/> }
+    for bay in plan.bays {
+      <BayButton
+        bay={bay}
+        is_at_risk={@at_risk.any(lie => lie.detail == bay.detail)}
+        on.point={@pointed_at = if value { bay.detail } else { none }}
+        on.press={on.inspect(bay.detail)}
+      />
+    }
+    for pole in plan.poles {
+      <circle class="clamp thing-{pole.thing.name}" cx={pole.from.x} cy={pole.from.y} r="6"/>
+    }
+  </g>
 }
 
 view Deck(storey: Storey) {
