@@ -19,22 +19,14 @@ html, body, .app { background: var(--night); }
 .guest-gerald { --guest: #a5cdee; }
 .guest-kit { --guest: #f6d571; }
 
-.app { max-width: 1500px; margin: auto; padding: 0 1rem 1rem; color: var(--paper); }
-
-.app > header { display: flex; flex-wrap: wrap; align-items: center; gap: 0 1.5rem; min-height: 3.5rem; }
-h1 { margin: 0; color: var(--gold); font: italic 700 1.7rem var(--font-heading); }
-
-.courses { display: flex; flex: 1; gap: 0.2rem; margin: 0; padding: 0; list-style: none; }
-.courses li { margin: 0; padding: 0.15rem 0.7rem; border-radius: 1rem; color: var(--faded); font: 1rem var(--font-heading); }
-.courses li[aria-current="step"] { background: var(--paper); color: var(--ink); }
-.courses li:has(~ [aria-current="step"]) { text-decoration: line-through; }
+.app { max-width: clamp(1100px, 175dvh, 1500px); margin: auto; padding: 0 1rem 1rem; color: var(--paper); }
 
 main { --height: calc(100dvh - 4.5rem); display: grid; grid-template-columns: minmax(0, 4fr) minmax(0, 3fr); gap: 1rem; }
 .room { display: flex; flex-direction: column; gap: 0.6rem; min-height: var(--height); }
 
 .paper { padding: 1rem 1.2rem; border-radius: 0.7rem; background: var(--paper); color: var(--ink); }
 .paper h2 { margin: 0; font: 700 1.8rem/1.15 var(--font-heading); }
-.paper p { margin: 0; font: 1.05rem/1.4 var(--font-heading); }
+.paper p { margin: 0; color: inherit; font: 1.05rem/1.4 var(--font-heading); }
 .paper button.primary { height: auto; padding: 0.7rem 1.4rem; background: var(--ink); color: var(--paper); font-size: 1rem; }
 dialog.paper[open] { display: grid; gap: 0.9rem; padding: 1.5rem; }
 dialog.paper > * { margin-block: 0; }

@@ -45,7 +45,7 @@ test "only the guest who heard both lies objects, until the others compare notes
 test "a double click gives one answer, and not two" {
   tab = blame_the_dog()
   tab.double_click(css(".answer:nth-child(1)"))
-  expect tab.is_visible("He sounds unwell. Does Biscuit see a vet?")
+  expect tab.texts(css(".plank text")) == ["It was my dog", "Biscuit"]
 }
 
 test "a reload, or a second tab, picks the dinner up where it was" {
@@ -92,4 +92,44 @@ test "the sound stays off once it's turned off" {
   tab.click("Sound")
   tab.reload()
   expect tab.attribute("Sound", "aria-pressed") == "false"
+}
+
+test "the keys play the game, and one that's held down answers only once" {
+  tab = blame_the_dog()
+  tab.key_down("3")
+  tab.key_repeat("3")
+  tab.key_up("3")
+  tab.press("c")
+  tab.press("4")
+  expect tab.texts(css(".plank text")) == ["It was my dog", "Señor Trumpet"]
+
+  for key in ["1", "1", "c", "c"] { tab.press(key) }
+  expect tab.texts(css("[aria-current=step]")) == ["Fish"]
+}
+
+test "a key that's pressed in a dialog tells no lie" {
+  tab = blame_the_dog()
+  tab.click(each("How to play", "It was my dog", "Start again"))
+  expect tab.count(css("dialog")) == 1
+  tab.press("1")
+  tab.press("escape")
+  expect tab.count(css("dialog")) == 0 and tab.count(css(".plank")) == 1
+}
+
+test "starting again asks first" {
+  tab = blame_the_dog()
+  tab.click("Start again")
+  tab.click("Stay")
+  expect tab.count(css(".plank")) == 1
+  tab.click("Start again")
+  tab.click("Climb out")
+  expect tab.count(css(".plank")) == 0 and tab.is_visible("Sit down")
+}
+
+test "no run of clicks and reloads breaks the page" {
+  set_time_limit(120s)
+  tab = blame_the_dog()
+  answer(tab, [2; 5])
+  tab.run_random_steps(80)
+  expect tab.count(css("#choices > *")) == 1
 }

@@ -1,6 +1,7 @@
-#choices { outline: none; }
+#choices { display: grid; outline: none; }
+#choices:has(.welcome) { flex: 1000; margin-top: -1rem; }
 
-.welcome { display: grid; justify-items: start; gap: 1rem; padding: 1.8rem; }
+.welcome { display: grid; justify-items: start; align-content: space-evenly; gap: 0.8rem; padding: 1.2rem 1.6rem; }
 .welcome p { font-size: 1.15rem; }
 .farewell { display: grid; gap: 0.6rem; animation: appear 0.6s; }
 .farewell footer { display: flex; flex-wrap: wrap; align-items: center; gap: 0.4rem 1rem; }

@@ -6,6 +6,7 @@ import ../rules/lies { Lie }
 import ../rules/warnings { Warning }
 import ../script/endings
 import ../script/names { guest_list }
+import ./house_rules { HouseRules }
 
 pub view Choices() {
   live course = evening.now.course
@@ -33,9 +34,11 @@ view Welcome() {
   <div class="paper welcome">
     <h2>"Dinner with Sam's parents"</h2>
     <p>
-      "You love Sam. Sam's mother is a magistrate, and Sam's father investigates fraud. "
+      "You love Sam. Sam's mother is a magistrate, Sam's father investigates fraud, "
+      "Sam's sister has a true crime podcast, and Nan has heard it all before. "
       "All that you have to do is sit down quietly and last until dessert."
     </p>
+    <HouseRules/>
     <CarryOn label="Sit down"/>
   </div>
 }
