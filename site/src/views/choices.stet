@@ -38,8 +38,8 @@ view Welcome() {
       "Sam's sister has a true crime podcast, and Nan has heard it all before. "
       "All that you have to do is sit down quietly and last until dessert."
     </p>
-    <HouseRules/>
     <CarryOn label="Sit down"/>
+    <HouseRules/>
   </div>
 }
 

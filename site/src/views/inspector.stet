@@ -7,17 +7,12 @@ import ../rules/lies { Lie }
 import ../rules/things { Detail }
 import ../script/names { in_a_list, question_about, quoted }
 
-pub view Inspector(detail: Detail, on.close) {
-  fn decide(move: Move?) {
-    if move is some(chosen) { evening.play(chosen) }
-    on.close()
-  }
-
-  <dialog.Dialog class="light paper" aria-label="A closer look" on.close={on.close()}>
+pub view Inspector(detail: Detail, on.decide: Move?) {
+  <dialog.Dialog class="light paper" aria-label="A closer look" on.close={on.decide(none)}>
     if evening.now.story.lie_about(detail) is some(lie) {
-      <AboutLie lie={lie} on.decide={decide(value)}/>
+      <AboutLie lie={lie} on.decide={on.decide(value)}/>
     } else {
-      <AboutGap detail={detail} on.decide={decide(value)}/>
+      <AboutGap detail={detail} on.decide={on.decide(value)}/>
     }
   </dialog.Dialog>
 }

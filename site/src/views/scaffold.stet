@@ -17,7 +17,8 @@ pub view Scaffold(on.inspect: Detail) {
     role="group"
     aria-label="Your lies"
   >
-    <rect class="floor" x="-2000" width="5000" height={floor_depth}/>
+    // The floor runs on past the picture, to fill a frame of any shape.
+    <rect class="floor" x="-2000" width="5000" height="1000"/>
     if evening.now.story.lies.is_empty() {
       <Culprit/>
     } else {

@@ -19,4 +19,14 @@ header { display: flex; flex-wrap: wrap; align-items: center; justify-content: s
 .lifelines .spent { border-color: #ffffff26; color: #a2a8cc; }
 
 .sheet { flex: 1; min-height: 0; margin: 0; padding: 0; }
-.sheet-beliefs { --background: transparent; --border: #ffffff26; overflow: auto; padding: 0.8rem 1rem; }
+.sheet-beliefs { --border: #ffffff26; overflow: auto; padding: 0.8rem 1rem; }
+.sheet-beliefs :global(:is(div, table, thead, tr, th, td)) { background: none; }
+
+/* Under the conversation, the panel grows with the scaffold. */
+@media (max-width: 900px) {
+  .story { position: static; height: auto; min-height: 0; }
+  .sheet { flex: none; }
+  .sheet-scaffold { height: calc((100vw - 2rem) * var(--tallness)); }
+  .sheet-beliefs { padding-inline: 0.6rem; }
+  .sheet-beliefs :global(:is(th, td)) { padding-inline: 0.2rem; font-size: 0.75rem; white-space: normal; }
+}

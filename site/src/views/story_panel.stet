@@ -1,9 +1,12 @@
 // Your story so far, as a scaffold or as a table of who knows what.
+import extra/zoomable { Zoomable }
 import widgets/tabs
 import ../evening
+import ../rules/dinner { Move }
 import ../rules/things { Detail }
 import ./beliefs { Beliefs }
 import ./inspector { Inspector }
+import ./layout
 import ./scaffold { Scaffold }
 
 table Sheet | title: Str {
@@ -14,8 +17,21 @@ table Sheet | title: Str {
 pub view StoryPanel() {
   var sheet = Sheet.scaffold
   var inspected: Detail? = none
+  live tallness = F64(layout.Layout(evening.now.story).height) / F64(layout.width)
 
-  <section class="story" aria-label="Your story">
+  // On a phone, the new question or the ending would be off the screen, so the focus goes there.
+  action decide(move: Move?) {
+    restart if running
+
+    @inspected = none
+    evening.play(move else return)
+    if evening.now.event is :steered or evening.now.stage is :over(_) {
+      await next_draw()
+      Window.focus("choices")
+    }
+  }
+
+  <section class="story" style.--tallness={@tallness} aria-label="Your story">
     <header>
       <p class="height"><b>"{evening.now.height()} ft"</b>" of tall tale"</p>
       <tabs.Tabs
@@ -31,12 +47,21 @@ pub view StoryPanel() {
     if @sheet == :scaffold and evening.now.can_confess(:noise) { <Lifelines/> }
     <tabs.Panel id="sheets" class="sheet sheet-{@sheet.name}">
       match @sheet {
-        :scaffold => <Scaffold on.inspect={@inspected = value}/>
+        :scaffold => {
+          <Zoomable
+            key={evening.now.story.lies.is_empty()}
+            label="The scaffold"
+            fills={true}
+            most={3.0}
+          >
+            <Scaffold on.inspect={@inspected = value}/>
+          </Zoomable>
+        }
         :beliefs => <Beliefs/>
       }
     </tabs.Panel>
     if @inspected is some(detail) {
-      <Inspector detail={detail} on.close={@inspected = none}/>
+      <Inspector detail={detail} on.decide={decide(value)}/>
     }
   </section>
 }

@@ -1,0 +1,45 @@
+import test_tabs { css, wait }
+import ../helpers { answer, blame_the_dog }
+
+with test_tabs
+
+test "on a phone everything fits, and changing the subject brings the answers back into view" {
+  set_time_limit(120s)
+  tab = blame_the_dog()
+  tab.resize(360, 640)
+  answer(tab, [2, 2])
+  expect not tab.overflows_horizontally(css("html"))
+
+  tab.tap("the vet: Name?")
+  tab.tap("Change the subject to this")
+  expect tab.is_focused(css("#choices"))
+  expect 0.0 <= tab.bounding_box(css("#choices")).y < 640.0
+
+  tab.click("Who knows what")
+  table = tab.bounding_box(css("table"))
+  expect table.x + table.width <= 360.0
+}
+
+test "a finger on the scaffold still scrolls the page" {
+  set_time_limit(120s)
+  tab = blame_the_dog()
+  tab.resize(360, 640)
+  tab.hover("It was my dog")
+  tab.finger_down(css(".sheet"), 100.0, 30.0)
+  top = tab.bounding_box(css("h1")).y
+  for y in [60.0, 110.0, 160.0] { tab.finger_move(css(".sheet"), 100.0, y) }
+  tab.finger_up()
+  expect tab.bounding_box(css("h1")).y > top
+}
+
+test "a plank can be picked while the scaffold is zoomed in" {
+  set_time_limit(120s)
+  tab = blame_the_dog()
+  answer(tab, [2, 2])
+  width = tab.bounding_box("The vet makes house calls (cracked)").width
+  tab.click("Zoom in")
+  wait(1s)
+  expect tab.bounding_box("The vet makes house calls (cracked)").width > 1.5 * width
+  tab.click("The vet makes house calls (cracked)")
+  expect tab.is_enabled("Confess it")
+}
