@@ -21,6 +21,15 @@ test "once the dog has a name, the guests use it" {
     == ["Gerald", "He sounds unwell. Does Biscuit see a vet?"]
 }
 
+test "a guest who missed the vet's name doesn't use it" {
+  tab = blame_the_dog()
+  answer(tab, [1; 5])
+  expect tab.texts(css(".talk .question > *"))
+    == ["Margaret", "However did you come across Dr. Spoon?"]
+  answer(tab, [1])
+  expect tab.texts(css(".talk .question > *")) == ["Nan", "And what did the vet say, last time?"]
+}
+
 test "only the guest who heard both lies objects, until the others compare notes" {
   tab = blame_the_dog()
   answer(tab, [2, 2])

@@ -7,14 +7,13 @@
 //   Faded by a rash             Peru          Nan, Kit
 //     (Nan and Kit compare notes.)
 //   Also Gerald                 sleepless     Margaret, Gerald
-//   It spells out words         early bed     Kit
-//   He's on my jury             broke         Margaret
-//   Knocks for a medium         hearse        Nan, Kit
+//   Banker's Bloom              rich          Kit
+//   Knocks for a medium         hearse        Margaret
+//   He's on my jury             broke         Nan, Kit
 //     (Margaret and Gerald compare notes.)
 //   It's me with the rash       sleepless     Kit
 //   Madame Parsnip              can't drive   Margaret
-//   Guilty on all counts        sleepless     Gerald, Kit
-//   She removed my goose        Leeds         Nan, Kit
+//   She removed my goose        Leeds         Gerald, Kit
 import test_tabs { BrowserTab, css, open_tab }
 
 // The sound is off, since the simulated browser has none. Other tests play it in Chromium.

@@ -206,7 +206,7 @@ fn Dinner.serve_next_course(edit self) {
 // If the story has no gaps, nobody has anything to ask, and the course ends early.
 fn Dinner.ask_after(edit self, last_asker: Guest) {
   var rng = random.stream(@seed, 256 * Int(@course) + @answered)
-  question = questions.choose(@open_gaps(), last_asker, edit rng)
+  question = questions.choose(@open_gaps(), @hearsay, last_asker, edit rng)
   @stage = if question is some(asked) { :asking(asked) } else { :clearing }
 }
 

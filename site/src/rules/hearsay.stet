@@ -2,6 +2,7 @@
 import ./facts { Fact, Topic }
 import ./guests { Guest }
 import ./lies { Lie }
+import ./things { Detail }
 
 pub type Source = heard | told_by(Guest)
 
@@ -18,6 +19,11 @@ pub fn Hearsay.knows(self, guest: Guest, lie: Lie) -> Bool {
 // Whether the guest knows a lie in which you claimed this about yourself.
 pub fn Hearsay.is_aware(self, guest: Guest, fact: Fact) -> Bool {
   @memories.any(memory => memory.guest == guest and memory.lie.facts.has(fact))
+}
+
+// Whether the guest knows a lie that mentions this detail's thing, or says something about it.
+pub fn Hearsay.could_ask(self, guest: Guest, detail: Detail) -> Bool {
+  @known_to(guest).any(lie => lie.mentions == detail.thing or lie.detail.thing == detail.thing)
 }
 
 pub fn Hearsay.source(self, guest: Guest, lie: Lie) -> Source? {

@@ -1,6 +1,7 @@
 // Who asks what, and who else is listening.
 import random { Rng }
 import ./guests { Guest }
+import ./hearsay { Hearsay }
 import ./things { Detail }
 
 pub data Question { detail: Detail, asker: Guest, listeners: List<Guest> }
@@ -8,26 +9,32 @@ pub data Question { detail: Detail, asker: Guest, listeners: List<Guest> }
 const chance_of_overhearing = 0.25
 
 // `gaps` runs from the oldest invention to the newest.
-pub fn choose(gaps: [Detail], last_asker: Guest, edit rng: Rng) -> Question? {
-  claim (result is none) == gaps.is_empty()
-  claim if result is some(question) { gaps.has(question.detail) }
+pub fn choose(gaps: [Detail], known: Hearsay, last_asker: Guest, edit rng: Rng) -> Question? {
+  claim (result is none)
+    == (every guest: Guest { not gaps.any(gap => known.could_ask(guest, gap)) })
+  claim if result is some(question) {
+    gaps.has(question.detail) and known.could_ask(question.asker, question.detail)
+  }
 
   // Half of the questions go back to the oldest gap, so that the dog gets a name before long.
-  oldest = try gaps.first()
-  detail = if rng.chance(0.5) { oldest } else { gaps[rng.below(gaps.size)] }
+  recency = if rng.chance(0.5) { 0 } else { rng.below(100) }
 
+  // The turn goes to someone new, or failing that to the next guest along who has a question.
   seats = Guest.all.size
-  asker = Guest.all[(Int(last_asker) + rng.between(1, seats - 1)) % seats]
+  first_seat = Int(last_asker) + rng.between(1, seats - 1)
+  curious = Guest.all.filter(guest => gaps.any(gap => known.could_ask(guest, gap)))
+  asker = try curious.min_by(guest => (Int(guest) - first_seat).floor_mod(seats))
+
+  puzzles = gaps.filter(gap => known.could_ask(asker, gap))
+  detail = puzzles[puzzles.size * recency / 100]
+  Question { detail, asker, listeners: audience(asker, edit rng) }
+}
+
+fn audience(asker: Guest, edit rng: Rng) -> List<Guest> {
   var listeners = List<Guest>()
   for guest in Guest.all {
     if guest == asker or rng.chance(chance_of_overhearing) { listeners.push(guest) }
   }
 
-  Question { detail, asker, listeners }
-}
-
-test "the asker hears the answer, and doesn't ask twice running" (seed: u16, last: Guest) {
-  var rng = random.new(seed)
-  question = choose([:dog_name, :dog_vet], last, edit rng) else panic("there are gaps")
-  expect question.asker != last and question.listeners.has(question.asker)
+  listeners
 }

@@ -71,5 +71,5 @@ pub fn epilogue(ending: Ending, meal: Dinner) -> Epilogue {
 fn consequences(meal: Dinner) -> Text {
   var things = meal.story.things()
   things.truncate(most_consequences)
-  things.map(thing => consequence(thing).replace("%", name_of(thing, meal.story))).join(" ")
+  things.map(thing => consequence(thing).replace("%", name_of(thing, meal.story.lies))).join(" ")
 }

@@ -1,7 +1,6 @@
 // What things are called, which changes once they've been given a name.
 import ../rules/guests { Guest }
 import ../rules/lies { Lie }
-import ../rules/story { Story }
 import ../rules/things { Detail, Thing }
 
 table naming_detail(thing: Thing) -> Detail? {
@@ -19,15 +18,15 @@ table naming_detail(thing: Thing) -> Detail? {
   :trial      => none
 }
 
-pub fn name_of(thing: Thing, story: Story) -> Text {
-  detail = naming_detail(thing) else return thing.title
-  name = story.lie_about(detail)?.label else return thing.title
-  if name.strip_prefix("The ") is some(rest) { "the {rest}" } else { name }
+pub fn name_of(thing: Thing, told: [Lie]) -> Text {
+  naming = told.first_where(lie => lie.detail == naming_detail(thing)) else return thing.title
+  if naming.label.strip_prefix("The ") is some(rest) { "the {rest}" } else { naming.label }
 }
 
-pub fn question_about(detail: Detail, story: Story) -> Text {
+// The asker uses a name only if it's among the lies that they know.
+pub fn question_about(detail: Detail, known: [Lie]) -> Text {
   thing = detail.thing else return detail.question
-  detail.question.replace("%", name_of(thing, story))
+  detail.question.replace("%", name_of(thing, known))
 }
 
 pub fn guest_list(some_guests: [Guest]) -> Text {

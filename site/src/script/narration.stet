@@ -41,7 +41,12 @@ pub fn transcript(seed: Int, moves: [Move]) -> List<List<Remark>> {
 
 fn next_question(meal: Dinner) -> List<Remark> {
   question = meal.question() else return []
-  [:question(question.asker, question_about(question.detail, meal.story))]
+  [
+    :question(
+      question.asker,
+      question_about(question.detail, meal.hearsay.known_to(question.asker)),
+    ),
+  ]
 }
 
 fn remarks(before: Dinner, after: Dinner) -> List<Remark> {
@@ -86,7 +91,7 @@ fn collapse(fallen: [Lie], before: Dinner, after: Dinner) -> Text {
 
   lost = before.story.things().filter(thing => not after.story.things().has(thing))
   if lost.is_empty() { return crash }
-  "{crash} There is a short silence for {in_a_list(lost.map(thing => name_of(thing, before.story)))}."
+  "{crash} There is a short silence for {in_a_list(lost.map(thing => name_of(thing, before.story.lies)))}."
 }
 
 // If several guests spot the same thing at once, the first speaks for all of them.

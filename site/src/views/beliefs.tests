@@ -13,8 +13,8 @@ test "the table shows what each guest believes, and what they doubt" {
   expect tab.texts(css("tbody span")).chunks(5).map(row => row.join(" ")) == [
     "live on a houseboat doubts – doubts doubts",
     "live on the ninth floor doubts – doubts doubts",
+    "are extremely rich – – – believes",
     "spent last summer in Peru believes – – believes",
-    "are asleep by eight – – – believes",
     "are up all night – believes believes –",
   ]
 }

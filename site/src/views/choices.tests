@@ -3,10 +3,9 @@ import ../helpers { answer, blame_the_dog, carry_on }
 
 with test_tabs
 
-// Only the excuse and four fibs of one foot are left uncracked.
+// Only the excuse and five fibs of one foot are left uncracked.
 fn scrape_through_to_dessert(tab: BrowserTab) {
-  answer(tab, [1; 12])
-  answer(tab, [2, 1])
+  answer(tab, [1; 14])
   carry_on(tab)
 }
 
@@ -14,7 +13,7 @@ test "at dessert the story is measured, and the record outlasts the next dinner"
   tab = blame_the_dog()
   scrape_through_to_dessert(tab)
   expect tab.texts(css("[aria-current=step]")) == ["Dessert"]
-  expect tab.texts(css(".height b")) == ["6 ft"]
+  expect tab.texts(css(".height b")) == ["7 ft"]
   expect tab.texts(css(".farewell h2")) == ["Dessert! You built a small heap of fibs."]
   expect tab.has_text(css(".farewell"), "Nan is knitting a coat for Biscuit.")
 
@@ -25,7 +24,7 @@ test "at dessert the story is measured, and the record outlasts the next dinner"
   tab.click("I'm haunted")
   tab.click("Admit that it was the chair")
   expect tab.texts(css(".farewell h2")) == ["“It was the chair.”"]
-  expect tab.is_visible("Your tallest tale to reach dessert: 6 ft")
+  expect tab.is_visible("Your tallest tale to reach dessert: 7 ft")
 }
 
 test "a shorter story doesn't replace the record" {
@@ -37,11 +36,11 @@ test "a shorter story doesn't replace the record" {
 
 test "a guest's third doubt ends the dinner, and it's then too late to confess" {
   tab = blame_the_dog()
-  answer(tab, [2; 11])
+  answer(tab, [2; 10])
   expect tab.texts(css(".farewell h2")) == ["Kit has found you out."]
   expect tab.has_text(
     css(".farewell"),
-    "two accounts of where you live, last summer and your nights.",
+    "two accounts of where you live, your money and last summer.",
   )
   expect tab.stored(:local, "tallest") is none
 
@@ -51,13 +50,12 @@ test "a guest's third doubt ends the dinner, and it's then too late to confess" 
 
 test "Sam warns of a clash, and says whether anyone listening would notice" {
   tab = blame_the_dog()
-  answer(tab, [2])
-  expect tab.texts(css(".kick")) == ["You said you live on a houseboat. Gerald will notice."]
-
-  answer(tab, [2; 3])
+  answer(tab, [1; 5])
   expect tab.is_visible("After the fish, Margaret and Gerald will compare notes.")
-  expect tab.texts(css(".kick"))
-    == ["You said you are up all night. Keep this from Margaret and Gerald."]
+  expect tab.texts(css(".kick")) == [
+    "You said you are an only child. Keep this from Kit.",
+    "You said you can't drive. Margaret will notice.",
+  ]
 
   tab.click("warning kicks")
   tab.reload()

@@ -67,7 +67,7 @@ fn knower(guest: Guest, lie: Lie) -> Text? {
 
 view AboutGap(detail: Detail, on.decide: Move?) {
   <h2>"A gap in your story"</h2>
-  <p>"“{question_about(detail, evening.now.story)}”"</p>
+  <p>"“{question_about(detail, evening.now.story.lies)}”"</p>
   <Offer
     label="Change the subject to this"
     is_allowed={evening.now.can_steer_to(detail)}

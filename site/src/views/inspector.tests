@@ -11,11 +11,11 @@ test "a plank says who knows it, what it clashes with and what rests on it alone
     "nothing while it's cracked, and 3 ft if mended",
     "Nan, Gerald and Kit (from Nan)",
     "“The vet makes house calls”",
-    "“Also Gerald”, “He's on my jury” and “Knocks for a medium”",
+    "“Also Gerald”, “Knocks for a medium” and “He's on my jury”",
   ]
 }
 
-test "confessing the cousin takes his trial too, but the rash keeps the medium up" {
+test "confessing the cousin takes the medium and the trial too, and clears every doubt" {
   tab = blame_the_dog()
   answer(tab, [2; 7])
   tab.hover("Little Keith (cracked)")
@@ -23,14 +23,26 @@ test "confessing the cousin takes his trial too, but the rash keeps the medium u
 
   tab.click("Little Keith (cracked)")
   tab.click("Confess it")
-  expect tab.texts(css(".storey text")) == ["the dog", "the vet", "the rash", "the medium"]
+  expect tab.texts(css(".storey text")) == ["the dog", "the vet", "the rash", "the specialist"]
   expect tab.count(css(".bay .plank")) == 4 and tab.count(css(".figment")) == 4
   expect tab.texts(css(".height b")) == ["11 ft"]
   expect tab.count(css(".raised")) == 0
-  expect tab.has_text(css(".talk"), "There is a short silence for Also Gerald and the trial.")
+  expect tab.has_text(
+    css(".talk"),
+    "There is a short silence for Also Gerald, the medium and the trial.",
+  )
 
   tab.click("Faded by a rash")
   expect tab.is_disabled("Confess it")
+}
+
+test "the rash keeps its name when only one of the two lies that mention it is confessed" {
+  tab = blame_the_dog()
+  answer(tab, [2; 8])
+  tab.click("Faded by a rash")
+  tab.click("Confess it")
+  expect tab.texts(css(".talk .aside")) == ["No other lie falls."]
+  expect tab.count(css(".bay .plank")) == 8 and tab.count("Banker's Bloom (cracked)") == 1
 }
 
 test "thinking better of a confession costs nothing" {

@@ -25,8 +25,10 @@ test "a spotted contradiction cracks both planks, and takes them out of the heig
 test "a contradiction that no one guest can see cracks nothing" {
   tab = blame_the_dog()
 
-  // The parents think that you're up all night, and Kit that you're asleep by eight.
-  answer(tab, [2; 5])
-  expect tab.count(css(".cracked")) == 2
-  expect tab.texts(css(".height b")) == ["11 ft"]
+  // Kit thinks that you're an only child, and Margaret that you have six sisters.
+  answer(tab, [1; 6])
+  expect tab.count(css(".cracked")) == 0
+  expect tab.texts(css(".height b")) == ["8 ft"]
+  tab.click("Married my cousin")
+  expect tab.texts(css("dd")) == ["1 ft", "Margaret", "“A gift from a cousin”", "no other lie"]
 }
