@@ -25,6 +25,8 @@ fn attention_of(guest: Guest, now: Dinner) -> Attention {
 
 fn mood_of(guest: Guest, now: Dinner) -> Mood {
   if attention_of(guest, now) == :distracted { return :absent }
+  if now.stage == :over(:came_clean) { return :suspicious }
+  if now.stage == :over(:dessert) { return :pleasant }
   match now.hearsay.doubts(guest).size {
     0 => if now.question()?.asker == guest { :curious } else { :pleasant }
     1 => :puzzled
@@ -32,8 +34,13 @@ fn mood_of(guest: Guest, now: Dinner) -> Mood {
   }
 }
 
+fn sams_dread(now: Dinner) -> Int {
+  if now.stage == :over(:dessert) { return 0 }
+  Guest.all.sum(guest => now.hearsay.doubts(guest).size)
+}
+
 pub view Room() {
-  live doubts = Guest.all.sum(guest => evening.now.hearsay.doubts(guest).size)
+  live dread = sams_dread(evening.now)
 
   <div class="light scene">
     <svg viewBox="0 -20 720 255" role="img" aria-label="Sam's family, across the dinner table">
@@ -48,8 +55,8 @@ pub view Room() {
       }
       <Seat seat={sams_seat}>
         // Sam slides a little further under the table with each doubt.
-        <g class="sinking" style.translate="0 {@doubts * 7}px">
-          <Sam mood={if @doubts > 0 { :worried } else { :pleasant }}/>
+        <g class="sinking" style.translate="0 {@dread * 7}px">
+          <Sam mood={if @dread > 0 { :worried } else { :pleasant }}/>
         </g>
       </Seat>
       <path d="M-5 190h730v50h-730z" fill="#fbf1da"/>
