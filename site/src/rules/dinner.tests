@@ -135,3 +135,11 @@ test "whatever is played, a question has an answer, and too many doubts end the 
     expect is_doubted == (dinner.stage is :over(:exposed(_)))
   }
 }
+
+test "a story with nothing left to ask about rides to dessert" {
+  var dinner = with_a_vet(1)
+  dinner.admitted = Detail.all.flat_map(detail => script.answers(detail))
+  dinner.stage = :clearing
+  for _ in 0..2 * Course.all.size { dinner.play(:carry_on) }
+  expect dinner.stage == :over(:dessert) and dinner.height() == 3
+}

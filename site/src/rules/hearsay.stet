@@ -105,5 +105,9 @@ fn contradiction_among(lies: [Lie], topic: Topic) -> Contradiction? {
 
 // A lie cracks when one guest knows both it and a lie that it clashes with.
 pub fn Hearsay.is_cracked(self, lie: Lie) -> Bool {
+  claim result == (any guest: Guest {
+    @knows(guest, lie) and (any other: Lie { @knows(guest, other) and other.clashes(lie) })
+  })
+
   @memories.any(memory => memory.lie.clashes(lie) and @knows(memory.guest, lie))
 }

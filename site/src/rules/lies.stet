@@ -24,9 +24,19 @@ pub fn Lie.new(
 }
 
 pub fn Lie.disagrees(self, other: Lie, topic: Topic) -> Bool {
+  claim result == (any mine in @facts {
+    any theirs in other.facts {
+      mine != theirs and mine.topic == topic and theirs.topic == topic
+    }
+  })
+
   @facts.any(fact => fact.topic == topic and other.denies(fact))
 }
 
-pub fn Lie.clashes(self, other: Lie) -> Bool { @facts.any(fact => other.denies(fact)) }
+pub fn Lie.clashes(self, other: Lie) -> Bool {
+  claim result == (any topic: Topic { @disagrees(other, topic) })
+
+  @facts.any(fact => other.denies(fact))
+}
 
 pub fn Lie.denies(self, fact: Fact) -> Bool { @facts.any(own => own.contradicts(fact)) }
