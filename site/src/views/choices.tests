@@ -61,3 +61,11 @@ test "Sam warns of a clash, and says whether anyone listening would notice" {
   tab.reload()
   expect tab.count(css(".answer")) == 3 and tab.count(css(".kick")) == 0
 }
+
+test "each answer says how tall it is, and whether what it mentions is new" {
+  tab = blame_the_dog()
+  answer(tab, [1; 4])
+  expect tab.texts(css(".stakes b")) == ["+1 ft", "+3 ft", "+5 ft"]
+  expect tab.texts(css(".mention"))
+    == ["invents your cousin", "props up the vet", "invents your nemesis"]
+}

@@ -26,6 +26,8 @@ test "confessing the cousin takes the medium and the trial too, and clears every
   expect tab.texts(css(".storey text")) == ["the dog", "the vet", "the rash", "the specialist"]
   expect tab.count(css(".bay .plank")) == 4 and tab.count(css(".figment")) == 4
   expect tab.texts(css(".height b")) == ["11 ft"]
+  expect tab.texts(css(".debris text"))
+    == ["Little Keith", "Also Gerald", "Knocks for", "a medium", "He's on my jury"]
   expect tab.count(css(".raised")) == 0
   expect tab.has_text(
     css(".talk"),

@@ -32,3 +32,10 @@ test "a contradiction that no one guest can see cracks nothing" {
   tab.click("Married my cousin")
   expect tab.texts(css("dd")) == ["1 ft", "Margaret", "“A gift from a cousin”", "no other lie"]
 }
+
+test "a pole is drawn from each plank up to the storey that it invented" {
+  tab = blame_the_dog()
+  answer(tab, [2])
+  expect tab.attribute(css(".pole.thing-dog path"), "d") == "M280 -145L280 -191"
+  expect tab.attribute(css(".pole.thing-cousin path"), "d") == "M237 -235L245 -269"
+}
