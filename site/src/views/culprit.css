@@ -1,4 +1,3 @@
-.beam { fill: #ffe2a314; }
 text { fill: var(--paper); font: italic 27px var(--font-heading); text-anchor: middle; }
 
 .noise { fill: var(--gold); font-size: 84px; font-weight: 700; transform-origin: 280px -130px; animation: swell 1.3s ease-out; }

@@ -5,7 +5,11 @@ pub view Culprit() {
   live is_sounding = evening.now.stage is :asking(_)
 
   <g class="culprit" aria-hidden="true">
-    <path class="beam" d="M280-1100l-215 1100h430z"/>
+    <linearGradient id="beam" x2="0" y2="1">
+      <stop offset="0.5" stop-color="#ffe2a3" stop-opacity="0"/>
+      <stop offset="1" stop-color="#ffe2a3" stop-opacity="0.18"/>
+    </linearGradient>
+    <path fill="url(#beam)" d="M280-1100l-215 1100h430z"/>
     <image
       class.sounding={@is_sounding}
       href="/chair.svg"
