@@ -43,14 +43,40 @@ table giveaway(fact: Fact) -> Str {
   :sleepless   => "up all night"
 }
 
+// Whole words are compared, in any case, so that "Rich" counts and "husband" isn't a band.
+fn says(lie: Lie, phrase: Str) -> Bool { spaced(lie.words).contains(spaced(phrase)) }
+
+fn spaced(text: Str) -> List<u8> {
+  " {text} ".lower_ascii().bytes.map(byte => if byte is 'a'..='z' { byte } else { ' ' })
+}
+
+expect says(Lie(:noise, 1, "", [], "Goose, obviously."), "goose")
+expect not says(Lie(:noise, 1, "", [], "My husband's bandage."), "band")
+
 // A player must never be caught over something that they didn't say, or get away with what they
 // did.
-test "a lie's words give away just the facts that it's held to, and name what it invents" {
+test "a lie's words give away just the facts that it's held to" {
   for lie in all_lies {
-    for fact in Fact.all {
-      expect lie.words.contains(giveaway(fact)) == lie.facts.has(fact)
-    }
+    for fact in Fact.all { expect says(lie, giveaway(fact)) == lie.facts.has(fact) }
+  }
+}
 
-    if lie.mentions is some(thing) { expect lie.words.contains(thing.name) }
+// A thing that's only in the words would get no gaps, and one that's only in `mentions` would be
+// asked about out of nowhere.
+test "apart from its own subject, a lie's words name just the thing that it mentions" {
+  for thing in Thing.all {
+    others = all_lies.filter(lie => lie.detail.thing != thing)
+    expect others.filter(lie => speaks_of(lie, thing) != (lie.mentions == thing)) == []
+  }
+}
+
+fn speaks_of(lie: Lie, thing: Thing) -> Bool { says(lie, thing.name) or says(lie, plural(thing)) }
+
+fn plural(thing: Thing) -> Text {
+  match thing {
+    :goose => "geese"
+    :nemesis => "nemeses"
+    :rash => "rashes"
+    else => "{thing.name}s"
   }
 }
