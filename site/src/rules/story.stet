@@ -4,6 +4,10 @@ import ./things { Detail, Thing }
 
 // A detail can be spoken of if it's the noise itself, or if one of these lies mentions its thing.
 pub fn is_supported(detail: Detail, lies: [Lie]) -> Bool {
+  claim result
+    == (detail == :noise
+      or (any lie in lies { lie.mentions is some(thing) and detail.thing == thing }))
+
   detail.thing is none or lies.any(lie => lie.mentions == detail.thing)
 }
 
@@ -15,15 +19,21 @@ pub spec fn is_grounded(lies: [Lie]) -> Bool {
 
 pub type Story { pub readonly lies: List<Lie> }
   claim is_grounded(@lies)
+  // No detail is settled twice.
+  claim every detail: Detail { @lies.count(lie => lie.detail == detail) <= 1 }
 
 pub fn Story.new() -> Story { Story { lies: [] } }
 
 pub fn Story.lie_about(self, detail: Detail) -> Lie? {
+  claim every lie: Lie { (result == lie) == (@lies.has(lie) and lie.detail == detail) }
+
   @lies.first_where(lie => lie.detail == detail)
 }
 
 // A gap is a detail of something that's in the story, which no standing lie has settled.
 pub fn Story.has_gap(self, detail: Detail) -> Bool {
+  claim result == (is_supported(detail, @lies) and @lie_about(detail) is none)
+
   is_supported(detail, @lies) and not @lies.any(lie => lie.detail == detail)
 }
 
@@ -35,6 +45,10 @@ pub fn Story.gaps(self) -> List<Detail> {
 
 // Each thing comes after one that holds it up.
 pub fn Story.things(self) -> List<Thing> {
+  claim every thing: Thing {
+    result.has(thing) == (any lie in @lies { lie.mentions == thing })
+  }
+
   var things = List<Thing>()
   for lie in @lies {
     if lie.mentions is some(thing) and not things.has(thing) { things.push(thing) }
@@ -55,8 +69,9 @@ pub fn Story.confess(edit self, detail: Detail) -> List<Lie> {
   // The confessed lie is gone, and nothing new appears.
   claim every lie in @lies { lie.detail != detail and (old @lies).has(lie) }
 
-  // Every other lie either still stands, or is reported as fallen.
+  // Every other lie either still stands, or is reported as fallen, and never both.
   claim every lie in old @lies { lie.detail == detail or @lies.has(lie) or result.has(lie) }
+  claim every lie in result { lie.detail != detail and not @lies.has(lie) }
 
   // A lie falls only if nothing that's left mentions what it was about.
   claim every lie in result { (old @lies).has(lie) and not is_supported(lie.detail, @lies) }
@@ -64,6 +79,10 @@ pub fn Story.confess(edit self, detail: Detail) -> List<Lie> {
   // The story is put back up from the ground, since a lie may now rest on one that was told later.
   var loose = @lies.filter(lie => lie.detail != detail), standing = List<Lie>()
   while loose.find_where(lie => is_supported(lie.detail, standing)) is some(at) {
+    invariant every settled: Detail {
+      standing.count(lie => lie.detail == settled) + loose.count(lie => lie.detail == settled) <= 1
+    }
+
     standing.push(loose.remove(at))
   }
 
@@ -73,6 +92,13 @@ pub fn Story.confess(edit self, detail: Detail) -> List<Lie> {
 
 // What would come down with the lie about this detail, if it were confessed.
 pub fn Story.dependents(self, detail: Detail) -> List<Lie> {
+  claim every lie: Lie {
+    result.has(lie)
+      == (@lies.has(lie)
+        and lie.detail != detail
+        and not after_confessing(self, detail).lies.has(lie))
+  }
+
   var rehearsal = copy self
   rehearsal.confess(detail)
 }
