@@ -8,6 +8,8 @@ pub table Course | title: Str | questions: Int | gossips: (Guest, Guest) | erran
   cheese         | "Cheese"   | 3              | (:nan, :margaret)       | "go to fetch the trifle"
 }
 
+claim every course: Course { course.gossips.0 != course.gossips.1 }
+
 // Dessert has no questions, so it isn't counted as a course.
 pub fn Course.next(self) -> Course? { Course.all.get(Int(self) + 1) }
 

@@ -64,6 +64,8 @@ pub fn Dinner.answers(self) -> List<Lie> {
 }
 
 fn Dinner.answers_to(self, detail: Detail) -> List<Lie> {
+  claim every lie in result { lie.detail == detail }
+
   script.answers(detail).filter(lie => not @admitted.has(lie))
 }
 
@@ -106,6 +108,27 @@ pub fn Dinner.play(edit self, move: Move) {
     }
   }
 
+  // Everyone who's listening does learn the answer.
+  claim if (old self).lie_told_by(move) is some(lie) and old @stage is :asking(question) {
+    every guest in question.listeners { @hearsay.knows(guest, lie) }
+  }
+
+  // After every course, each gossip learns all that the other knows.
+  claim if old @stage == :clearing and move == :carry_on {
+    every guest: Guest {
+      every lie: Lie {
+        if (old self).would_be_told(guest, lie) { @hearsay.knows(guest, lie) }
+      }
+    }
+  }
+
+  // Nobody forgets a lie that still stands.
+  claim every guest: Guest {
+    every lie in @story.lies {
+      if (old @hearsay).knows(guest, lie) { @hearsay.knows(guest, lie) }
+    }
+  }
+
   // Only a confession takes a lie away, and then only that lie or one that's lost all its support.
   claim every lie in (old @story).lies {
     @story.lies.has(lie)
@@ -123,6 +146,10 @@ pub fn Dinner.play(edit self, move: Move) {
     :confess(detail) => @confess(detail)
     :steer(detail) => @steer_to(detail)
   }
+}
+
+spec fn Dinner.lie_told_by(self, move: Move) -> Lie? {
+  if move is :answer(position) { @answers().get(position) } else { none }
 }
 
 spec fn Dinner.would_be_told(self, guest: Guest, lie: Lie) -> Bool {
@@ -205,12 +232,16 @@ fn Dinner.serve_next_course(edit self) {
 
 // If the story has no gaps, nobody has anything to ask, and the course ends early.
 fn Dinner.ask_after(edit self, last_asker: Guest) {
+  claim identical(self, Dinner { ..old self, stage: @stage })
+
   var rng = random.stream(@seed, 256 * Int(@course) + @answered)
   question = questions.choose(@open_gaps(), @hearsay, last_asker, edit rng)
   @stage = if question is some(asked) { :asking(asked) } else { :clearing }
 }
 
 fn Dinner.stop_if_exposed(edit self) {
+  claim identical(self, Dinner { ..old self, stage: @stage })
+
   if Guest.all.first_where(guest => @hearsay.doubts(guest).size >= doubt_limit) is some(guest) {
     @stage = :over(:exposed(guest))
   }

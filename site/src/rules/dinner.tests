@@ -67,6 +67,41 @@ test "after the soup, Nan and Kit pool what they know, and the parents learn not
   expect dinner.hearsay.known_to(:gerald) == before.known_to(:gerald)
 }
 
+// Gives the modest answer to each question, and stops when this course's plates are cleared.
+fn fib_through(edit dinner: Dinner, course: Course) {
+  while (dinner.course, dinner.stage) != (course, :clearing) {
+    if dinner.stage is :over(_) { panic("this dinner was meant to last") }
+    dinner.play(if dinner.question() is none { :carry_on } else { :answer(0) })
+  }
+}
+
+test "after every course, each of its gossips tells the other something new" {
+  (course, first, second) = each(
+    (Course.soup, Guest.nan, Guest.kit),
+    (Course.fish, Guest.margaret, Guest.gerald),
+    (Course.roast, Guest.gerald, Guest.kit),
+    (Course.cheese, Guest.nan, Guest.margaret),
+  )
+  var dinner = Dinner(1)
+  fib_through(edit dinner, course)
+  before = copy dinner.hearsay
+  dinner.play(:carry_on)
+  for (teller, listener) in [(first, second), (second, first)] {
+    news = before.known_to(teller).filter(lie => not before.knows(listener, lie))
+    expect not news.is_empty()
+    expect dinner.hearsay.known_to(listener) == before.known_to(listener) + news
+  }
+}
+
+test "a confession makes nobody forget a lie that still stands, even a cracked one" {
+  var dinner = Dinner(1)
+  for move in [Move.carry_on, :answer(0), :answer(1), :answer(1), :answer(1)] { dinner.play(move) }
+  dinner.play(:confess(:dog_unseen))
+  expect dinner.hearsay.known_to(:gerald).map(lie => lie.label)
+    == ["It was my dog", "Little Keith", "The vet makes house calls"]
+  expect dinner.hearsay.known_to(:nan).map(lie => lie.label) == ["It was my dog", "Little Keith"]
+}
+
 // The dog has been blamed, and has been given a vet.
 fn with_a_vet(seed: Int) -> Dinner {
   var dinner = Dinner(seed)
