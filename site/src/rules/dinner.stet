@@ -51,6 +51,8 @@ pub type Dinner {
       if @hearsay.knows(guest, lie) { @story.lies.has(lie) }
     }
   }
+  // A confessed lie never stands again.
+  claim every lie in @admitted { not @story.lies.has(lie) }
 
 pub fn Dinner.new(seed: Int) -> Dinner { Dinner { seed } }
 
@@ -59,12 +61,23 @@ pub fn Dinner.question(self) -> Question? {
 }
 
 pub fn Dinner.answers(self) -> List<Lie> {
+  claim if @stage is :asking(question) {
+    result == @answers_to(question.detail)
+  } else {
+    result == []
+  }
+
   :asking(question) = @stage else return []
   @answers_to(question.detail)
 }
 
 fn Dinner.answers_to(self, detail: Detail) -> List<Lie> {
   claim every lie in result { lie.detail == detail }
+
+  // The script's answers are all on offer, apart from those that have been confessed.
+  claim every lie: Lie {
+    result.has(lie) == (script.answers(detail).has(lie) and not @admitted.has(lie))
+  }
 
   script.answers(detail).filter(lie => not @admitted.has(lie))
 }
@@ -84,6 +97,13 @@ pub fn Dinner.height(self) -> Int {
 
 // The excuse itself can be confessed at any time, since that ends the dinner.
 pub fn Dinner.can_confess(self, detail: Detail) -> Bool {
+  // A standing lie is refused only once dinner is over, or this course's confession is spent.
+  claim result == match @stage {
+    :over(_) => false
+    else =>
+      (any lie in @story.lies { lie.detail == detail }) and (detail == :noise or not @has_confessed)
+  }
+
   is_standing = @story.lie_about(detail) is not none
   is_standing and @stage is not :over(_) and (detail == :noise or not @has_confessed)
 }
@@ -140,6 +160,17 @@ pub fn Dinner.play(edit self, move: Move) {
     @story.lie_about(detail) is none
   }
 
+  // Only the confessed lie is barred from being told again, and not those that fell with it.
+  claim every lie: Lie {
+    @admitted.has(lie) == ((old @admitted).has(lie) or (old self).lie_confessed_by(move) == lie)
+  }
+
+  // The answer that you choose joins the story, and no other lie does.
+  claim every lie: Lie {
+    (@story.lies.has(lie) and not (old @story).lies.has(lie))
+      == ((old self).lie_told_by(move) == lie)
+  }
+
   match move {
     :carry_on => @carry_on()
     :answer(position) => @answer(position)
@@ -150,6 +181,10 @@ pub fn Dinner.play(edit self, move: Move) {
 
 spec fn Dinner.lie_told_by(self, move: Move) -> Lie? {
   if move is :answer(position) { @answers().get(position) } else { none }
+}
+
+spec fn Dinner.lie_confessed_by(self, move: Move) -> Lie? {
+  if move is :confess(detail) and @can_confess(detail) { @story.lie_about(detail) } else { none }
 }
 
 spec fn Dinner.would_be_told(self, guest: Guest, lie: Lie) -> Bool {

@@ -131,6 +131,26 @@ test "once the vet is confessed, nobody asks about her, and that lie can't be to
   expect dinner.answers_to(:dog_vet).map(lie => Int(lie.feet)) == [3, 5]
 }
 
+test "a lie that only fell with a confessed one can be told again" {
+  var dinner = with_a_vet(1)
+  dinner.stage = :asking(Question { detail: :vet_name, asker: :kit, listeners: [:kit] })
+  dinner.play(:answer(0))
+  dinner.play(:confess(:dog_vet))
+  expect dinner.event is :confessed(_, fallen) and fallen.map(lie => lie.label) == ["Dr. Spoon"]
+  expect dinner.answers_to(:vet_name).map(lie => lie.label)
+    == ["Dr. Spoon", "Dr. Gravy-Boat", "La Doctora"]
+}
+
+test "a plank can be confessed while the gossips are away, and once they're back" {
+  var dinner = Dinner(1)
+  fib_through(edit dinner, each(Course.soup, Course.fish, Course.roast, Course.cheese))
+  if each(false, true) { dinner.play(:carry_on) }
+  stage = copy dinner.stage
+  dinner.play(:confess(:dog_name))
+  expect dinner.event is :confessed(lie, _) and lie.label == "Biscuit"
+  expect dinner.story.has_gap(:dog_name) and dinner.stage == stage
+}
+
 test "a second confession has to wait for the next course, unless it's the whole truth" {
   var dinner = with_a_vet(1)
   dinner.play(:confess(:dog_vet))

@@ -47,6 +47,17 @@ test "the rash keeps its name when only one of the two lies that mention it is c
   expect tab.count(css(".bay .plank")) == 8 and tab.count("Banker's Bloom (cracked)") == 1
 }
 
+test "a crack that the gossips have just found can be confessed before the next course" {
+  tab = blame_the_dog()
+  answer(tab, [2; 3])
+  tab.click("Let them talk")
+  expect tab.count(css(".raised")) == 3
+
+  tab.click("Little Keith (cracked)")
+  tab.click("Confess it")
+  expect tab.count(css(".raised")) == 0 and tab.is_visible("Bring on the fish")
+}
+
 test "thinking better of a confession costs nothing" {
   tab = blame_the_dog()
   answer(tab, [1])
