@@ -22,7 +22,7 @@ The browser keeps the dinner, your best score and your settings.
 
 **A guest spots a contradiction only between statements that guest has heard or been told.** It's proved that each doubt is between two lies that the guest knows and that do disagree, and that a guest misses no topic on which they know such a pair. It's also proved that no move teaches a guest a lie, unless they're listening as it's told, or they compare notes with someone who knows it. That a dinner does pass lies on in those two ways is only tested.
 
-**Follow-up questions come from real gaps in your story.** It's proved that after any moves, the open question is about the noise or about something that a standing lie mentions, and that no standing lie has answered it. It's also proved that a guest who thinks of a question has heard of its subject. That the questions keep coming, and that each has an answer to give, is only tested.
+**Follow-up questions come from real gaps in your story.** It's proved that after any moves, the open question is about the noise or about something that a standing lie mentions, and that no standing lie has answered it. It's also proved that there's an answer to give, and that a guest has heard of a question's subject at the moment that they think of it. That stops holding in two cases. If you change the subject, the same guest asks about your choice, and if a confession leaves the gap open, they go on asking. Either way they may know no lie about it. That the questions keep coming is only tested.
 
 **Confessing a lie withdraws everything that depended solely on it, and leaves the rest standing.** A lie about a thing rests on every lie that mentions that thing. It's proved that the confessed lie goes, and that each lie that's left still leads back to the noise, so two lies can't hold each other up. Any part of the story that could have been told without the confessed lie is proved to stay, and no other move takes a lie away.
 

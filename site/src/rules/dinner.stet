@@ -45,6 +45,11 @@ pub type Dinner {
 }
   // Whatever is being asked about is a real gap in the story.
   claim if @stage is :asking(question) { @story.has_gap(question.detail) }
+  // There's always an answer to give, and whoever asked will hear it.
+  claim if @stage is :asking(question) {
+    has_answer(question.detail, @admitted) and question.listeners.has(question.asker)
+  }
+  claim if @stage == :arriving { @story.lies == [] and @admitted == [] }
   // All that a guest can hold against you is a lie that's still standing.
   claim every guest: Guest {
     every lie: Lie {
@@ -53,6 +58,10 @@ pub type Dinner {
   }
   // A confessed lie never stands again.
   claim every lie in @admitted { not @story.lies.has(lie) }
+
+spec fn has_answer(detail: Detail, admitted: [Lie]) -> Bool {
+  any lie in script.answers(detail) { not admitted.has(lie) }
+}
 
 pub fn Dinner.new(seed: Int) -> Dinner { Dinner { seed } }
 
@@ -79,12 +88,16 @@ fn Dinner.answers_to(self, detail: Detail) -> List<Lie> {
     result.has(lie) == (script.answers(detail).has(lie) and not @admitted.has(lie))
   }
 
+  claim result.is_empty() != has_answer(detail, @admitted)
+
   script.answers(detail).filter(lie => not @admitted.has(lie))
 }
 
 // The gaps that can be asked about, from the oldest invention's to the newest's.
 pub fn Dinner.open_gaps(self) -> List<Detail> {
-  claim every gap in result { @story.has_gap(gap) }
+  claim every detail: Detail {
+    result.has(detail) == (@story.has_gap(detail) and has_answer(detail, @admitted))
+  }
 
   gaps = @story.gaps().filter(gap => not @answers_to(gap).is_empty())
   gaps.sorted_by(gap => @story.lies.find_where(lie => lie.mentions == gap.thing) else 0)
@@ -109,6 +122,13 @@ pub fn Dinner.can_confess(self, detail: Detail) -> Bool {
 }
 
 pub fn Dinner.can_steer_to(self, detail: Detail) -> Bool {
+  claim result
+    == (@stage is :asking(question)
+      and detail != question.detail
+      and not @has_steered
+      and @story.has_gap(detail)
+      and has_answer(detail, @admitted))
+
   :asking(question) = @stage else return false
   not @has_steered and detail != question.detail and @open_gaps().has(detail)
 }
@@ -171,6 +191,19 @@ pub fn Dinner.play(edit self, move: Move) {
       == ((old self).lie_told_by(move) == lie)
   }
 
+  // A question stays as it is until it's answered, or its gap is confessed away. Changing the
+  // subject keeps its asker and its audience. In any other case a guest has just thought of it, and
+  // has heard of its subject.
+  claim if (old self).question_kept_by(move, @story) is some(kept) {
+    @stage == :asking(kept)
+  } else if @stage is :asking(question) {
+    if old @stage == :arriving {
+      question.detail == :noise and question.listeners == Guest.all
+    } else {
+      @hearsay.could_ask(question.asker, question.detail)
+    }
+  }
+
   match move {
     :carry_on => @carry_on()
     :answer(position) => @answer(position)
@@ -185,6 +218,13 @@ spec fn Dinner.lie_told_by(self, move: Move) -> Lie? {
 
 spec fn Dinner.lie_confessed_by(self, move: Move) -> Lie? {
   if move is :confess(detail) and @can_confess(detail) { @story.lie_about(detail) } else { none }
+}
+
+spec fn Dinner.question_kept_by(self, move: Move, after: Story) -> Question? {
+  :asking(question) = @stage else return none
+  if move is :steer(detail) and @can_steer_to(detail) { return Question { ..question, detail } }
+  if move == :confess(:noise) and @can_confess(:noise) { return none }
+  if after.has_gap(question.detail) { question } else { none }
 }
 
 spec fn Dinner.would_be_told(self, guest: Guest, lie: Lie) -> Bool {
@@ -268,6 +308,11 @@ fn Dinner.serve_next_course(edit self) {
 // If the story has no gaps, nobody has anything to ask, and the course ends early.
 fn Dinner.ask_after(edit self, last_asker: Guest) {
   claim identical(self, Dinner { ..old self, stage: @stage })
+  claim if @stage is :asking(question) {
+    @hearsay.could_ask(question.asker, question.detail)
+  } else {
+    @stage == :clearing
+  }
 
   var rng = random.stream(@seed, 256 * Int(@course) + @answered)
   question = questions.choose(@open_gaps(), @hearsay, last_asker, edit rng)

@@ -122,6 +122,27 @@ test "changing the subject keeps the audience, and works once in a course" (seed
   expect dinner.question() == Question { ..asked, detail: others[0] }
 }
 
+// These two are the only ways that a guest comes to ask about something they know no lie about.
+test "the subject can be changed to something that the asker hasn't heard of" {
+  var dinner = Dinner(1)
+  for move in [Move.carry_on, :answer(0), :answer(1), :answer(1)] { dinner.play(move) }
+  dinner.play(:steer(:vet_name))
+  expect dinner.question() == Question { detail: :vet_name, asker: :nan, listeners: [:nan, :kit] }
+  expect not dinner.hearsay.could_ask(:nan, :vet_name)
+}
+
+test "a question outlasts the lie that prompted it, if another lie keeps its gap open" {
+  var dinner = Dinner(1)
+  fib_through(edit dinner, :soup)
+  for move in [Move.carry_on, :carry_on, :answer(0), :answer(0)] { dinner.play(move) }
+  asked = Question { detail: :vet_meeting, asker: :margaret, listeners: [:margaret] }
+  expect dinner.question() == asked and dinner.hearsay.could_ask(:margaret, :vet_meeting)
+
+  // The vet's name was all that Margaret had heard of her.
+  dinner.play(:confess(:vet_name))
+  expect dinner.question() == asked and not dinner.hearsay.could_ask(:margaret, :vet_meeting)
+}
+
 test "once the vet is confessed, nobody asks about her, and that lie can't be told again" (
   seed: u16,
 ) {

@@ -23,6 +23,12 @@ pub fn Hearsay.is_aware(self, guest: Guest, fact: Fact) -> Bool {
 
 // Whether the guest knows a lie that mentions this detail's thing, or says something about it.
 pub fn Hearsay.could_ask(self, guest: Guest, detail: Detail) -> Bool {
+  claim if detail.thing is some(thing) {
+    result == (any lie: Lie {
+      @knows(guest, lie) and (lie.mentions == thing or lie.detail.thing == thing)
+    })
+  }
+
   @known_to(guest).any(lie => lie.mentions == detail.thing or lie.detail.thing == detail.thing)
 }
 

@@ -15,6 +15,7 @@ pub fn choose(gaps: [Detail], known: Hearsay, last_asker: Guest, edit rng: Rng) 
   claim if result is some(question) {
     gaps.has(question.detail) and known.could_ask(question.asker, question.detail)
   }
+  claim if result is some(question) { question.listeners.has(question.asker) }
 
   // Half of the questions go back to the oldest gap, so that the dog gets a name before long.
   recency = if rng.chance(0.5) { 0 } else { rng.below(100) }
@@ -31,6 +32,8 @@ pub fn choose(gaps: [Detail], known: Hearsay, last_asker: Guest, edit rng: Rng) 
 }
 
 fn audience(asker: Guest, edit rng: Rng) -> List<Guest> {
+  claim result.has(asker)
+
   var listeners = List<Guest>()
   for guest in Guest.all {
     if guest == asker or rng.chance(chance_of_overhearing) { listeners.push(guest) }
