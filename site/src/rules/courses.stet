@@ -11,7 +11,11 @@ pub table Course | title: Str | questions: Int | gossips: (Guest, Guest) | erran
 claim every course: Course { course.gossips.0 != course.gossips.1 }
 
 // Dessert has no questions, so it isn't counted as a course.
-pub fn Course.next(self) -> Course? { Course.all.get(Int(self) + 1) }
+pub fn Course.next(self) -> Course? {
+  claim if result is some(next) { Int(next) == Int(self) + 1 } else { self == :cheese }
+
+  Course.all.get(Int(self) + 1)
+}
 
 expect Course.soup.next() == :fish
 expect Course.cheese.next() is none

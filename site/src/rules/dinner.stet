@@ -49,6 +49,9 @@ pub type Dinner {
   claim if @stage is :asking(question) {
     has_answer(question.detail, @admitted) and question.listeners.has(question.asker)
   }
+  // No course runs past its number of questions.
+  claim if @stage is :arriving | :asking(_) { @answered < @course.questions }
+  // Nothing is said before you sit down.
   claim if @stage == :arriving { @story.lies == [] and @admitted == [] }
   // All that a guest can hold against you is a lie that's still standing.
   claim every guest: Guest {
@@ -204,6 +207,39 @@ pub fn Dinner.play(edit self, move: Move) {
     }
   }
 
+  // No course, and no round of gossip, can be skipped.
+  spec is_served = old @stage == :returning and move == :carry_on
+  claim @course == if is_served { (old @course).next() else old @course } else { old @course }
+  claim if @stage == :over(:dessert) {
+    old @stage == @stage or (is_served and old @course == :cheese)
+  }
+
+  claim if is_served and old @course == :cheese { @stage == :over(:dessert) }
+  claim match @stage {
+    :arriving => old @stage == :arriving and move != :carry_on
+    :asking(_) => old @stage is :arriving | :asking(_) or is_served
+    :clearing =>
+      old @stage is :asking(_) or is_served or (old @stage == :clearing and move != :carry_on)
+    :returning => old @stage == if move == :carry_on { Stage.clearing } else { :returning }
+    :over(_) => true
+  }
+
+  // The questions keep coming until the course has had its share, or nobody has one left.
+  claim if @stage == :clearing and old @stage != :clearing {
+    @answered == @course.questions or @has_run_dry()
+  }
+
+  // The count of answers and the two allowances start afresh with each course, and only then. A
+  // move that's refused uses nothing up.
+  claim if @course != old @course {
+    @answered == 0 and not @has_confessed and not @has_steered
+  } else {
+    @answered == old @answered + (if (old self).lie_told_by(move) is none { 0 } else { 1 })
+      and @has_confessed == (old @has_confessed or (old self).lie_confessed_by(move) is not none)
+      and @has_steered
+        == (old @has_steered or (move is :steer(detail) and (old self).can_steer_to(detail)))
+  }
+
   match move {
     :carry_on => @carry_on()
     :answer(position) => @answer(position)
@@ -225,6 +261,16 @@ spec fn Dinner.question_kept_by(self, move: Move, after: Story) -> Question? {
   if move is :steer(detail) and @can_steer_to(detail) { return Question { ..question, detail } }
   if move == :confess(:noise) and @can_confess(:noise) { return none }
   if after.has_gap(question.detail) { question } else { none }
+}
+
+spec fn Dinner.has_run_dry(self) -> Bool {
+  every detail: Detail {
+    every guest: Guest {
+      not (@story.has_gap(detail)
+        and has_answer(detail, @admitted)
+        and @hearsay.could_ask(guest, detail))
+    }
+  }
 }
 
 spec fn Dinner.would_be_told(self, guest: Guest, lie: Lie) -> Bool {
@@ -307,11 +353,12 @@ fn Dinner.serve_next_course(edit self) {
 
 // If the story has no gaps, nobody has anything to ask, and the course ends early.
 fn Dinner.ask_after(edit self, last_asker: Guest) {
+  proved require @answered < @course.questions
   claim identical(self, Dinner { ..old self, stage: @stage })
   claim if @stage is :asking(question) {
     @hearsay.could_ask(question.asker, question.detail)
   } else {
-    @stage == :clearing
+    @stage == :clearing and @has_run_dry()
   }
 
   var rng = random.stream(@seed, 256 * Int(@course) + @answered)

@@ -15,6 +15,7 @@ pub fn choose(gaps: [Detail], known: Hearsay, last_asker: Guest, edit rng: Rng) 
   claim if result is some(question) {
     gaps.has(question.detail) and known.could_ask(question.asker, question.detail)
   }
+
   claim if result is some(question) { question.listeners.has(question.asker) }
 
   // Half of the questions go back to the oldest gap, so that the dog gets a name before long.
