@@ -61,6 +61,12 @@ pub type Dinner {
   }
   // A confessed lie never stands again.
   claim every lie in @admitted { not @story.lies.has(lie) }
+  // You're found out as soon as one guest knows of clashes on three topics, and not before.
+  claim if @stage is :over(:exposed(accuser)) {
+    @hearsay.clash_count(accuser) >= 3
+  } else {
+    every guest: Guest { @hearsay.clash_count(guest) < 3 }
+  }
 
 spec fn has_answer(detail: Detail, admitted: [Lie]) -> Bool {
   any lie in script.answers(detail) { not admitted.has(lie) }
@@ -84,7 +90,7 @@ pub fn Dinner.answers(self) -> List<Lie> {
 }
 
 fn Dinner.answers_to(self, detail: Detail) -> List<Lie> {
-  claim every lie in result { lie.detail == detail }
+  claim every lie in result { lie.detail == detail and not @admitted.has(lie) }
 
   // The script's answers are all on offer, apart from those that have been confessed.
   claim every lie: Lie {
@@ -240,6 +246,12 @@ pub fn Dinner.play(edit self, move: Move) {
         == (old @has_steered or (move is :steer(detail) and (old self).can_steer_to(detail)))
   }
 
+  // Confessing the excuse ends the dinner, and nothing changes after any ending.
+  claim (@stage == :over(:came_clean))
+    == (old @stage == :over(:came_clean)
+      or (move == :confess(:noise) and (old self).can_confess(:noise)))
+  claim if old @stage is :over(_) { identical(self, old self) }
+
   match move {
     :carry_on => @carry_on()
     :answer(position) => @answer(position)
@@ -298,8 +310,11 @@ fn Dinner.answer(edit self, position: Int) {
   @hearsay.hear(lie, question.listeners)
   @event = :told(lie)
   @answered += 1
-  if @answered < @course.questions { @ask_after(question.asker) }
-  @stop_if_exposed()
+  if exposer(@hearsay) is some(guest) {
+    @stage = :over(:exposed(guest))
+  } else if @answered < @course.questions {
+    @ask_after(question.asker)
+  }
 }
 
 fn Dinner.confess(edit self, detail: Detail) {
@@ -333,11 +348,12 @@ fn Dinner.compare_notes(edit self) {
   first_told = @hearsay.pass_on(first, second)
   second_told = @hearsay.pass_on(second, first)
   @event = :compared(first_told, second_told)
-  @stage = :returning
-  @stop_if_exposed()
+  @stage = if exposer(@hearsay) is some(guest) { :over(:exposed(guest)) } else { :returning }
 }
 
 fn Dinner.serve_next_course(edit self) {
+  proved require @stage == :returning
+
   @event = :served
   course = @course.next() else {
     @stage = :over(:dessert)
@@ -353,7 +369,7 @@ fn Dinner.serve_next_course(edit self) {
 
 // If the story has no gaps, nobody has anything to ask, and the course ends early.
 fn Dinner.ask_after(edit self, last_asker: Guest) {
-  proved require @answered < @course.questions
+  proved require @stage is not :over(_) and @answered < @course.questions
   claim identical(self, Dinner { ..old self, stage: @stage })
   claim if @stage is :asking(question) {
     @hearsay.could_ask(question.asker, question.detail)
@@ -366,10 +382,12 @@ fn Dinner.ask_after(edit self, last_asker: Guest) {
   @stage = if question is some(asked) { :asking(asked) } else { :clearing }
 }
 
-fn Dinner.stop_if_exposed(edit self) {
-  claim identical(self, Dinner { ..old self, stage: @stage })
-
-  if Guest.all.first_where(guest => @hearsay.doubts(guest).size >= doubt_limit) is some(guest) {
-    @stage = :over(:exposed(guest))
+fn exposer(known: Hearsay) -> Guest? {
+  claim if result is some(found) {
+    known.clash_count(found) >= doubt_limit
+  } else {
+    every guest: Guest { known.clash_count(guest) < doubt_limit }
   }
+
+  Guest.all.first_where(guest => known.doubts(guest).size >= doubt_limit)
 }

@@ -75,10 +75,29 @@ pub fn Hearsay.keep_only(edit self, standing: [Lie]) {
     }
   }
 
+  // Owning up never adds to anyone's doubts.
+  claim every guest: Guest { @clash_count(guest) <= old @clash_count(guest) }
+
   @memories.retain(memory => standing.has(memory.lie))
 }
 
 pub data Contradiction { topic: Topic, first: Lie, second: Lie }
+
+pub spec fn Hearsay.sees_clash(self, guest: Guest, topic: Topic) -> Bool {
+  opaque
+
+  any a: Lie {
+    any b: Lie {
+      @knows(guest, a) and @knows(guest, b) and a.disagrees(b, topic)
+    }
+  }
+}
+
+pub spec fn Hearsay.clash_count(self, guest: Guest) -> Int {
+  opaque
+
+  Topic.all.count(topic => @sees_clash(guest, topic))
+}
 
 // A guest doubts each topic once, and quotes the first two lies that they learned to disagree on
 // it.
@@ -99,11 +118,22 @@ pub fn Hearsay.doubts(self, guest: Guest) -> List<Contradiction> {
     }
   }
 
+  // However many lies clash on a topic, it counts once.
+  claim result.size == @clash_count(guest)
+
   known = @known_to(guest)
+  prove every topic: Topic {
+    (contradiction_among(known, topic) is not none) == @sees_clash(guest, topic)
+  }
+
   Topic.all.filter_map(topic => contradiction_among(known, topic))
 }
 
 fn contradiction_among(lies: [Lie], topic: Topic) -> Contradiction? {
+  claim (result is not none) == (any a in lies {
+    any b in lies { a.disagrees(b, topic) }
+  })
+
   first = try lies.first_where(lie => lies.any(other => lie.disagrees(other, topic)))
   second = try lies.first_where(other => first.disagrees(other, topic))
   Contradiction { topic, first, second }
