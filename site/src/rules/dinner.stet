@@ -142,15 +142,20 @@ pub fn Dinner.can_steer_to(self, detail: Detail) -> Bool {
   not @has_steered and detail != question.detail and @open_gaps().has(detail)
 }
 
-// A move that isn't open at this stage does nothing.
 pub fn Dinner.play(edit self, move: Move) {
+  // A move that isn't open does nothing, and none is open once dinner is over.
+  claim if not (old self).is_open(move) { identical(self, old self) }
+  claim if old @stage is :over(_) { identical(self, old self) }
+
   // A guest learns a lie only by listening as it's told, or from the other gossip between courses.
   claim every guest: Guest {
     every lie: Lie {
       if @hearsay.knows(guest, lie) and not (old @hearsay).knows(guest, lie) {
         match old @stage {
-          :asking(question) => question.listeners.has(guest) and lie.detail == question.detail
-          :clearing => (old self).would_be_told(guest, lie)
+          :asking(question) => question.listeners.has(guest)
+            and lie.detail == question.detail
+            and (old self).lie_told_by(move) == lie
+          :clearing => move == :carry_on and (old self).would_be_told(guest, lie)
           else => false
         }
       }
@@ -246,17 +251,25 @@ pub fn Dinner.play(edit self, move: Move) {
         == (old @has_steered or (move is :steer(detail) and (old self).can_steer_to(detail)))
   }
 
-  // Confessing the excuse ends the dinner, and nothing changes after any ending.
+  // Confessing the excuse ends the dinner, and is the only way to come clean.
   claim (@stage == :over(:came_clean))
     == (old @stage == :over(:came_clean)
       or (move == :confess(:noise) and (old self).can_confess(:noise)))
-  claim if old @stage is :over(_) { identical(self, old self) }
 
   match move {
     :carry_on => @carry_on()
     :answer(position) => @answer(position)
     :confess(detail) => @confess(detail)
     :steer(detail) => @steer_to(detail)
+  }
+}
+
+spec fn Dinner.is_open(self, move: Move) -> Bool {
+  match move {
+    :carry_on => @stage is :arriving | :clearing | :returning
+    :answer(position) => 0 <= position < @answers().size
+    :confess(detail) => @can_confess(detail)
+    :steer(detail) => @can_steer_to(detail)
   }
 }
 

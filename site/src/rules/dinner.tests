@@ -178,6 +178,9 @@ test "a second confession has to wait for the next course, unless it's the whole
   dinner.play(:answer(0))
   latest = dinner.story.lies[1].detail
   expect not dinner.can_confess(latest) and dinner.can_confess(:noise)
+  before = copy dinner
+  dinner.play(:confess(latest))
+  expect dinner == before
 
   while dinner.course == :soup {
     dinner.play(if dinner.question() is none { :carry_on } else { :answer(0) })
