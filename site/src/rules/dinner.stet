@@ -114,6 +114,8 @@ pub fn Dinner.open_gaps(self) -> List<Detail> {
 
 // The score. A cracked lie adds nothing to it.
 pub fn Dinner.height(self) -> Int {
+  claim result == @story.lies.sum(lie => if @hearsay.is_cracked(lie) { 0 } else { Int(lie.feet) })
+
   @story.lies.filter(lie => not @hearsay.is_cracked(lie)).sum(lie => Int(lie.feet))
 }
 

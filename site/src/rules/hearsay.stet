@@ -18,6 +18,8 @@ pub fn Hearsay.knows(self, guest: Guest, lie: Lie) -> Bool {
 
 // Whether the guest knows a lie in which you claimed this about yourself.
 pub fn Hearsay.is_aware(self, guest: Guest, fact: Fact) -> Bool {
+  claim result == (any lie: Lie { @knows(guest, lie) and lie.facts.has(fact) })
+
   @memories.any(memory => memory.guest == guest and memory.lie.facts.has(fact))
 }
 

@@ -39,4 +39,8 @@ pub fn Lie.clashes(self, other: Lie) -> Bool {
   @facts.any(fact => other.denies(fact))
 }
 
-pub fn Lie.denies(self, fact: Fact) -> Bool { @facts.any(own => own.contradicts(fact)) }
+pub fn Lie.denies(self, fact: Fact) -> Bool {
+  claim result == (any own in @facts { own != fact and own.topic == fact.topic })
+
+  @facts.any(own => own.contradicts(fact))
+}

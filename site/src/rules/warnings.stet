@@ -9,9 +9,40 @@ import ./lies { Lie }
 pub data Warning { key fact: Fact, aware: List<Guest>, listening: List<Guest> }
 
 pub fn about(answer: Lie, meal: Dinner) -> List<Warning> {
+  // Each warning is about a fact that the answer denies, and names just the guests who know that
+  // you've claimed it, and just those of them who are listening.
+  claim every warning in result {
+    answer.denies(warning.fact)
+      and not warning.aware.is_empty()
+      and meal.question() is some(asked)
+      and (every guest: Guest {
+        warning.aware.has(guest) == meal.hearsay.is_aware(guest, warning.fact)
+          and warning.listening.has(guest)
+            == (warning.aware.has(guest) and asked.listeners.has(guest))
+      })
+  }
+
+  // Sam misses no such fact.
+  claim if meal.question() is not none {
+    every fact: Fact {
+      every guest: Guest {
+        if answer.denies(fact) and meal.hearsay.is_aware(guest, fact) {
+          result.any(warning => warning.fact == fact)
+        }
+      }
+    }
+  }
+
   question = meal.question() else return []
   var found = List<Warning>()
-  for fact in Fact.all.filter(it => answer.denies(it)) {
+  denied = Fact.all.filter(it => answer.denies(it))
+  for at, fact in denied {
+    invariant every done in denied[..at] {
+      every guest: Guest {
+        if meal.hearsay.is_aware(guest, done) { found.any(warning => warning.fact == done) }
+      }
+    }
+
     aware = Guest.all.filter(guest => meal.hearsay.is_aware(guest, fact))
     listening = aware.filter(guest => question.listeners.has(guest))
     if not aware.is_empty() { found.push(Warning { fact, aware, listening }) }
