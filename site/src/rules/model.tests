@@ -1,0 +1,210 @@
+// A slow, plain dinner, written from README.md, which the real one has to agree with after each
+// move. It shares only the script with the real one, and takes each random question from it.
+import ../script/script
+import ./dinner { Dinner, Event, Move, Stage }
+import ./facts { Fact }
+import ./guests { Guest }
+import ./hearsay { Source }
+import ./lies { Lie }
+import ./player { random_moves }
+import ./questions { Question }
+import ./things { Detail }
+
+const question_counts = [4, 4, 4, 3]
+
+const gossips: List<(Guest, Guest)> = [
+  (:nan, :kit), (:margaret, :gerald), (:gerald, :kit), (:nan, :margaret),
+]
+
+const opposites: List<(Fact, Fact)> = [
+  (:houseboat, :ninth_floor),
+  (:rich, :broke),
+  (:only_child, :sisters),
+  (:peru, :leeds),
+  (:hearse, :no_driving),
+  (:early_bed, :sleepless),
+]
+
+data Note { guest: Guest, lie: Lie, source: Source }
+
+data Model {
+  stage: Stage = :arriving,
+  event: Event = :served,
+  course: Int = 0,
+  answered: Int = 0,
+  may_confess: Bool = true,
+  may_steer: Bool = true,
+  standing: List<Lie> = [],
+  barred: List<Lie> = [],
+  notes: List<Note> = [],
+}
+
+fn Model.known_to(self, guest: Guest) -> List<Lie> {
+  @notes.filter(note => note.guest == guest).map(note => note.lie)
+}
+
+fn Model.doubts(self, guest: Guest) -> List<(Fact, Fact)> {
+  facts = @known_to(guest).flat_map(lie => lie.facts)
+  opposites.filter(((one, other)) => facts.has(one) and facts.has(other))
+}
+
+fn Model.is_cracked(self, lie: Lie) -> Bool {
+  @notes.any(
+    note => note.lie == lie
+      and @doubts(note.guest).any(((one, other)) => lie.facts.has(one) or lie.facts.has(other))
+  )
+}
+
+fn Model.answers_to(self, detail: Detail) -> List<Lie> {
+  script.answers(detail).filter(lie => not @barred.has(lie))
+}
+
+fn Model.is_open_gap(self, detail: Detail) -> Bool {
+  rests_on(detail, @standing)
+    and @standing.all(lie => lie.detail != detail)
+    and @answers_to(detail).size > 0
+}
+
+fn rests_on(detail: Detail, told: [Lie]) -> Bool {
+  detail == :noise or told.any(lie => lie.mentions == detail.thing)
+}
+
+// `next` is the question that the real dinner has open after this move.
+fn Model.play(edit self, move: Move, next: Question?) {
+  match (copy @stage, move) {
+    (:over(_), _) => return
+    (:arriving, :carry_on) => @ask(next)
+    (:asking(question), :answer(position)) => @answer(question, position, next)
+    (:asking(question), :steer(detail)) => @steer(question, detail)
+    (:clearing, :carry_on) => @gossip()
+    (:returning, :carry_on) => @serve(next)
+    (_, :confess(detail)) => @confess(detail, next)
+    else => return
+  }
+
+  if @exposer() is some(guest) { @stage = :over(:exposed(guest)) }
+}
+
+fn Model.exposer(self) -> Guest? { Guest.all.first_where(guest => @doubts(guest).size >= 3) }
+
+fn Model.ask(edit self, next: Question?) {
+  if next is some(question) {
+    expect @is_open_gap(question.detail)
+    @stage = :asking(question)
+  } else {
+    expect Detail.all.filter(detail => @is_open_gap(detail)) == []
+    @stage = :clearing
+  }
+}
+
+fn Model.answer(edit self, question: Question, position: Int, next: Question?) {
+  lie = @answers_to(question.detail).get(position) else return
+  @standing.push(lie)
+  for guest in question.listeners { @notes.push(Note { guest, lie, source: :heard }) }
+  @event = :told(lie)
+  @answered += 1
+  @stage = :clearing
+  if @answered < question_counts[@course] and @exposer() is none { @ask(next) }
+}
+
+fn Model.steer(edit self, question: Question, detail: Detail) {
+  if not @may_steer or detail == question.detail or not @is_open_gap(detail) { return }
+  @stage = :asking(Question { ..question, detail })
+  @event = :steered
+  @may_steer = false
+}
+
+fn Model.gossip(edit self) {
+  (one, other) = gossips[@course]
+  from_one = @known_to(one).filter(lie => not @known_to(other).has(lie))
+  from_other = @known_to(other).filter(lie => not @known_to(one).has(lie))
+  for lie in from_one {
+    @notes.push(Note { guest: other, lie, source: :told_by(one) })
+  }
+
+  for lie in from_other {
+    @notes.push(Note { guest: one, lie, source: :told_by(other) })
+  }
+
+  @event = :compared(from_one, from_other)
+  @stage = :returning
+}
+
+fn Model.serve(edit self, next: Question?) {
+  @event = :served
+  if @course == 3 {
+    @stage = :over(:dessert)
+    return
+  }
+
+  @course += 1
+  @answered = 0
+  @may_confess = true
+  @may_steer = true
+  @ask(next)
+}
+
+fn Model.confess(edit self, detail: Detail, next: Question?) {
+  confessed = @standing.first_where(lie => lie.detail == detail) else return
+  if not @may_confess and detail != :noise { return }
+
+  var kept = List<Lie>()
+  others = @standing.filter(lie => lie != confessed)
+  for _ in others { kept = others.filter(lie => rests_on(lie.detail, kept)) }
+
+  @event = :confessed(confessed, by_label(others.filter(lie => not kept.has(lie))))
+  @barred.push(confessed)
+  @notes.retain(note => kept.has(note.lie))
+  @standing = kept
+  @may_confess = false
+  if detail == :noise {
+    @stage = :over(:came_clean)
+  } else if @stage is :asking(question) and not @is_open_gap(question.detail) {
+    @ask(next)
+  }
+}
+
+fn by_label(told: [Lie]) -> List<Lie> { told.sorted_by(lie => lie.label[..]) }
+
+fn expect_agreement(meal: Dinner, model: Model) {
+  expect meal.stage == model.stage and Int(meal.course) == model.course
+  expect by_label(meal.story.lies) == by_label(model.standing)
+  expect meal.height()
+    == model.standing.filter(lie => not model.is_cracked(lie)).sum(lie => Int(lie.feet))
+  if model.stage is :asking(question) { expect meal.answers() == model.answers_to(question.detail) }
+  expect model.event == match meal.event {
+    :confessed(lie, fallen) => Event.confessed(lie, by_label(fallen))
+    else => meal.event
+  }
+
+  for note in model.notes {
+    expect meal.hearsay.source(note.guest, note.lie) == note.source
+  }
+
+  for guest in Guest.all {
+    expect meal.hearsay.known_to(guest) == model.known_to(guest)
+    expect meal.hearsay.doubts(guest).size == model.doubts(guest).size
+  }
+}
+
+fn play_both(seed: Int) -> Stage {
+  var meal = Dinner(seed), model = Model {}
+  for move in random_moves(seed) + [:carry_on, :answer(0), :confess(:noise)] {
+    meal.play(move)
+    model.play(move, meal.question())
+    expect_agreement(meal, model)
+  }
+
+  meal.stage
+}
+
+test "sixty dinners agree with the model, and between them reach every kind of ending" {
+  endings = List.filled_by(60, seed => play_both(seed))
+  expect endings.count(stage => stage == :over(:dessert)) >= 10
+  expect endings.count(stage => stage is :over(:exposed(_))) >= 10
+  expect endings.has(:over(:came_clean))
+}
+
+test "a dinner with any seed agrees with the model" (seed: Int) {
+  expect play_both(seed) is :over(_)
+}
