@@ -28,6 +28,16 @@ test "every thing can be invented" {
   for thing in Thing.all { expect all_lies.any(lie => lie.mentions == thing) }
 }
 
+// Every rule takes a detail's thing on trust, so a wrong one would have guests ask about the wrong
+// invention.
+test "each thing has three details, which are the ones named after it" {
+  for thing in Thing.all {
+    own = Detail.all.filter(detail => detail.thing == thing)
+    expect own.size == 3
+    expect own == Detail.all.filter(detail => detail.name.starts_with("{thing.name}_"))
+  }
+}
+
 table giveaway(fact: Fact) -> Str {
   :houseboat   => "houseboat"
   :ninth_floor => "ninth floor"
@@ -59,6 +69,10 @@ test "a lie's words give away just the facts that it's held to" {
   for lie in all_lies {
     for fact in Fact.all { expect says(lie, giveaway(fact)) == lie.facts.has(fact) }
   }
+}
+
+test "a guest quotes each fact by the words that gave it away" {
+  for fact in Fact.all { expect fact.phrase.contains(giveaway(fact)) }
 }
 
 // A thing that's only in the words would get no gaps, and one that's only in `mentions` would be

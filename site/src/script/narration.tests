@@ -1,0 +1,83 @@
+import ../rules/facts { Fact }
+import ../rules/player { random_moves }
+
+// Whether the guest has been given both versions of this topic.
+fn is_muddled(guest: Guest, topic: Topic, meal: Dinner) -> Bool {
+  facts = meal.hearsay.known_to(guest).flat_map(lie => lie.facts)
+  Fact.all.all(fact => fact.topic != topic or facts.has(fact))
+}
+
+// Calls `check` with the dinner before and after each move that did something, and what was said.
+fn for_each_turn(seed: Int, check: fn(Dinner, Dinner, List<Remark>)) {
+  moves = random_moves(seed)
+  turns = transcript(seed, moves)
+  var meal = Dinner(seed), turn = 0
+  for move in moves {
+    before = copy meal
+    meal.play(move)
+    if meal == before { continue }
+    check(before, meal, turns[turn])
+    turn += 1
+  }
+
+  expect turn == turns.size
+}
+
+test "a guest who speaks up quotes two lies that they know, and that clash" (seed: u16) {
+  for_each_turn(seed, (_, after, said) => {
+    for remark in said {
+      :accusation(guest, words, evidence) = remark else continue
+      cited = after.hearsay.known_to(guest).filter(lie => evidence.contains("“{lie.label}”"))
+      expect cited.size == 2
+      expect cited[0].facts.any(
+        one => cited[1].facts.any(
+          other => one.contradicts(other)
+            and words.contains("You {one.phrase}, but you {other.phrase}?")
+        )
+      )
+    }
+  })
+}
+
+test "each new doubt is spoken once, for just the guests who have newly come by it" (seed: u16) {
+  for_each_turn(seed, (before, after, said) => {
+    for topic in Topic.all {
+      spotters = Guest.all.filter(
+        guest => is_muddled(guest, topic, after) and not is_muddled(guest, topic, before)
+      )
+      spoken =
+        said.filter(remark => remark is :accusation(_, words, _) and words.ends_with(topic.retort))
+      expect spoken.size == min(spotters.size, 1)
+      if spoken is [:accusation(speaker, _, evidence)] {
+        expect speaker == spotters[0]
+        expect evidence.contains("noticed too") == (spotters.size > 1)
+        if spotters.size > 1 {
+          expect evidence.ends_with(". {guest_list(spotters[1..])} noticed too.")
+        }
+      }
+    }
+  })
+}
+
+test "the question that's spoken is the one that's open" (seed: u16) {
+  for_each_turn(seed, (_, after, said) => {
+    if after.question() is some(open) {
+      expect said.last() is some(:question(asker, words))
+        and asker == open.asker
+        and open.detail.question.split('%').list().all(part => words.contains(part))
+        and not words.has('%')
+    } else {
+      expect not said.any(remark => remark is :question(_, _))
+    }
+  })
+}
+
+test "a confession names just the lies that fell with it" (seed: u16) {
+  for_each_turn(seed, (before, after, said) => {
+    if after.event is :confessed(confessed, _) and after.stage is not :over(_) {
+      others = before.story.lies.filter(lie => lie != confessed)
+      expect said[1] is :aside(words)
+        and others.all(lie => words.contains("“{lie.label}”") != after.story.lies.has(lie))
+    }
+  })
+}
