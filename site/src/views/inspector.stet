@@ -77,6 +77,8 @@ view AboutGap(detail: Detail, on.decide: Move?) {
       "Nobody is asking you anything just now."
     } else if evening.now.question()?.detail == detail {
       "This is what you're being asked right now."
+    } else if evening.now.story.has_gap(detail) and not evening.now.open_gaps().has(detail) {
+      "You've confessed every answer that you had for this."
     } else if evening.now.has_steered {
       "You've already changed the subject during this course."
     } else {

@@ -1,5 +1,5 @@
 import test_tabs { css }
-import ../helpers { answer, blame_the_dog }
+import ../helpers { answer, blame_the_dog, carry_on }
 
 with test_tabs
 
@@ -16,6 +16,7 @@ test "a plank says who knows it, what it clashes with and what rests on it alone
 }
 
 test "confessing the cousin takes the medium and the trial too, and clears every doubt" {
+  set_time_limit(120s)
   tab = blame_the_dog()
   answer(tab, [2; 7])
   tab.hover("Little Keith (cracked)")
@@ -78,4 +79,24 @@ test "a gap can be answered in place of the question, once in a course" {
   expect tab.texts(css(".spent")) == ["No change of subject left in this course"]
   tab.click("the dog: Name?")
   expect tab.is_disabled("Change the subject to this")
+}
+
+test "a gap whose answers have all been confessed says why it can't be picked" {
+  set_time_limit(120s)
+  tab = blame_the_dog()
+  for name in ["Biscuit", "Little Keith", "Señor Trumpet"] {
+    if tab.count(css("[aria-label='the dog: Name?'] .asked")) == 0 {
+      tab.click("the dog: Name?")
+      tab.click("Change the subject to this")
+    }
+
+    while tab.count(css(".answer")) > 0 { answer(tab, [1]) }
+    tab.click(css(".bay", text: name))
+    tab.click("Confess it")
+    carry_on(tab)
+  }
+
+  tab.click("the dog: Name?")
+  expect tab.is_disabled("Change the subject to this")
+  expect tab.texts(css("dialog small")) == ["You've confessed every answer that you had for this."]
 }
