@@ -145,6 +145,10 @@ pub fn Dinner.can_steer_to(self, detail: Detail) -> Bool {
 }
 
 pub fn Dinner.play(edit self, move: Move) {
+  // A saved dinner is replayed on each visit, so a move that crashed or hung would do so for good.
+  claim never panics
+  claim terminates
+
   // A move that isn't open does nothing, and none is open once dinner is over.
   claim if not (old self).is_open(move) { identical(self, old self) }
   claim if old @stage is :over(_) { identical(self, old self) }
