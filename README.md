@@ -8,31 +8,52 @@ It's a web page of HTML and SVG, written in Stet. Stet's pages are experimental,
     stet prove --thorough
     stet test --thorough --scripts    # some of the tests need Chromium
 
+**An open question:** should a guest ever ask about something that they know no lie about? Today they can, in the two cases under the second rule below. Handing the question to another guest would change who hears the answer, and how saved dinners replay.
+
 ## How to play
 
 - **Answer each question** with a click, or with 1 to 4. C carries on between courses. Each lie is a plank in the scaffold, and whatever it invents gets a storey with three gaps.
 - **Keep your story straight.** Every follow-up lets slip something about your own life, such as that you live on a houseboat. A guest who knows two lies that clash gains a doubt on that topic, and both planks crack. If one guest has three doubts, dinner is over.
 - **Mind who's listening.** The place cards say who will hear you, and which two guests will compare notes after the course. Sam warns you of a clash, unless you turn the kicks off.
-- **Pick a plank to confess it, or a gap to change the subject to it.** You can do each once in a course. Everyone hears a confession, so it clears any doubt that depended on what fell. A confessed lie can't be told again. Confessing the first excuse is allowed at any time, and ends the dinner.
+- **Pick a plank to confess it, or a gap to change the subject to it.** You can do each once in a course, and can still confess while the gossips are away or once they're back. Everyone hears a confession, so it clears any doubt that depended on what fell. A confessed lie can't be told again, though one that only fell with it can, and nobody asks about a gap whose answers have all been confessed. Confessing the first excuse is allowed at any time, and ends the dinner.
 - **Your score** is the total height of the uncracked planks at dessert.
 
 The browser keeps the dinner, your best score and your settings.
 
 ## The rules that it keeps
 
-**A guest spots a contradiction only between statements that guest has heard or been told.** It's proved that each doubt is between two lies that the guest knows and that do disagree, and that a guest misses no topic on which they know such a pair. It's also proved that no move teaches a guest a lie, unless they're listening as it's told, or they compare notes with someone who knows it. That a dinner does pass lies on in those two ways is only tested.
+The proofs cover every seed and every run of moves.
 
-**Follow-up questions come from real gaps in your story.** It's proved that after any moves, the open question is about the noise or about something that a standing lie mentions, and that no standing lie has answered it. It's also proved that there's an answer to give, and that a guest has heard of a question's subject at the moment that they think of it. That stops holding in two cases. If you change the subject, the same guest asks about your choice, and if a confession leaves the gap open, they go on asking. Either way they may know no lie about it. That the questions keep coming is only tested.
+**A guest spots a contradiction only between statements that guest has heard or been told.**
+- Proved: each doubt is between two lies that the guest knows and that do disagree, and a guest misses no topic on which they know such a pair.
+- Proved: everyone who's listening learns your answer, and after every course each gossip learns all that the other knows. Nobody learns a lie in any other way, forgets one that still stands, or remembers one that has been withdrawn.
+- Only tested: which two guests gossip after each course, and who is named as having told whom. Who overhears is drawn at random, and it's proved only that the asker listens, and that everyone hears the excuse.
 
-**Confessing a lie withdraws everything that depended solely on it, and leaves the rest standing.** A lie about a thing rests on every lie that mentions that thing. It's proved that the confessed lie goes, and that each lie that's left still leads back to the noise, so two lies can't hold each other up. Any part of the story that could have been told without the confessed lie is proved to stay, and no other move takes a lie away.
+**Follow-up questions come from real gaps in your story.**
+- Proved: the open question is about the noise or about something that a standing lie mentions, no standing lie has answered it, and it has an answer to give. The answer that you choose joins the story, and nothing else does.
+- Proved: the plates are cleared only once a course has had all its questions, or no guest has one left to ask.
+- Proved: a guest knows a lie about a follow-up's subject at the moment that they think of it. **That stops there.** If you change the subject, the same guest asks about your choice, and if a confession leaves the gap open, they go on asking. In both cases they may know no lie about it. It's proved that the asker and the listeners stay the same.
+- Only tested: which of the gaps is asked about, and by which of the guests who could ask.
 
-Everything else is only tested. That includes the score, the limit of three doubts, the allowances for each course, Sam's warnings, saving, and what the page says and draws. A test of keywords checks that each lie's words match the facts that it's held to. The sounds are run in Chromium, but nobody has listened to them.
+**Confessing a lie withdraws everything that depended solely on it, and leaves the rest standing.** A lie about a thing rests on every lie that mentions that thing.
+- Proved: the confessed lie goes, and each lie that's left still leads back to the noise, so two lies can't hold each other up. Any part of the story that could have been told without the confessed lie stays, and no other move takes a lie away.
+- Proved: the confessed lie is never offered again, and no other lie is barred.
+- Proved: until dinner is over, any standing lie can be confessed if this course's confession is unspent, and the excuse can be even if it's spent. A confession never adds to a guest's doubts.
+
+**These are proved too.**
+- You're found out as soon as one guest has doubts on three topics, and not before.
+- The courses come in order, each followed by its gossip, and each allows one confession and one change of subject.
+- A refused move changes nothing, and no move crashes or hangs the rules.
+- The score is the total height of the standing lies that no guest has seen clash.
+- Sam warns of each fact that an answer denies and that a guest knows you've claimed, and of no other. A warning names just the guests who know it, and those of them who are listening.
+
+**The proofs stop at the script and at the page.** They take each lie's facts and mentions as the script gives them. Tests of keywords check both against the lie's words, in both directions, but would miss a synonym such as "hound". Saving, the best score, and all that the page says and draws are only tested. The tests include random dinners, and compare them with a plain model, with the narration and with the page. The sounds are run in Chromium, but nobody has listened to them.
 
 ## The code
 
 | In site/src | |
 |-|-|
-| rules/ | The story, who knows what, and the dinner. The claims are here. |
+| rules/ | The story, who knows what, and the dinner. The claims are here, and model.tests has the plain model. |
 | script/ | The 112 lies, the narration and the endings. |
 | evening.stet | The state, which is a seed and a list of moves. A change to the script changes how a saved dinner replays. |
 | views/ | The room, the conversation and the scaffold. |
