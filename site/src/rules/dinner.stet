@@ -408,5 +408,7 @@ fn exposer(known: Hearsay) -> Guest? {
     every guest: Guest { known.clash_count(guest) < doubt_limit }
   }
 
+  // The claim counts clashes, and the code counts doubts.
+  prove every guest: Guest { known.doubts(guest).size == known.clash_count(guest) }
   Guest.all.first_where(guest => known.doubts(guest).size >= doubt_limit)
 }

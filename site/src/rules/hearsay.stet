@@ -80,7 +80,15 @@ pub fn Hearsay.keep_only(edit self, standing: [Lie]) {
   // Owning up never adds to anyone's doubts.
   claim every guest: Guest { @clash_count(guest) <= old @clash_count(guest) }
 
+  spec before = self
   @memories.retain(memory => standing.has(memory.lie))
+
+  // A clash that a guest sees now is one that they saw before.
+  prove every guest: Guest {
+    every topic: Topic {
+      if @sees_clash(guest, topic) { before.sees_clash(guest, topic) }
+    }
+  }
 }
 
 pub data Contradiction { topic: Topic, first: Lie, second: Lie }
@@ -96,8 +104,6 @@ pub spec fn Hearsay.sees_clash(self, guest: Guest, topic: Topic) -> Bool {
 }
 
 pub spec fn Hearsay.clash_count(self, guest: Guest) -> Int {
-  opaque
-
   Topic.all.count(topic => @sees_clash(guest, topic))
 }
 
