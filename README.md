@@ -44,7 +44,7 @@ The proofs cover every seed and every run of moves.
 - You're found out as soon as one guest has doubts on three topics, and not before.
 - The courses come in order, each followed by its gossip, and each allows one confession and one change of subject.
 - A refused move changes nothing, and no move crashes or hangs the rules.
-- The score is the total height of the standing lies that no guest has seen clash.
+- The score is the total height of the standing lies that aren't cracked. A lie is cracked just when one guest knows both it and a lie that it clashes with.
 - Sam warns of each fact that an answer denies and that a guest knows you've claimed, and of no other. A warning names just the guests who know it, and those of them who are listening.
 
 **The proofs stop at the script and at the page.** They take each lie's facts and mentions as the script gives them. Tests of keywords check both against the lie's words, in both directions, but would miss a synonym such as "hound". Saving, the best score, and all that the page says and draws are only tested. The tests include random dinners, and compare them with a plain model, with the narration and with the page. The sounds are run in Chromium, but nobody has listened to them.
