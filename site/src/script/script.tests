@@ -94,3 +94,58 @@ fn plural(thing: Thing) -> Text {
     else => "{thing.name}s"
   }
 }
+
+// Words that would answer the question. A name needs none, since its answers' labels count too.
+table telltales(detail: Detail) -> List<Text> {
+  :noise             => []
+  :dog_name          => []
+  :dog_vet           => ["checkup", "jabs"]
+  :dog_unseen        => ["invisible", "hides", "hiding", "faded"]
+  :condition_name    => []
+  :condition_doctor  => ["treats", "treated", "treating"]
+  :condition_cause   => ["caught", "came down", "began", "born with"]
+  :ghost_name        => []
+  :ghost_death       => ["died", "killed", "drowned", "murdered"]
+  :ghost_wish        => ["wants", "wishes", "demands"]
+  :band_name         => []
+  :band_singer       => ["sing", "sings", "singer", "vocals"]
+  :band_gig          => ["gig", "played", "toured", "concert"]
+  :vet_name          => []
+  :vet_meeting       => ["met", "came across", "introduced"]
+  :vet_verdict       => ["said", "says", "diagnosed"]
+  :specialist_name   => []
+  :specialist_cure   => ["prescribed", "prescribes", "pills"]
+  :specialist_record => ["qualified", "struck off", "degree"]
+  :cousin_name       => []
+  :cousin_job        => ["job", "works", "for a living"]
+  :cousin_absence    => ["Sunday", "Sundays", "abroad", "emigrated"]
+  :nemesis_name      => []
+  :nemesis_feud      => ["began", "started", "fell out"]
+  :nemesis_plot      => ["plotting", "planning", "plans"]
+  :medium_name       => []
+  :medium_fee        => ["fee", "charges", "pay", "paid"]
+  :medium_vision     => ["future", "foresees", "foresaw", "predicts"]
+  :goose_name        => []
+  :goose_origin      => ["bought", "paid", "won", "present", "gift", "inherited", "chose"]
+  :goose_sitter      => ["tonight", "minding", "looking after"]
+  :rash_name         => []
+  :rash_spread       => ["caught", "catching", "contagious", "spreads"]
+  :rash_shape        => ["looks", "shape", "shaped"]
+  :trial_charge      => ["charge", "charged", "accused"]
+  :trial_lawyer      => ["lawyer", "barrister", "representing"]
+  :trial_witness     => ["testify", "swear", "vouch"]
+}
+
+// The rules take each lie to settle one detail, and leave the others as gaps to be asked about.
+test "a lie that mentions a thing answers none of the questions about it" {
+  var slips = List<(Text, Detail)>()
+  for lie in all_lies {
+    thing = lie.mentions else continue
+    for gap in Detail.all.filter(detail => detail.thing == thing) {
+      phrases = telltales(gap) + answers(gap).map(answer => answer.label)
+      if phrases.any(phrase => says(lie, phrase)) { slips.push((lie.label, gap)) }
+    }
+  }
+
+  expect slips == []
+}
