@@ -313,9 +313,9 @@ pub const answers: List<Lie> = [
   Lie(
     :band_gig,
     5,
-    "Paid with a goose",
+    "Toured with a goose",
     [:peru, :ninth_floor],
-    "We toured Peru all summer, and were paid in goose. It hates my ninth floor flat.",
+    "We toured Peru all summer, with my goose on drums. It practices in my ninth floor flat.",
     mentions: :goose,
   ),
 ]

@@ -191,9 +191,9 @@ pub const answers: List<Lie> = [
   Lie(
     :cousin_absence,
     1,
-    "He has my rash",
+    "Avoiding my rash",
     [:houseboat],
-    "He's caught my rash. We tow him behind my houseboat, in a dinghy.",
+    "He can't face my rash. We tow him behind my houseboat, in a dinghy.",
     mentions: :rash,
   ),
   Lie(
@@ -252,9 +252,9 @@ pub const answers: List<Lie> = [
   Lie(
     :nemesis_feud,
     5,
-    "Custody of a goose",
+    "My goose ate his visa",
     [:rich, :peru],
-    "Last summer in Peru, we loved the same goose. I'm very rich, so it chose me.",
+    "Last summer in Peru, my goose ate his visa. I'm very rich, so I tipped it.",
     mentions: :goose,
   ),
   Lie(
