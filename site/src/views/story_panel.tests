@@ -43,3 +43,14 @@ test "a plank can be picked while the scaffold is zoomed in" {
   tab.click("The vet makes house calls (cracked)")
   expect tab.is_enabled("Confess it")
 }
+
+test "on a phone, the question shows once you've changed the subject to it" {
+  set_time_limit(120s)
+  tab = blame_the_dog()
+  tab.resize(360, 560)
+  answer(tab, [2, 2])
+  tab.tap("the vet: Name?")
+  tab.tap("Change the subject to this")
+  wait(1s)
+  expect 0.0 <= tab.bounding_box(css(".talk .question")).y < 560.0
+}
