@@ -1,0 +1,41 @@
+import test_tabs { BrowserTab, css, wait }
+import ../helpers { blame_the_dog }
+
+with test_tabs
+
+// Scrolling goes by whole pixels, and layout doesn't.
+fn expect_latest_in_view(tab: BrowserTab, window_height: Int) {
+  wait(1s)
+  latest = tab.bounding_box(css(".talk"))
+  expect latest.y > -1.0 and latest.y + latest.height < F64(window_height + 1)
+}
+
+// A confession is left out, since the page then stays on the scaffold to show the planks falling.
+test "on a phone, all that's said shows after each answer, pause and change of subject" {
+  set_time_limit(120s)
+  (width, height) = each((360, 560), (750, 340))
+  tab = blame_the_dog()
+  tab.set_reduced_motion(true)
+  tab.resize(width, height)
+  while tab.count(css(".farewell")) == 0 {
+    if tab.count(css(".answer")) > 0 and tab.count(css(".spent")) == 0 {
+      tab.tap(css(".bay:nth-last-child(1 of :has(.gap:not(.asked)))"))
+      tab.tap("Change the subject to this")
+    } else {
+      tab.tap(css("#choices button:last-child"))
+    }
+
+    expect_latest_in_view(tab, height)
+  }
+}
+
+test "on a phone, your last words show when you come clean" {
+  set_time_limit(120s)
+  (width, height) = each((360, 560), (750, 340))
+  tab = blame_the_dog()
+  tab.resize(width, height)
+  tab.tap("It was my dog")
+  tab.tap("Admit that it was the chair")
+  expect_latest_in_view(tab, height)
+  expect 0.0 <= tab.bounding_box(css(".farewell h2")).y < F64(height)
+}
