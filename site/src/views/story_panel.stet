@@ -27,7 +27,7 @@ pub view StoryPanel() {
     evening.play(move else return)
     if evening.now.event is :steered or evening.now.stage is :over(_) {
       await next_draw()
-      Window.focus("choices")
+      Window.focus("talk")
     }
   }
 

@@ -12,7 +12,7 @@ test "on a phone everything fits, and changing the subject brings the answers ba
 
   tab.tap("the vet: Name?")
   tab.tap("Change the subject to this")
-  expect tab.is_focused(css("#choices"))
+  expect tab.is_focused(css("#talk"))
   expect 0.0 <= tab.bounding_box(css("#choices")).y < 640.0
 
   tab.click("Who knows what")

@@ -1,4 +1,5 @@
 .earlier > div, .talk { display: flex; flex-direction: column; gap: 0.5rem; }
+.talk { outline: none; }
 p { margin: 0; }
 .talk p { animation: appear 0.35s both; }
 

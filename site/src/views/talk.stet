@@ -6,6 +6,16 @@ import ../script/narration { Remark }
 pub view Talk() {
   live latest = max(evening.transcript.size - 1, 0)
 
+  // On a phone, what's just been said may be off the screen. After a confession the page stays
+  // where it is, to show the planks falling.
+  task follow_the_talk {
+    restart on evening.turn
+
+    if evening.turn > 0 and evening.now.event is not :confessed(_, _) {
+      Window.scroll_into_view("talk")
+    }
+  }
+
   <div class="earlier" role="region" aria-label="Said earlier">
     <div>
       for turn, remarks in evening.transcript[..@latest] key turn {
@@ -13,7 +23,7 @@ pub view Talk() {
       }
     </div>
   </div>
-  <div class="talk" aria-live="polite">
+  <div id="talk" class="talk" tabindex="-1" aria-live="polite">
     if evening.transcript.last() is some(remarks) {
       for i, remark in remarks key (@latest, i) { <Line remark={remark}/> }
     }
