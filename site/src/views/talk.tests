@@ -1,5 +1,5 @@
-import test_tabs { BrowserTab, css, wait }
-import ../helpers { blame_the_dog }
+import test_tabs { BrowserTab, css, role, wait }
+import ../helpers { answer, blame_the_dog }
 
 with test_tabs
 
@@ -38,4 +38,22 @@ test "on a phone, your last words show when you come clean" {
   tab.tap("Admit that it was the chair")
   expect_latest_in_view(tab, height)
   expect 0.0 <= tab.bounding_box(css(".farewell h2")).y < F64(height)
+}
+
+// The height of the frame that the earlier conversation scrolls in.
+fn room_to_read_back(tab: BrowserTab) -> F64 {
+  if tab.is_visible(role(:tab, "Transcript")) {
+    tab.click(role(:tab, "Transcript"))
+    return tab.bounding_box(role(:tabpanel)).height
+  }
+
+  tab.bounding_box(css(".earlier")).height
+}
+
+test "on a phone, what was said earlier can be read back" {
+  set_time_limit(120s)
+  tab = blame_the_dog()
+  tab.resize(390, 750)
+  answer(tab, [2, 2])
+  expect room_to_read_back(tab) >= 200.0
 }
