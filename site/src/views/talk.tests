@@ -57,3 +57,13 @@ test "on a phone, what was said earlier can be read back" {
   answer(tab, [2, 2])
   expect room_to_read_back(tab) >= 200.0
 }
+
+test "a window of any size has room to read the whole conversation, and it all fits across" {
+  set_time_limit(120s)
+  (width, height) = each((320, 560), (750, 340), (820, 1100), (1280, 600), (1366, 650), (1920, 950))
+  tab = blame_the_dog()
+  tab.resize(width, height)
+  answer(tab, [2; 4])
+  expect room_to_read_back(tab) >= 200.0
+  expect not tab.overflows_horizontally(css("html, .story > header"))
+}
