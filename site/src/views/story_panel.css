@@ -19,7 +19,8 @@ header { display: flex; flex-wrap: wrap; align-items: center; justify-content: s
 .lifelines .spent { border-color: #ffffff26; color: #a2a8cc; }
 
 .sheet { flex: 1; min-height: 0; margin: 0; padding: 0; }
-.sheet-beliefs { --border: #ffffff26; overflow: auto; padding: 0.8rem 1rem; }
+.sheet-beliefs, .sheet-transcript { overflow: auto; padding: 0.8rem 1rem; }
+.sheet-beliefs { --border: #ffffff26; }
 .sheet-beliefs :global(:is(div, table, thead, tr, th, td)) { background: none; }
 
 /* Under the conversation, the panel grows with the scaffold. */

@@ -1,4 +1,4 @@
-// Your story so far, as a scaffold or as a table of who knows what.
+// Your story so far, as a scaffold, as a table of who knows what, or as it was told.
 import extra/zoomable { Zoomable }
 import widgets/tabs
 import ../evening
@@ -8,10 +8,12 @@ import ./beliefs { Beliefs }
 import ./inspector { Inspector }
 import ./layout
 import ./scaffold { Scaffold }
+import ./talk { Transcript }
 
-table Sheet | title: Str {
-  scaffold  | "Scaffold"
-  beliefs   | "Who knows what"
+table Sheet  | title: Str {
+  scaffold   | "Scaffold"
+  beliefs    | "Who knows what"
+  transcript | "Talk"
 }
 
 pub view StoryPanel() {
@@ -58,6 +60,7 @@ pub view StoryPanel() {
           </Zoomable>
         }
         :beliefs => <Beliefs/>
+        :transcript => <Transcript/>
       }
     </tabs.Panel>
     if @inspected is some(detail) {

@@ -1,4 +1,4 @@
-.earlier > div, .talk { display: flex; flex-direction: column; gap: 0.5rem; }
+.earlier > div, .talk, .transcript { display: flex; flex-direction: column; gap: 0.5rem; }
 .talk { outline: none; }
 p { margin: 0; }
 .talk p { animation: appear 0.35s both; }
@@ -15,8 +15,8 @@ p { margin: 0; }
 }
 
 .earlier > div { padding-top: 2rem; }
-.earlier .bubble { background: #ffffff0d; }
-.earlier b { color: var(--guest, #ff9d8f); }
+:is(.earlier, .transcript) .bubble { background: #ffffff0d; }
+:is(.earlier, .transcript) b { color: var(--guest, #ff9d8f); }
 
 .aside { color: var(--faded); font: italic 1rem/1.4 var(--font-heading); }
 
@@ -30,3 +30,7 @@ p { margin: 0; }
 
 .talk .question { background: var(--guest); color: var(--ink); animation-delay: 0.25s; }
 .talk .question span { font-size: 1.3rem; }
+
+@media (max-width: 900px) {
+  .earlier { display: none; }
+}

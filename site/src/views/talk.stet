@@ -1,8 +1,8 @@
-// The conversation so far. The latest exchange always shows, and the rest gets any room that's
-// left.
+// The conversation so far.
 import ../evening
 import ../script/narration { Remark }
 
+// The latest exchange always shows, and the rest gets any room that's left.
 pub view Talk() {
   live latest = max(evening.transcript.size - 1, 0)
 
@@ -26,6 +26,16 @@ pub view Talk() {
   <div id="talk" class="talk" tabindex="-1" aria-live="polite">
     if evening.transcript.last() is some(remarks) {
       for i, remark in remarks key (@latest, i) { <Line remark={remark}/> }
+    }
+  </div>
+}
+
+// All of it, since a small window leaves no room for what was said earlier.
+pub view Transcript() {
+  <div class="transcript">
+    if evening.transcript.is_empty() { <p class="aside">"Nothing has been said yet."</p> }
+    for turn, remarks in evening.transcript key turn {
+      for i, remark in remarks key i { <Line remark={remark}/> }
     }
   </div>
 }

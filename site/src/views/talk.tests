@@ -1,4 +1,4 @@
-import test_tabs { BrowserTab, css, role, wait }
+import test_tabs { BrowserTab, css, open_tab, role, wait }
 import ../helpers { answer, blame_the_dog }
 
 with test_tabs
@@ -42,12 +42,8 @@ test "on a phone, your last words show when you come clean" {
 
 // The height of the frame that the earlier conversation scrolls in.
 fn room_to_read_back(tab: BrowserTab) -> F64 {
-  if tab.is_visible(role(:tab, "Transcript")) {
-    tab.click(role(:tab, "Transcript"))
-    return tab.bounding_box(role(:tabpanel)).height
-  }
-
-  tab.bounding_box(css(".earlier")).height
+  tab.click("Talk")
+  tab.bounding_box(role(:tabpanel)).height
 }
 
 test "on a phone, what was said earlier can be read back" {
@@ -56,14 +52,32 @@ test "on a phone, what was said earlier can be read back" {
   tab.resize(390, 750)
   answer(tab, [2, 2])
   expect room_to_read_back(tab) >= 200.0
+  expect tab.texts(css(".transcript span")) == [
+    "Good heavens. What was that?",
+    "That was my dog. He's under the table, and he's very sorry.",
+    "And what is this dog of yours called?",
+    "Little Keith. My cousin named him, and then left him on my houseboat.",
+    "He sounds unwell. Does Little Keith see a vet?",
+    "The vet comes to us. We're on the ninth floor, so she brings a packed lunch.",
+    "Hold on. You live on a houseboat, but you live on the ninth floor? That must have been quite a tide.",
+    "I've looked everywhere. Why can't I see Little Keith?",
+  ]
 }
 
 test "a window of any size has room to read the whole conversation, and it all fits across" {
   set_time_limit(120s)
-  (width, height) = each((320, 560), (750, 340), (820, 1100), (1280, 600), (1366, 650), (1920, 950))
   tab = blame_the_dog()
-  tab.resize(width, height)
   answer(tab, [2; 4])
-  expect room_to_read_back(tab) >= 200.0
-  expect not tab.overflows_horizontally(css("html, .story > header"))
+  sizes = [(320, 560), (750, 340), (820, 1100), (1280, 600), (1366, 650), (1920, 950)]
+  for (width, height) in sizes {
+    tab.resize(width, height)
+    expect room_to_read_back(tab) >= 200.0
+    expect not tab.overflows_horizontally(css("html, .story > header, [role=tablist]"))
+  }
+}
+
+test "the transcript is empty until you sit down" {
+  tab = open_tab("/")
+  tab.click("Talk")
+  expect tab.texts(css(".transcript p")) == ["Nothing has been said yet."]
 }
