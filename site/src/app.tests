@@ -1,4 +1,4 @@
-import test_tabs { css, open_tab }
+import test_tabs { css, open_tab, wait }
 import ./helpers { answer, blame_the_dog }
 
 with test_tabs
@@ -141,4 +141,13 @@ test "no run of clicks and reloads breaks the page" {
   answer(tab, [2; 5])
   tab.run_random_steps(80)
   expect tab.count(css("#choices > *")) == 1
+}
+
+test "on a phone, the house rules open at their start" {
+  set_time_limit(120s)
+  tab = open_tab("/")
+  tab.resize(360, 560)
+  tab.click("How to play")
+  wait(1s)
+  expect tab.bounding_box(css("dialog h2")).y > 0.0
 }
