@@ -151,3 +151,19 @@ test "on a phone, the house rules open at their start" {
   wait(1s)
   expect tab.bounding_box(css("dialog h2")).y > 0.0
 }
+
+test "every dialog opens at its heading in a short window, and Enter there decides nothing" {
+  set_time_limit(120s)
+  tab = blame_the_dog()
+  answer(tab, [2, 2])
+  tab.resize(568, 260)
+  kept = tab.stored(:local, "dinner")
+  for opener in ["Little Keith (cracked)", "the vet: Name?", "Start again", "How to play"] {
+    tab.press_in(opener, "enter")
+    wait(1s)
+    expect tab.bounding_box(css("dialog h2")).y > tab.bounding_box(css("dialog")).y
+    tab.press("enter")
+    tab.press("escape")
+    expect tab.count(css("dialog")) == 0 and tab.stored(:local, "dinner") == kept
+  }
+}
