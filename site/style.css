@@ -32,6 +32,9 @@ dialog.paper[open] { display: grid; gap: 0.9rem; padding: 1.5rem; }
 dialog.paper > * { margin-block: 0; }
 .paper :focus-visible { outline-color: var(--ink); }
 
+/* A dialog's heading takes the focus, so that a long one opens at its top. */
+dialog.paper h2 { outline: none; }
+
 @keyframes appear {
   from { opacity: 0; translate: 0 0.5rem; }
 }

@@ -45,7 +45,7 @@ view Page() {
 
 view Help(on.close) {
   <dialog.Dialog class="light paper" aria-label="The rules" on.close={on.close()}>
-    <h2>"How to last until dessert"</h2>
+    <h2 tabindex="-1" autofocus>"How to last until dessert"</h2>
     <HouseRules/>
     <small>
       "Sam kicks you before you contradict yourself. Turn the kicks off to play from memory."

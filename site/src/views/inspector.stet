@@ -21,7 +21,7 @@ view AboutLie(lie: Lie, on.decide: Move?) {
   live clashes = evening.now.story.lies.filter(other => other.clashes(lie))
   live dependents = evening.now.story.dependents(lie.detail)
 
-  <h2>{lie.label}</h2>
+  <h2 tabindex="-1" autofocus>{lie.label}</h2>
   <p>"“{lie.words}”"</p>
   <dl>
     <dt>"Worth"</dt>
@@ -66,7 +66,7 @@ fn knower(guest: Guest, lie: Lie) -> Text? {
 }
 
 view AboutGap(detail: Detail, on.decide: Move?) {
-  <h2>"A gap in your story"</h2>
+  <h2 tabindex="-1" autofocus>"A gap in your story"</h2>
   <p>"“{question_about(detail, evening.now.story.lies)}”"</p>
   <Offer
     label="Change the subject to this"
@@ -92,7 +92,7 @@ view Offer(label: Str, is_allowed: Bool, children: view(), on.answer: Bool) {
 
   if not @is_over { <small>children()</small> }
   <footer>
-    <button autofocus on.click={on.answer(false)}>"Leave it"</button>
+    <button on.click={on.answer(false)}>"Leave it"</button>
     if not @is_over {
       // The dialog may open under the pointer, halfway through a double click.
       <button
