@@ -1,4 +1,4 @@
-import test_tabs { css }
+import test_tabs { css, open_tab }
 import ../helpers { answer, blame_the_dog, carry_on }
 
 with test_tabs
@@ -99,4 +99,15 @@ test "a gap whose answers have all been confessed says why it can't be picked" {
   tab.click("the dog: Name?")
   expect tab.is_disabled("Change the subject to this")
   expect tab.texts(css("dialog small")) == ["You've confessed every answer that you had for this."]
+}
+
+test "a gap that's confessed away in another tab is no longer offered" {
+  first = blame_the_dog()
+  answer(first, [2, 2])
+  second = open_tab("/")
+  second.click("the vet: Name?")
+  first.click("The vet makes house calls (cracked)")
+  first.click("Confess it")
+  expect second.texts(css("dialog h2")) == ["No longer in your story"]
+  expect second.texts(css("dialog button")) == ["Leave it"]
 }
