@@ -2,6 +2,7 @@ import test_tabs { BrowserTab, css, open_tab }
 import ./helpers { answer, blame_the_dog }
 import ./rules/guests { Guest }
 import ./rules/player { random_moves }
+import ./rules/things { Detail }
 
 fn expect_drawn(tab: BrowserTab, meal: Dinner) {
   expect tab.count(css(".bay .plank")) == meal.story.lies.size
@@ -25,10 +26,8 @@ fn expect_drawn(tab: BrowserTab, meal: Dinner) {
   }
 }
 
-test "the page draws a saved dinner as the rules have it, from start to end" with test_tabs {
-  set_time_limit(120s)
-  seed = each(0..6)
-  tab = open_tab("/")
+// Saves a random dinner a move at a time, as another tab would, and calls `check` after each.
+fn for_each_save(tab: BrowserTab, seed: Int, check: fn(Dinner)) {
   var meal = Dinner(seed), moves = List<Move>()
   for move in random_moves(seed) {
     earlier = copy meal
@@ -36,8 +35,37 @@ test "the page draws a saved dinner as the rules have it, from start to end" wit
     if meal == earlier { continue }
     moves.push(move)
     tab.store(:local, "dinner", json.encode(Record { seed, moves }))
-    expect_drawn(tab, meal)
+    check(meal)
   }
+}
+
+test "the page draws a saved dinner as the rules have it, from start to end" with test_tabs {
+  set_time_limit(120s)
+  tab = open_tab("/")
+  for_each_save(tab, each(0..6), meal => expect_drawn(tab, meal))
+}
+
+fn expect_inspected(tab: BrowserTab, detail: Detail, meal: Dinner) {
+  lie = meal.story.lie_about(detail)
+  vacancy = if meal.story.has_gap(detail) {
+    "A gap in your story"
+  } else {
+    "No longer in your story"
+  }
+
+  expect tab.texts(css("dialog h2")) == [lie?.label else vacancy]
+  expect (tab.count(css("dialog .primary:enabled")) == 1)
+    == (meal.can_confess(detail) or meal.can_steer_to(detail))
+  expect tab.has_text(css("dialog"), "you can answer this") == meal.can_steer_to(detail)
+}
+
+// In these dinners the vet's name comes and goes, both as a gap and as a lie.
+test "a closer look stays true to the story, whatever another tab plays" with test_tabs {
+  set_time_limit(120s)
+  tab = blame_the_dog()
+  answer(tab, [2, 2])
+  tab.click("the vet: Name?")
+  for_each_save(tab, each(9, 12, 20), meal => expect_inspected(tab, :vet_name, meal))
 }
 
 test "two tabs that are both about to confess get one confession between them" with test_tabs {
