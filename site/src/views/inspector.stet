@@ -11,8 +11,12 @@ pub view Inspector(detail: Detail, on.decide: Move?) {
   <dialog.Dialog class="light paper" aria-label="A closer look" on.close={on.decide(none)}>
     if evening.now.story.lie_about(detail) is some(lie) {
       <AboutLie lie={lie} on.decide={on.decide(value)}/>
-    } else {
+    } else if evening.now.story.has_gap(detail) {
       <AboutGap detail={detail} on.decide={on.decide(value)}/>
+    } else {
+      <h2 tabindex="-1" autofocus>"No longer in your story"</h2>
+      <p>"The dinner has moved on in another tab."</p>
+      <footer><button on.click={on.decide(none)}>"Leave it"</button></footer>
     }
   </dialog.Dialog>
 }
@@ -77,7 +81,7 @@ view AboutGap(detail: Detail, on.decide: Move?) {
       "Nobody is asking you anything just now."
     } else if evening.now.question()?.detail == detail {
       "This is what you're being asked right now."
-    } else if evening.now.story.has_gap(detail) and not evening.now.open_gaps().has(detail) {
+    } else if not evening.now.open_gaps().has(detail) {
       "You've confessed every answer that you had for this."
     } else if evening.now.has_steered {
       "You've already changed the subject during this course."
