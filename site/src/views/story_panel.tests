@@ -54,3 +54,9 @@ test "on a phone, the question shows once you've changed the subject to it" {
   wait(1s)
   expect 0.0 <= tab.bounding_box(css(".talk .question")).y < 560.0
 }
+
+test "once the plates are cleared, you aren't told to change the subject" {
+  tab = blame_the_dog()
+  answer(tab, [2; 3])
+  expect tab.texts(css(".lifelines li:not(.spent)")) == ["Pick a plank to confess it"]
+}
