@@ -24,6 +24,12 @@ fn expect_drawn(tab: BrowserTab, meal: Dinner) {
   for guest in Guest.all {
     expect tab.count(css(".guest-{guest.name} .raised")) == meal.hearsay.doubts(guest).size
   }
+
+  // A hint is given just when it could be followed.
+  hints = tab.texts(css(".lifelines li:not(.spent)"))
+  expect hints.has("Pick a gap to change the subject") == gaps.any(gap => meal.can_steer_to(gap))
+  expect hints.has("Pick a plank to confess it")
+    == (meal.can_confess(:noise) and not meal.has_confessed)
 }
 
 // Saves a random dinner a move at a time, as another tab would, and calls `check` after each.
