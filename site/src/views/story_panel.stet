@@ -70,6 +70,8 @@ pub view StoryPanel() {
 }
 
 view Lifelines() {
+  live can_steer = evening.now.open_gaps().any(gap => evening.now.can_steer_to(gap))
+
   <ul class="lifelines">
     <li class.spent={evening.now.has_confessed}>
       if evening.now.has_confessed {
@@ -78,11 +80,13 @@ view Lifelines() {
         "Pick a plank to confess it"
       }
     </li>
-    <li class.spent={evening.now.has_steered}>
-      if evening.now.has_steered {
+    <li class.spent={not @can_steer}>
+      if @can_steer {
+        "Pick a gap to change the subject"
+      } else if evening.now.has_steered {
         "No change of subject left in this course"
       } else {
-        "Pick a gap to change the subject"
+        "No subject to change just now"
       }
     </li>
   </ul>
