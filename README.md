@@ -8,7 +8,12 @@ It's a web page of HTML and SVG, written in Stet. Stet's pages are experimental,
     stet prove --thorough
     stet test --thorough --scripts    # some of the tests need Chromium
 
-**An open question:** should a guest ever ask about something that they know no lie about? Today they can, in the two cases under the second rule below. Handing the question to another guest would change who hears the answer, and how saved dinners replay.
+## Open questions
+
+- **Should a guest ever ask about something that they know no lie about?** Today they can, in the two cases under the second rule below. In random play, a third of all changes of subject do it. Handing the question to another guest would change who hears the answer, and how saved dinners replay.
+- **Should guests notice contradictions about your inventions?** Today only the six topics about your own life can clash. So the ghost can have come with your flat and with your hearse, and nobody minds where she came from.
+- **Should the dog's questions depend on how he came up?** They're worded for a dog under the table. If your cousin only walks him, you're still asked, "I've looked everywhere. Why can't I see the dog?"
+- **Should a saved dinner outlast a change to the script?** Today it's replayed by the new script without warning, and may turn into lies that you never told. Rewording a lie is safe, but changing the answers' order, facts or mentions isn't.
 
 ## How to play
 
@@ -16,6 +21,7 @@ It's a web page of HTML and SVG, written in Stet. Stet's pages are experimental,
 - **Keep your story straight.** Every follow-up lets slip something about your own life, such as that you live on a houseboat. A guest who knows two lies that clash gains a doubt on that topic, and both planks crack. If one guest has three doubts, dinner is over.
 - **Mind who's listening.** The place cards say who will hear you, and which two guests will compare notes after the course. Sam warns you of a clash, unless you turn the kicks off.
 - **Pick a plank to confess it, or a gap to change the subject to it.** You can do each once in a course, and can still confess while the gossips are away or once they're back. Everyone hears a confession, so it clears any doubt that depended on what fell. A confessed lie can't be told again, though one that only fell with it can, and nobody asks about a gap whose answers have all been confessed. Confessing the first excuse is allowed at any time, and ends the dinner.
+- **Look back** under "Talk", which has all that's been said, and "Who knows what".
 - **Your score** is the total height of the uncracked planks at dessert.
 
 The browser keeps the dinner, your best score and your settings.
@@ -25,15 +31,15 @@ The browser keeps the dinner, your best score and your settings.
 The proofs cover every seed and every run of moves.
 
 **A guest spots a contradiction only between statements that guest has heard or been told.**
-- Proved: each doubt is between two lies that the guest knows and that do disagree, and a guest misses no topic on which they know such a pair.
+- Proved: each doubt is between two lies that the guest knows and that do disagree, and a guest misses no topic on which they know such a pair. Lies disagree only over six topics: your home, money, family, last summer, driving and nights.
 - Proved: everyone who's listening learns your answer, and after every course each gossip learns all that the other knows. Nobody learns a lie in any other way, forgets one that still stands, or remembers one that has been withdrawn.
 - Only tested: which two guests gossip after each course, and who is named as having told whom. Who overhears is drawn at random, and it's proved only that the asker listens, and that everyone hears the excuse.
 
 **Follow-up questions come from real gaps in your story.**
-- Proved: the open question is about the noise or about something that a standing lie mentions, no standing lie has answered it, and it has an answer to give. The answer that you choose joins the story, and nothing else does.
+- Proved: the open question is about the noise or about something that a standing lie mentions, no standing lie was given as the answer to it, and it has an answer to give. The answer that you choose joins the story, and nothing else does.
 - Proved: the plates are cleared only once a course has had all its questions, or no guest has one left to ask.
 - Proved: a guest knows a lie about a follow-up's subject at the moment that they think of it. **That stops there.** If you change the subject, the same guest asks about your choice, and if a confession leaves the gap open, they go on asking. In both cases they may know no lie about it. It's proved that the asker and the listeners stay the same.
-- Only tested: which of the gaps is asked about, and by which of the guests who could ask.
+- Only tested: which of the gaps is asked about, and by which of the guests who could ask, and that the lie which mentions a thing doesn't already answer a question about it.
 
 **Confessing a lie withdraws everything that depended solely on it, and leaves the rest standing.** A lie about a thing rests on every lie that mentions that thing.
 - Proved: the confessed lie goes, and each lie that's left still leads back to the noise, so two lies can't hold each other up. Any part of the story that could have been told without the confessed lie stays, and no other move takes a lie away.
@@ -47,7 +53,7 @@ The proofs cover every seed and every run of moves.
 - The score is the total height of the standing lies that aren't cracked. A lie is cracked just when one guest knows both it and a lie that it clashes with.
 - Sam warns of each fact that an answer denies and that a guest knows you've claimed, and of no other. A warning names just the guests who know it, and those of them who are listening.
 
-**The proofs stop at the script and at the page.** They take each lie's facts and mentions as the script gives them. Tests of keywords check both against the lie's words, in both directions, but would miss a synonym such as "hound". Saving, the best score, and all that the page says and draws are only tested. The tests include random dinners, and compare them with a plain model, with the narration and with the page. The sounds are run in Chromium, but nobody has listened to them.
+**The proofs stop at the script and at the page.** They take the script's word for what each lie gives away, mentions and answers, and for which facts clash. Tests of keywords check each lie against its words, but would miss a synonym such as "hound". Saving, the best score, and all that the page says and draws are only tested. The tests include random dinners, and compare them with a plain model, with the narration and with the page. The sounds are run in Chromium, but nobody has listened to them.
 
 ## The code
 
@@ -55,7 +61,7 @@ The proofs cover every seed and every run of moves.
 |-|-|
 | rules/ | The story, who knows what, and the dinner. The claims are here, and model.tests has the plain model. |
 | script/ | The 112 lies, the narration and the endings. |
-| evening.stet | The state, which is a seed and a list of moves. A change to the script changes how a saved dinner replays. |
+| evening.stet | The state, which is a seed and a list of moves. |
 | views/ | The room, the conversation and the scaffold. |
 
 The page uses Stet's look, icons, dialog, tabs, tooltips, shortcuts, data_table and zoomable. It leaves out tree_view, since a lie can have several supports and so the scaffold isn't a tree. It leaves out toasts, since what happens should stay in the conversation.
