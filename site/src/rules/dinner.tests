@@ -122,25 +122,71 @@ test "changing the subject keeps the audience, and works once in a course" (seed
   expect dinner.question() == Question { ..asked, detail: others[0] }
 }
 
-// These two are the only ways that a guest comes to ask about something they know no lie about.
-test "the subject can be changed to something that the asker hasn't heard of" {
-  var dinner = Dinner(1)
-  for move in [Move.carry_on, :answer(0), :answer(1), :answer(1)] { dinner.play(move) }
-  dinner.play(:steer(:vet_name))
-  expect dinner.question() == Question { detail: :vet_name, asker: :nan, listeners: [:nan, :kit] }
-  expect not dinner.hearsay.could_ask(:nan, :vet_name)
+// Sits down, and gives the answers that have these numbers on the keys.
+fn after_answers(seed: Int, numbers: [Int]) -> Dinner {
+  var dinner = Dinner(seed)
+  dinner.play(:carry_on)
+  for number in numbers { dinner.play(:answer(number - 1)) }
+  dinner
 }
 
-test "a question outlasts the lie that prompted it, if another lie keeps its gap open" {
+test "a subject that the asker hasn't heard of passes to a guest who has, and teaches nobody" {
+  var dinner = after_answers(3, [1, 1])
+  before = copy dinner
+  dinner.play(:steer(:vet_name))
+  expect before.question()?.asker == :kit
+  expect dinner.question()
+    == Question { detail: :vet_name, asker: :nan, listeners: [:nan, :gerald, :kit] }
+  expect dinner.hearsay == before.hearsay
+  expect dinner.hearsay.known_to(:kit).map(lie => lie.label) == ["It was my dog"]
+}
+
+test "a listener takes a question over ahead of a guest who isn't listening" {
+  var dinner = after_answers(21, [1, 2])
+  expect dinner.question()?.asker == :kit
+  expect Guest.all.filter(guest => dinner.hearsay.could_ask(guest, :vet_verdict)) == [:nan, :gerald]
+  dinner.play(:steer(:vet_verdict))
+  expect dinner.question()
+    == Question { detail: :vet_verdict, asker: :gerald, listeners: [:gerald, :kit] }
+}
+
+test "of two guests who could take a question over, only the first starts listening" {
+  var dinner = after_answers(5, [1, 2])
+  expect dinner.question()?.listeners == [:margaret]
+  expect Guest.all.filter(guest => dinner.hearsay.could_ask(guest, :cousin_absence)) == [:nan, :kit]
+  dinner.play(:steer(:cousin_absence))
+  expect dinner.question()
+    == Question { detail: :cousin_absence, asker: :nan, listeners: [:nan, :margaret] }
+}
+
+test "an asker who has heard of the new subject keeps the question" {
+  var dinner = after_answers(2, [4])
+  dinner.play(:steer(:band_singer))
+  expect dinner.question()
+    == Question { detail: :band_singer, asker: :nan, listeners: [:nan, :margaret, :kit] }
+}
+
+test "a question passes on if you confess the only mention that its asker knew" {
+  var dinner = after_answers(7, [4, 1, 2])
+  expect dinner.question() == Question { detail: :cousin_job, asker: :kit, listeners: [:kit] }
+
+  // The cousin still stands on "Bilge", which only Margaret knows.
+  dinner.play(:confess(:band_singer))
+  expect dinner.question()
+    == Question { detail: :cousin_job, asker: :margaret, listeners: [:margaret, :kit] }
+}
+
+test "a question passes on if you confess the only detail that its asker knew" {
   var dinner = Dinner(1)
   fib_through(edit dinner, :soup)
   for move in [Move.carry_on, :carry_on, :answer(0), :answer(0)] { dinner.play(move) }
-  asked = Question { detail: :vet_meeting, asker: :margaret, listeners: [:margaret] }
-  expect dinner.question() == asked and dinner.hearsay.could_ask(:margaret, :vet_meeting)
+  expect dinner.question()
+    == Question { detail: :vet_meeting, asker: :margaret, listeners: [:margaret] }
 
   // The vet's name was all that Margaret had heard of her.
   dinner.play(:confess(:vet_name))
-  expect dinner.question() == asked and not dinner.hearsay.could_ask(:margaret, :vet_meeting)
+  expect dinner.question()
+    == Question { detail: :vet_meeting, asker: :nan, listeners: [:nan, :margaret] }
 }
 
 test "once the vet is confessed, nobody asks about her, and that lie can't be told again" (
