@@ -49,6 +49,10 @@ pub type Dinner {
   claim if @stage is :asking(question) {
     has_answer(question.detail, @admitted) and question.listeners.has(question.asker)
   }
+  // Whoever is asking a follow-up has heard of its subject.
+  claim if @stage is :asking(question) and question.detail != :noise {
+    @hearsay.could_ask(question.asker, question.detail)
+  }
   // No course runs past its number of questions.
   claim if @stage is :arriving | :asking(_) { @answered < @course.questions }
   // Nothing is said before you sit down.
