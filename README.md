@@ -10,7 +10,6 @@ It's a web page of HTML and SVG, written in Stet. Stet's pages are experimental,
 
 ## Open questions
 
-- **Should a guest ever ask about something that they know no lie about?** Today they can, in the two cases under the second rule below. In random play, a third of all changes of subject do it. Handing the question to another guest would change who hears the answer, and how saved dinners replay.
 - **Should guests notice contradictions about your inventions?** Today only the six topics about your own life can clash. So the ghost can have come with your flat and with your hearse, and nobody minds where she came from.
 - **Should the dog's questions depend on how he came up?** They're worded for a dog under the table. If your cousin only walks him, you're still asked, "I've looked everywhere. Why can't I see the dog?"
 - **Should a saved dinner outlast a change to the script?** Today it's replayed by the new script without warning, and may turn into lies that you never told. Rewording a lie is safe, but changing the answers' order, facts or mentions isn't.
@@ -38,8 +37,9 @@ The proofs cover every seed and every run of moves.
 **Follow-up questions come from real gaps in your story.**
 - Proved: the open question is about the noise or about something that a standing lie mentions, no standing lie was given as the answer to it, and it has an answer to give. The answer that you choose joins the story, and nothing else does.
 - Proved: the plates are cleared only once a course has had all its questions, or no guest has one left to ask.
-- Proved: a guest knows a lie about a follow-up's subject at the moment that they think of it. **That stops there.** If you change the subject, the same guest asks about your choice, and if a confession leaves the gap open, they go on asking. In both cases they may know no lie about it. It's proved that the asker and the listeners stay the same.
-- Only tested: which of the gaps is asked about, and by which of the guests who could ask, and that the lie which mentions a thing doesn't already answer a question about it.
+- Proved: at every moment, whoever is asking a follow-up is listening, and knows a standing lie that mentions its subject or is about it.
+- Proved: if a change of subject or a confession leaves the asker with no such lie, the question passes to a listener who has one, or failing that to another guest who has one, who starts listening. Ties go in the order Nan, Margaret, Gerald, Kit. Everyone who was listening still is, and nobody learns anything by it. Otherwise the asker and the listeners stay the same.
+- Only tested: which of the gaps is asked about, and which of the guests who could ask thinks of it, and that the lie which mentions a thing doesn't already answer a question about it.
 
 **Confessing a lie withdraws everything that depended solely on it, and leaves the rest standing.** A lie about a thing rests on every lie that mentions that thing.
 - Proved: the confessed lie goes, and each lie that's left still leads back to the noise, so two lies can't hold each other up. Any part of the story that could have been told without the confessed lie stays, and no other move takes a lie away.

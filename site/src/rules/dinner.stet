@@ -63,6 +63,10 @@ pub type Dinner {
       if @hearsay.knows(guest, lie) { @story.lies.has(lie) }
     }
   }
+  // Somebody knows each standing lie, so every gap has a guest who could ask about it.
+  claim every lie in @story.lies {
+    any guest: Guest { @hearsay.knows(guest, lie) }
+  }
   // A confessed lie never stands again.
   claim every lie in @admitted { not @story.lies.has(lie) }
   // You're found out as soon as one guest knows of clashes on three topics, and not before.
@@ -74,6 +78,22 @@ pub type Dinner {
 
 spec fn has_answer(detail: Detail, admitted: [Lie]) -> Bool {
   any lie in script.answers(detail) { not admitted.has(lie) }
+}
+
+// A gap is there because a standing lie mentions its subject, and somebody heard that lie.
+proof fn someone_could_ask(detail: Detail, told: Story, known: Hearsay) {
+  require told.has_gap(detail) and detail != :noise
+  require every lie in told.lies {
+    any guest: Guest { known.knows(guest, lie) }
+  }
+
+  claim any guest: Guest { known.could_ask(guest, detail) }
+
+  prove every lie in told.lies {
+    every guest: Guest {
+      if lie.mentions == detail.thing and known.knows(guest, lie) { known.could_ask(guest, detail) }
+    }
+  }
 }
 
 pub fn Dinner.new(seed: Int) -> Dinner { Dinner { seed } }
@@ -148,6 +168,16 @@ pub fn Dinner.can_steer_to(self, detail: Detail) -> Bool {
   not @has_steered and detail != question.detail and @open_gaps().has(detail)
 }
 
+// The question that would be open if you changed the subject to this, or none if you can't.
+pub fn Dinner.question_if_steered_to(self, detail: Detail) -> Question? {
+  claim (result is not none) == @can_steer_to(detail)
+
+  if not @can_steer_to(detail) { return none }
+  question = try @question()
+  proof someone_could_ask(detail, @story, @hearsay)
+  questions.hand_over(Question { ..question, detail }, @hearsay)
+}
+
 pub fn Dinner.play(edit self, move: Move) {
   // A saved dinner is replayed on each visit, so a move that crashed or hung would do so for good.
   claim never panics
@@ -215,17 +245,27 @@ pub fn Dinner.play(edit self, move: Move) {
       == ((old self).lie_told_by(move) == lie)
   }
 
-  // A question stays as it is until it's answered, or its gap is confessed away. Changing the
-  // subject keeps its asker and its audience. In any other case a guest has just thought of it, and
-  // has heard of its subject.
+  // A question stays open until it's answered, or its gap is confessed away. It keeps its asker and
+  // its audience, even through a change of subject, unless it has to be handed over. In any other
+  // case a guest has just thought of it, and has heard of its subject.
   claim if (old self).question_kept_by(move, @story) is some(kept) {
-    @stage == :asking(kept)
+    @stage is :asking(question)
+      and (if kept.detail == :noise {
+        question == kept
+      } else {
+        question.carries_on(kept, @hearsay)
+      })
   } else if @stage is :asking(question) {
     if old @stage == :arriving {
       question.detail == :noise and question.listeners == Guest.all
     } else {
       @hearsay.could_ask(question.asker, question.detail)
     }
+  }
+
+  // A change of subject goes just as you were told that it would.
+  claim if move is :steer(detail) and (old self).question_if_steered_to(detail) is some(foretold) {
+    @stage == :asking(foretold)
   }
 
   // No course, and no round of gossip, can be skipped.
@@ -350,18 +390,22 @@ fn Dinner.confess(edit self, detail: Detail) {
   @event = :confessed(lie, fallen)
   if detail == :noise {
     @stage = :over(:came_clean)
-  } else if @stage is :asking(question) and not @story.has_gap(question.detail) {
-    // The question was about something that has just ceased to exist.
-    asker = question.asker
-    @stage = :clearing
-    @ask_after(asker)
+  } else if @stage is :asking(question) {
+    if @story.has_gap(question.detail) {
+      proof someone_could_ask(question.detail, @story, @hearsay)
+      @stage = :asking(questions.hand_over(question, @hearsay))
+    } else {
+      // The question was about something that has just ceased to exist.
+      asker = question.asker
+      @stage = :clearing
+      @ask_after(asker)
+    }
   }
 }
 
 fn Dinner.steer_to(edit self, detail: Detail) {
-  if not @can_steer_to(detail) { return }
-  question = @question() else return
-  @stage = :asking(Question { ..question, detail })
+  question = @question_if_steered_to(detail) else return
+  @stage = :asking(question)
   @has_steered = true
   @event = :steered
 }

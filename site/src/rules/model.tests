@@ -8,7 +8,7 @@ import ./hearsay { Source }
 import ./lies { Lie }
 import ./player { random_moves }
 import ./questions { Question }
-import ./things { Detail }
+import ./things { Detail, Thing }
 
 const question_counts = [4, 4, 4, 3]
 
@@ -109,9 +109,22 @@ fn Model.answer(edit self, question: Question, position: Int, next: Question?) {
 
 fn Model.steer(edit self, question: Question, detail: Detail) {
   if not @may_steer or detail == question.detail or not @is_open_gap(detail) { return }
-  @stage = :asking(Question { ..question, detail })
+  @keep_asking(Question { ..question, detail })
   @event = :steered
   @may_steer = false
+}
+
+fn Model.has_heard_of(self, guest: Guest, subject: Thing?) -> Bool {
+  @known_to(guest).any(lie => lie.mentions == subject or lie.detail.thing == subject)
+}
+
+fn Model.keep_asking(edit self, question: Question) {
+  seats: List<Guest> = [:nan, :margaret, :gerald, :kit]
+  in_line = [question.asker] + seats.filter(guest => question.listeners.has(guest)) + seats
+  asker = in_line.first_where(guest => @has_heard_of(guest, question.detail.thing))
+    else panic("somebody heard the lie that left this gap")
+  listeners = seats.filter(guest => (question.listeners + [asker]).has(guest))
+  @stage = :asking(Question { detail: question.detail, asker, listeners })
 }
 
 fn Model.gossip(edit self) {
@@ -159,8 +172,8 @@ fn Model.confess(edit self, detail: Detail, next: Question?) {
   @may_confess = false
   if detail == :noise {
     @stage = :over(:came_clean)
-  } else if @stage is :asking(question) and not @is_open_gap(question.detail) {
-    @ask(next)
+  } else if copy @stage is :asking(question) {
+    if @is_open_gap(question.detail) { @keep_asking(question) } else { @ask(next) }
   }
 }
 

@@ -32,6 +32,39 @@ pub fn choose(gaps: [Detail], known: Hearsay, last_asker: Guest, edit rng: Rng) 
   Question { detail, asker, listeners: audience(asker, edit rng) }
 }
 
+// Gives the question to a guest who has heard of its subject, if its asker hasn't.
+pub fn hand_over(question: Question, known: Hearsay) -> Question {
+  proved require any guest: Guest { known.could_ask(guest, question.detail) }
+  claim result.carries_on(question, known)
+
+  if known.could_ask(question.asker, question.detail) { return question }
+  informed = Guest.all.filter(guest => known.could_ask(guest, question.detail))
+  asker = informed.first_where(guest => question.listeners.has(guest)) else informed[0]
+  listeners = Guest.all.filter(guest => guest == asker or question.listeners.has(guest))
+  Question { ..question, asker, listeners }
+}
+
+// An asker who has heard of the subject keeps the question as it was. Otherwise it goes to the
+// guest with the best right to it, who joins those that were listening.
+pub spec fn Question.carries_on(self, earlier: Question, known: Hearsay) -> Bool {
+  if known.could_ask(earlier.asker, earlier.detail) { return self == earlier }
+  @detail == earlier.detail
+    and known.could_ask(@asker, @detail)
+    and (every guest: Guest {
+      @listeners.has(guest) == (earlier.listeners.has(guest) or guest == @asker)
+        and not (known.could_ask(guest, @detail) and outranks(guest, @asker, earlier.listeners))
+    })
+}
+
+// Listeners come first, and ties go round the table from Nan.
+spec fn outranks(guest: Guest, other: Guest, listeners: [Guest]) -> Bool {
+  if listeners.has(guest) == listeners.has(other) {
+    Int(guest) < Int(other)
+  } else {
+    listeners.has(guest)
+  }
+}
+
 fn audience(asker: Guest, edit rng: Rng) -> List<Guest> {
   claim result.has(asker)
 

@@ -34,6 +34,10 @@ pub fn Story.lie_about(self, detail: Detail) -> Lie? {
 pub fn Story.has_gap(self, detail: Detail) -> Bool {
   claim result == (is_supported(detail, @lies) and @lie_about(detail) is none)
 
+  // The noise is the only gap until the first lie is told, and is never one after that.
+  claim if result { (detail == :noise) == @lies.is_empty() }
+
+  prove if @lies.size > 0 { @lies[0].detail == :noise }
   is_supported(detail, @lies) and not @lies.any(lie => lie.detail == detail)
 }
 
