@@ -1,4 +1,4 @@
-// The page tests all play one dinner. If the dog is blamed, and the middle answer is always given,
+// Most of the page tests play one dinner. If the dog is blamed, and the middle answer is always given,
 // it goes like this. Each of these lies is 3 feet tall, and the excuse is 2.
 //
 //   Lie                         Gives away    Heard by
@@ -16,12 +16,15 @@
 //   She removed my goose        Leeds         Gerald, Kit
 import test_tabs { BrowserTab, css, open_tab }
 
-// The sound is off, since the simulated browser has none. Other tests play it in Chromium.
-pub fn blame_the_dog() -> BrowserTab {
+pub fn blame_the_dog() -> BrowserTab { dine(1, [1]) }
+
+// Sits down to the dinner that has this seed, and gives the answers that have these numbers. The
+// sound is off, since the simulated browser has none. Other tests play it in Chromium.
+pub fn dine(seed: Int, numbers: [Int]) -> BrowserTab {
   tab = open_tab("/")
   tab.store(:local, "sound", "false")
-  tab.store(:local, "dinner", `{"seed":1,"moves":["carry_on"]}`)
-  answer(tab, [1])
+  tab.store(:local, "dinner", "\{\"seed\":{seed},\"moves\":[\"carry_on\"]}")
+  answer(tab, numbers)
   tab
 }
 

@@ -27,6 +27,13 @@ table interruption(guest: Guest) -> Str {
   :kit      => "Oh, this is good."
 }
 
+table rejoining(guest: Guest) -> Str {
+  :nan      => "wakes with a start"
+  :margaret => "comes in from the kitchen"
+  :gerald   => "lowers his crossword"
+  :kit      => "slips off her headphones"
+}
+
 // The remarks that each move led to, ending with the next question if there was one.
 pub fn transcript(seed: Int, moves: [Move]) -> List<List<Remark>> {
   var meal = Dinner(seed), turns = List<List<Remark>>()
@@ -52,6 +59,20 @@ fn next_question(meal: Dinner) -> List<Remark> {
 fn remarks(before: Dinner, after: Dinner) -> List<Remark> {
   happenings(before, after)
     + Topic.all.flat_map(topic => accusations(topic, before.hearsay, after.hearsay))
+    + handover(before, after)
+}
+
+// A question that wasn't answered, and is still open, may have passed to another guest.
+fn handover(before: Dinner, after: Dinner) -> List<Remark> {
+  (some(earlier), some(open)) = (before.question(), after.question()) else return []
+  is_still_open = after.event is :steered or open.detail == earlier.detail
+  if not is_still_open or open.asker == earlier.asker { return [] }
+  entrance = if earlier.listeners.has(open.asker) { "leans in" } else { rejoining(open.asker) }
+  [
+    :aside(
+      "{earlier.asker.title} looks blank. {open.asker.title} {entrance}, and takes over the question."
+    ),
+  ]
 }
 
 fn happenings(before: Dinner, after: Dinner) -> List<Remark> {

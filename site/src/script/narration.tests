@@ -104,3 +104,20 @@ test "a guest doesn't ask what you've already told them" {
   expect words.ends_with(asked)
   expect meal.hearsay.known_to(asker).filter(lie => lie.words.contains(told)) == []
 }
+
+test "the conversation says who took a question over, just when somebody did" (seed: u16) {
+  for_each_turn(seed, (before, after, said) => {
+    notes = said.filter(remark => remark is :aside(words) and words.contains("takes over"))
+    (some(earlier), some(open)) = (before.question(), after.question()) else {
+      expect notes == []
+      return
+    }
+
+    is_passed_on = after.story.has_gap(earlier.detail) and open.asker != earlier.asker
+    expect notes == if is_passed_on { [said[said.size - 2]] } else { [] }
+    if notes is [:aside(words)] {
+      expect words.starts_with("{earlier.asker.title} looks blank. {open.asker.title} ")
+      expect words.contains("leans in") == earlier.listeners.has(open.asker)
+    }
+  })
+}

@@ -1,5 +1,5 @@
 import test_tabs { BrowserTab, css, open_tab, role, wait }
-import ../helpers { answer, blame_the_dog }
+import ../helpers { answer, blame_the_dog, dine }
 
 with test_tabs
 
@@ -80,4 +80,30 @@ test "the transcript is empty until you sit down" {
   tab = open_tab("/")
   tab.click("Talk")
   expect tab.texts(css(".transcript p")) == ["Nothing has been said yet."]
+}
+
+test "the conversation shows who takes a question over after a change of subject" {
+  tab = dine(3, [1, 1])
+  tab.click("the vet: Name?")
+  tab.click("Change the subject to this")
+  expect tab.texts(css(".talk .aside, .talk .question > *")) == [
+    "You knock over the salt, and the conversation rolls another way.",
+    "Kit looks blank. Nan leans in, and takes over the question.",
+    "Nan",
+    "I know every vet in the county. Which is yours?",
+  ]
+  expect tab.texts(css(".listening b")) == ["Nan", "Gerald", "Kit"]
+}
+
+test "the conversation shows who takes a question over after a confession" {
+  tab = dine(7, [4, 1, 2])
+  tab.click("My cousin sings")
+  tab.click("Confess it")
+  expect tab.texts(css(".talk .aside, .talk .question > *")) == [
+    "No other lie falls.",
+    "Kit looks blank. Margaret comes in from the kitchen, and takes over the question.",
+    "Margaret",
+    "What does your cousin do for a living?",
+  ]
+  expect tab.texts(css(".listening b")) == ["Margaret", "Kit"]
 }
