@@ -63,6 +63,7 @@ fn expect_inspected(tab: BrowserTab, detail: Detail, meal: Dinner) {
   expect (tab.count(css("dialog .primary:enabled")) == 1)
     == (meal.can_confess(detail) or meal.can_steer_to(detail))
   expect tab.has_text(css("dialog"), "you can answer this") == meal.can_steer_to(detail)
+  expect tab.has_text(css("dialog"), "Would ask") == meal.can_steer_to(detail)
 }
 
 // In these dinners the vet's name comes and goes, both as a gap and as a lie.

@@ -5,7 +5,7 @@ import ../rules/dinner { Move }
 import ../rules/guests { Guest }
 import ../rules/lies { Lie }
 import ../rules/things { Detail }
-import ../script/names { in_a_list, question_about, quoted }
+import ../script/names { guest_list, in_a_list, question_about, quoted }
 
 pub view Inspector(detail: Detail, on.decide: Move?) {
   <dialog.Dialog class="light paper" aria-label="A closer look" on.close={on.decide(none)}>
@@ -72,6 +72,14 @@ fn knower(guest: Guest, lie: Lie) -> Text? {
 view AboutGap(detail: Detail, on.decide: Move?) {
   <h2 tabindex="-1" autofocus>"A gap in your story"</h2>
   <p>"“{question_about(detail, evening.now.story.lies)}”"</p>
+  if evening.now.question_if_steered_to(detail) is some(question) {
+    <dl>
+      <dt>"Would ask"</dt>
+      <dd>{question.asker.title}</dd>
+      <dt>"Would hear"</dt>
+      <dd>{guest_list(question.listeners)}</dd>
+    </dl>
+  }
   <Offer
     label="Change the subject to this"
     is_allowed={evening.now.can_steer_to(detail)}

@@ -1,5 +1,5 @@
-import test_tabs { css, open_tab }
-import ../helpers { answer, blame_the_dog, carry_on }
+import test_tabs { BrowserTab, css, open_tab }
+import ../helpers { answer, blame_the_dog, carry_on, dine }
 
 with test_tabs
 
@@ -79,6 +79,20 @@ test "a gap can be answered in place of the question, once in a course" {
   expect tab.texts(css(".spent")) == ["No change of subject left in this course"]
   tab.click("the dog: Name?")
   expect tab.is_disabled("Change the subject to this")
+}
+
+fn expect_foretold(tab: BrowserTab, gap: Str, asker: Str, listeners: Str) {
+  tab.click(gap)
+  expect tab.texts(css("dialog dl > *")) == ["Would ask", asker, "Would hear", listeners]
+  tab.click("Change the subject to this")
+  expect tab.texts(css(".talk .question b")) == [asker]
+  expect in_a_list(tab.texts(css(".listening b"))) == listeners
+}
+
+test "a gap says who would ask and who would hear, and that's what happens" {
+  expect_foretold(dine(5, [1, 2]), "your cousin: Can we meet?", "Nan", "Nan and Margaret")
+  expect_foretold(dine(21, [1, 2]), "the vet: Her verdict?", "Gerald", "Gerald and Kit")
+  expect_foretold(dine(2, [4]), "your band: Who sings?", "Nan", "Nan, Margaret and Kit")
 }
 
 test "a gap whose answers have all been confessed says why it can't be picked" {
