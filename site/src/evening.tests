@@ -1,5 +1,5 @@
 import test_tabs { BrowserTab, css, open_tab }
-import ./helpers { answer, blame_the_dog }
+import ./helpers { answer, blame_the_dog, dine }
 import ./rules/guests { Guest }
 import ./rules/player { random_moves }
 import ./rules/things { Detail }
@@ -106,4 +106,42 @@ test "each dinner draws a seed of its own" with test_tabs {
   first = tab.stored(:local, "dinner")
   for button in ["Start again", "Climb out", "Sit down"] { tab.click(button) }
   expect tab.is_visible("Good heavens. What was that?") and tab.stored(:local, "dinner") != first
+}
+
+// The dog is Biscuit, the best score is 30 and the kicks are off.
+fn name_him_biscuit() -> BrowserTab {
+  tab = dine(1, [1, 1])
+  tab.store(:local, "tallest", "30")
+  tab.click("warning kicks")
+  tab
+}
+
+test "a saved dinner comes back with no notice while the game is the same" with test_tabs {
+  tab = name_him_biscuit()
+  tab.reload()
+  expect tab.texts(css(".plank text")) == ["It was my dog", "Biscuit"]
+  expect tab.texts(css(".talk .question span")) == ["He sounds unwell. Does Biscuit see a vet?"]
+  expect tab.count(css(".changed")) == 0
+}
+
+test "a dinner that was saved with the dog's names in another order is dropped" with test_tabs {
+  tab = name_him_biscuit()
+
+  // With the first two names swapped, Biscuit would have been saved as the second answer.
+  kept = tab.stored(:local, "dinner") else panic("the dinner is saved")
+  tab.store(:local, "dinner", kept.replace(`{"answer":0}]`, `{"answer":1}]`))
+  tab.reload()
+  expect tab.texts(css(".plank text")) == []
+  expect tab.texts(css(".changed"))
+    == ["The game has changed since your last dinner, so that one has been cleared away."]
+  expect not tab.is_checked("warning kicks") and tab.attribute("Sound", "aria-pressed") == "false"
+
+  tab.click("Sit down")
+  expect tab.count(css(".changed")) == 0
+  answer(tab, [1])
+  tab.click("It was my dog")
+  tab.click("Admit that it was the chair")
+  expect tab.is_visible("Your tallest tale to reach dessert: 30 ft")
+  tab.click("Come to dinner again")
+  expect tab.is_visible("Sit down") and tab.count(css(".changed")) == 0
 }
