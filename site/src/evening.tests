@@ -145,3 +145,37 @@ test "a dinner that was saved with the dog's names in another order is dropped" 
   tab.click("Come to dinner again")
   expect tab.is_visible("Sit down") and tab.count(css(".changed")) == 0
 }
+
+// A test can't swap the game for another. But to the page, a game in which a save means something
+// else is just like a save whose seed or moves have been changed.
+fn misreadings(kept: Record) -> List<Record> {
+  var found = List.filled_by(3, i => Record { ..kept, seed: kept.seed + i + 1 })
+  for at, move in kept.moves {
+    var other = copy kept
+    other.moves[at] = match move {
+      :answer(position) => :answer(if position == 0 { 1 } else { position - 1 })
+      :carry_on => :answer(0)
+      else => :carry_on
+    }
+
+    found.push(other)
+  }
+
+  found
+}
+
+test "however a save is misread, it shows as the same dinner or as none" with test_tabs {
+  set_time_limit(120s)
+  (seed, length) = each((1, 8), (2, 16), (3, 24), (4, 40))
+  moves = random_moves(seed)
+  kept = Record { seed, moves: moves[..min(length, moves.size)] }
+  tab = open_tab("/")
+  tab.store(:local, "dinner", json.encode(kept))
+  played = tab.screen()
+  expect tab.count(css(".plank")) > 0
+  for misread in misreadings(kept) {
+    tab.store(:local, "dinner", json.encode(misread))
+    is_dropped = tab.count(css(".welcome .changed")) == 1 and tab.count(css(".plank")) == 0
+    expect is_dropped or tab.screen() == played
+  }
+}
