@@ -12,7 +12,6 @@ It's a web page of HTML and SVG, written in Stet. Stet's pages are experimental,
 
 - **Should guests notice contradictions about your inventions?** Today only the six topics about your own life can clash. So the ghost can have come with your flat and with your hearse, and nobody minds where she came from.
 - **Should the dog's questions depend on how he came up?** They're worded for a dog under the table. If your cousin only walks him, you're still asked, "I've looked everywhere. Why can't I see the dog?"
-- **Should a saved dinner outlast a change to the script?** Today it's replayed by the new script without warning, and may turn into lies that you never told. Rewording a lie is safe, but changing the answers' order, facts or mentions isn't.
 
 ## How to play
 
@@ -23,7 +22,7 @@ It's a web page of HTML and SVG, written in Stet. Stet's pages are experimental,
 - **Look back** under "Talk", which has all that's been said, and "Who knows what".
 - **Your score** is the total height of the uncracked planks at dessert.
 
-The browser keeps the dinner, your best score and your settings.
+The browser keeps the dinner, your best score and your settings. A saved dinner comes back only if the game still plays it just as it went: the same words, the same answers on offer, and the same guests asking, listening and knowing. Otherwise you get the opening screen, with a notice until you sit down, and the score and the settings stay. So even rewording a line drops the dinners that it was in, and no others. A dinner that was saved with no fingerprint to check is dropped too.
 
 ## The rules that it keeps
 
@@ -62,6 +61,7 @@ The proofs cover every seed and every run of moves.
 | rules/ | The story, who knows what, and the dinner. The claims are here, and model.tests has the plain model. |
 | script/ | The 112 lies, the narration and the endings. |
 | evening.stet | The state, which is a seed and a list of moves. |
+| saving.stet | The saved dinner, and the fingerprint that shows whether it still replays as it was played. |
 | views/ | The room, the conversation and the scaffold. |
 
 The page uses Stet's look, icons, dialog, tabs, tooltips, shortcuts, data_table and zoomable. It leaves out tree_view, since a lie can have several supports and so the scaffold isn't a tree. It leaves out toasts, since what happens should stay in the conversation.

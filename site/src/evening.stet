@@ -1,18 +1,18 @@
-// The page's state. Only the seed and the moves are saved, and the rest is worked out from them.
-import json { Json }
+// The page's state. It's all worked out from the seed and the moves that are saved.
 import storage
 import ./preferences
 import ./rules/dinner { Dinner, Move }
+import ./saving { Record }
 import ./script/narration
 import ./sound { Sound }
-
-data Record { seed: Int = 0, moves: List<Move> = [] }
-Record is Json
 
 const seeds = 1_000_000_000
 
 live saved = storage.slot("dinner", Record {})
-live record = @saved.value
+
+// A dinner that another version of the game saved is ignored, and is replaced as you sit down.
+pub live was_dropped = @saved.is_unreadable or not @saved.value.replays_truly()
+live record = if @was_dropped { Record {} } else { @saved.value }
 live best = storage.slot("tallest", 0)
 
 pub live tallest = @best.value
@@ -33,7 +33,7 @@ pub fn play(move: Move) {
   moves = @record.moves + [move]
   if replay(@record.seed, moves) == @now { return }
   seed = if @now.stage == :arriving { Random.below(seeds) } else { @record.seed }
-  @saved.set(Record { seed, moves })
+  @saved.set(Record(seed, moves))
   if @now.stage == :over(:dessert) and @now.height() > @tallest { @best.set(@now.height()) }
   if preferences.wants_sound and sound_of(@now) is some(effect) { sound.play(effect) }
 }

@@ -1,3 +1,4 @@
+import json
 import test_tabs { BrowserTab, css, open_tab }
 import ./helpers { answer, blame_the_dog, dine }
 import ./rules/guests { Guest }
@@ -40,7 +41,7 @@ fn for_each_save(tab: BrowserTab, seed: Int, check: fn(Dinner)) {
     meal.play(move)
     if meal == earlier { continue }
     moves.push(move)
-    tab.store(:local, "dinner", json.encode(Record { seed, moves }))
+    tab.store(:local, "dinner", json.encode(Record(seed, moves)))
     check(meal)
   }
 }
@@ -168,7 +169,7 @@ test "however a save is misread, it shows as the same dinner or as none" with te
   set_time_limit(120s)
   (seed, length) = each((1, 8), (2, 16), (3, 24), (4, 40))
   moves = random_moves(seed)
-  kept = Record { seed, moves: moves[..min(length, moves.size)] }
+  kept = Record(seed, moves[..min(length, moves.size)])
   tab = open_tab("/")
   tab.store(:local, "dinner", json.encode(kept))
   played = tab.screen()
@@ -178,4 +179,31 @@ test "however a save is misread, it shows as the same dinner or as none" with te
     is_dropped = tab.count(css(".welcome .changed")) == 1 and tab.count(css(".plank")) == 0
     expect is_dropped or tab.screen() == played
   }
+}
+
+test "a save with no fingerprint, or that can't be read, gets the notice until you sit down"
+    with test_tabs {
+  tab = open_tab("/")
+  tab.store(:local, "sound", "false")
+  tab.store(
+    :local,
+    "dinner",
+    each(
+      `{"seed":1,"moves":["carry_on",{"answer":0},{"answer":0}]}`,
+      `{"seed":1,"moves":["carry_on",{"answer":0},{"steer":"dog_breed"}],"fingerprint":"00"}`,
+    ),
+  )
+  tab.reload()
+  expect tab.count(css(".welcome .changed")) == 1 and tab.count(css(".plank")) == 0
+  tab.click("Sit down")
+  expect tab.count(css(".changed")) == 0 and tab.is_visible("Good heavens. What was that?")
+  tab.reload()
+  expect tab.count(css(".changed")) == 0 and tab.is_visible("Good heavens. What was that?")
+}
+
+test "there's no notice on a first visit, or if no dinner had begun" with test_tabs {
+  tab = open_tab("/")
+  expect tab.is_visible("Sit down") and tab.count(css(".changed")) == 0
+  tab.store(:local, "dinner", `{"seed":0,"moves":[]}`)
+  expect tab.is_visible("Sit down") and tab.count(css(".changed")) == 0
 }

@@ -1,5 +1,5 @@
-// Most of the page tests play one dinner. If the dog is blamed, and the middle answer is always given,
-// it goes like this. Each of these lies is 3 feet tall, and the excuse is 2.
+// Most of the page tests play one dinner. If the dog is blamed, and the middle answer is always
+// given, it goes like this. Each of these lies is 3 feet tall, and the excuse is 2.
 //
 //   Lie                         Gives away    Heard by
 //   Little Keith                houseboat     Nan, Gerald
@@ -14,7 +14,9 @@
 //   It's me with the rash       sleepless     Kit
 //   Madame Parsnip              can't drive   Margaret
 //   She removed my goose        Leeds         Gerald, Kit
+import json
 import test_tabs { BrowserTab, css, open_tab }
+import ./saving { Record }
 
 pub fn blame_the_dog() -> BrowserTab { dine(1, [1]) }
 
@@ -23,7 +25,7 @@ pub fn blame_the_dog() -> BrowserTab { dine(1, [1]) }
 pub fn dine(seed: Int, numbers: [Int]) -> BrowserTab {
   tab = open_tab("/")
   tab.store(:local, "sound", "false")
-  tab.store(:local, "dinner", "\{\"seed\":{seed},\"moves\":[\"carry_on\"]}")
+  tab.store(:local, "dinner", json.encode(Record(seed, [:carry_on])))
   answer(tab, numbers)
   tab
 }

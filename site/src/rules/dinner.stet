@@ -14,8 +14,10 @@ import ./things { Detail }
 pub const doubt_limit = 3
 
 pub type Ending = dessert | exposed(Guest) | came_clean
+pub Ending is Json
 
 pub type Stage = arriving | asking(Question) | clearing | returning | over(Ending)
+pub Stage is Json
 
 // An answer is given by its position among those on offer.
 pub type Move = carry_on | answer(Int) | confess(Detail) | steer(Detail)

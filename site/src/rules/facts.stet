@@ -1,4 +1,5 @@
 // What a lie lets slip about your own life. Each topic has two facts, which can't both be true.
+import json { Json }
 
 pub table Topic | title: Str       | retort: Str {
   home          | "where you live" | "That must have been quite a tide."
@@ -24,6 +25,8 @@ pub table Fact | topic: Topic | phrase: Str {
   early_bed    | :nights      | "are asleep by eight"
   sleepless    | :nights      | "are up all night"
 }
+
+pub Fact is Json
 
 pub fn Fact.contradicts(self, other: Fact) -> Bool { @topic == other.topic and self != other }
 

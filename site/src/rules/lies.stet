@@ -1,3 +1,4 @@
+import json { Json }
 import ./facts { Fact, Topic }
 import ./things { Detail, Thing }
 
@@ -11,6 +12,8 @@ pub data Lie {
   label: Text,
   words: Text,
 }
+
+pub Lie is Json
 
 pub fn Lie.new(
   detail: Detail,

@@ -1,10 +1,12 @@
 // Who asks what, and who else is listening.
+import json { Json }
 import random { Rng }
 import ./guests { Guest }
 import ./hearsay { Hearsay }
 import ./things { Detail }
 
 pub data Question { detail: Detail, asker: Guest, listeners: List<Guest> }
+pub Question is Json
 
 const chance_of_overhearing = 0.25
 

@@ -16,6 +16,8 @@ pub table Thing | title: Str {
   trial         | "the trial"
 }
 
+pub Thing is Json
+
 // The noise is the one thing that really happened, so it belongs to no invention. In a question,
 // % stands for whatever the thing is called by then.
 pub table Detail    | thing: Thing? | label: Str       | question: Str {

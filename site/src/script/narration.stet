@@ -1,4 +1,5 @@
 // Puts what a move did into words.
+import json { Json }
 import ../rules/courses { Course }
 import ../rules/dinner { Dinner, Move }
 import ../rules/facts { Topic }
@@ -12,6 +13,8 @@ pub type Remark =
   | question(asker: Guest, words: Text)
   | yours(Text)
   | accusation(guest: Guest, words: Text, evidence: Text)
+
+pub Remark is Json
 
 table arrival(course: Course) -> Str {
   :soup   => "You sit. The chair makes a long, low, thoughtful noise. Four spoons stop moving."

@@ -3,6 +3,7 @@
 
 .welcome { display: grid; justify-items: start; align-content: space-evenly; gap: 0.8rem; padding: 1.2rem 1.6rem; }
 .welcome p { font-size: 1.15rem; }
+.changed { padding: 0.4rem 0.7rem; border-radius: 0.35rem; background: #f7dc94; font-size: 0.9rem; }
 .farewell { display: grid; gap: 0.6rem; animation: appear 0.6s; }
 .farewell footer { display: flex; flex-wrap: wrap; align-items: center; gap: 0.4rem 1rem; }
 .pause { display: flex; flex-wrap: wrap; align-items: center; gap: 1rem; }

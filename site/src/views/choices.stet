@@ -33,6 +33,11 @@ pub view Choices() {
 view Welcome() {
   <div class="paper welcome">
     <h2>"Dinner with Sam's parents"</h2>
+    if evening.was_dropped {
+      <div class="changed" role="status">
+        "The game has changed since your last dinner, so that one has been cleared away."
+      </div>
+    }
     <p>
       "You love Sam. Sam's mother is a magistrate, Sam's father investigates fraud, "
       "Sam's sister has a true crime podcast, and Nan has heard it all before. "

@@ -1,0 +1,66 @@
+import ./rules/facts { Fact }
+import ./rules/player { random_moves }
+import ./rules/questions { Question }
+import ./script/script
+
+test "any dinner replays truly once it's been saved and read back" (seed: u16, length: u8) {
+  moves = random_moves(seed)
+  kept = json.encode(Record(seed, moves[..Int(length) % (moves.size + 1)]))
+  expect json.decode<Record>(kept).replays_truly()
+}
+
+type Edit = order | facts | mention | feet | words | asker | listeners | gossip
+
+// The scene as it would be after this edit to the game.
+fn edited(take scene: Scene, question: Question, change: Edit) -> Scene {
+  stranger: Guest = if question.asker == :kit { :nan } else { :kit }
+  edit lie = scene.offered[0]
+  match change {
+    :order => scene.offered.reverse()
+    :facts => lie.facts = Fact.all.filter(fact => not lie.facts.has(fact))
+    :mention => lie.mentions = if lie.mentions is none { :goose } else { none }
+    :feet => lie.feet += 1
+    :words => lie.words.add(" Honestly.")
+    :asker => scene.stage = :asking(Question { ..question, asker: stranger })
+    :listeners => {
+      listeners = Guest.all.filter(guest => question.listeners.has(guest) != (guest == stranger))
+      scene.stage = :asking(Question { ..question, listeners })
+    }
+    :gossip => scene.known[Int(stranger)].push("Biscuit")
+  }
+
+  scene
+}
+
+test "an edit to any question of a dinner, or to its answers, changes the fingerprint" (
+  seed: u16,
+  change: Edit,
+) {
+  played = history_of(seed, random_moves(seed))
+  fingerprint = played.fingerprint()
+  for at, scene in played.scenes {
+    :asking(question) = scene.stage else continue
+    var replayed = copy played
+    replayed.scenes[at] = edited(scene, question, change)
+
+    // One answer has only the one order.
+    expect (replayed.fingerprint() == fingerprint) == (change == :order and scene.offered.size == 1)
+  }
+}
+
+test "the history has each question, each lie on offer in full, and who knew what" {
+  played = history_of(1, [:carry_on, :answer(0), :answer(1)])
+  expect played.scenes.last() == Scene {
+    stage: :asking(Question { detail: :dog_vet, asker: :gerald, listeners: [:gerald, :kit] }),
+    offered: script.answers(:dog_vet),
+    known: [
+      ["It was my dog", "Little Keith"],
+      ["It was my dog"],
+      ["It was my dog", "Little Keith"],
+      ["It was my dog"],
+    ],
+    height: 5,
+  }
+
+  expect played.scenes.size == 3 and played.said.size == 3
+}
