@@ -107,3 +107,20 @@ test "the conversation shows who takes a question over after a confession" {
   ]
   expect tab.texts(css(".listening b")) == ["Margaret", "Kit"]
 }
+
+test "nobody hunts for a dog who only sings in your band" {
+  tab = dine(17, [4, 1, 2])
+  expect tab.texts(css(".talk .question > *"))
+    == ["Margaret", "Sam has never once seen the dog. Why not?"]
+  expect tab.texts(css(".answer .words")) == [
+    "He's learned to hide. I'm asleep by eight, and then my goose is in charge.",
+    "He's faded. It's a rash that I brought back from my summer in Peru.",
+    "Witness protection, until my trial. I'm too broke for guards, so I sit up all night.",
+  ]
+  expect tab.texts(css(".asked text")) == ["Why never seen?"]
+
+  tab.click("the dog: Sees a vet?")
+  expect tab.texts(css("dialog p")) == ["“I do hope he's looked after. Does the dog see a vet?”"]
+  tab.click("Leave it")
+  expect tab.count("the dog: Why never seen?") == 1
+}
