@@ -13,3 +13,27 @@ test "a name that starts with The is lowered to fit the sentence" {
   expect question_about(:band_gig, script.answers(:band_name)[2..])
     == "When did the Beatles last play in public?"
 }
+
+// Words that take a thing to be in the room, or to have made the noise.
+const signs_of_presence: List<Text> = [
+  "sound", "hear him", "heard him", "noise", "looked everywhere", "looked under", "can't i see",
+  "invisible", "the table", "in here",
+]
+
+// Only the excuse says that a thing is at the dinner. Any other lie just says that it exists.
+test "no gap supposes that a thing is in the room or was heard, unless it's the excuse" {
+  var slips = Set<Text>()
+  for excuse in script.answers(:noise) {
+    for mention in Detail.all.flat_map(detail => script.answers(detail)) {
+      thing = mention.mentions else continue
+      if mention.detail == :noise or excuse.mentions == thing { continue }
+      for gap in Detail.all.filter(detail => detail.thing == thing) {
+        for words in [question_about(gap, [excuse, mention]), "{gap.label}"] {
+          if signs_of_presence.any(sign => words.lower_ascii().contains(sign)) { slips.add(words) }
+        }
+      }
+    }
+  }
+
+  expect slips == Set()
+}
