@@ -11,7 +11,6 @@ It's a web page of HTML and SVG, written in Stet. Stet's pages are experimental,
 ## Open questions
 
 - **Should guests notice contradictions about your inventions?** Today only the six topics about your own life can clash. So the ghost can have come with your flat and with your hearse, and nobody minds where she came from.
-- **Should the dog's questions depend on how he came up?** They're worded for a dog under the table. If your cousin only walks him, you're still asked, "I've looked everywhere. Why can't I see the dog?"
 
 ## How to play
 
@@ -38,7 +37,7 @@ The proofs cover every seed and every run of moves.
 - Proved: the plates are cleared only once a course has had all its questions, or no guest has one left to ask.
 - Proved: at every moment, whoever is asking a follow-up is listening, and knows a standing lie that mentions its subject or is about it.
 - Proved: if a change of subject or a confession leaves the asker with no such lie, the question passes to a listener who has one, or failing that to another guest who has one, who starts listening. Ties go in the order Nan, Margaret, Gerald, Kit. Everyone who was listening still is, and nobody learns anything by it. Otherwise the asker and the listeners stay the same.
-- Only tested: which of the gaps is asked about, and which of the guests who could ask thinks of it, and that the lie which mentions a thing doesn't already answer a question about it.
+- Only tested: which of the gaps is asked about, and which of the guests who could ask thinks of it, and that the lie which mentions a thing doesn't already answer a question about it. Nor does a question or a gap's label suppose that a thing is in the room or has been heard, unless it's the excuse.
 
 **Confessing a lie withdraws everything that depended solely on it, and leaves the rest standing.** A lie about a thing rests on every lie that mentions that thing.
 - Proved: the confessed lie goes, and each lie that's left still leads back to the noise, so two lies can't hold each other up. Any part of the story that could have been told without the confessed lie stays, and no other move takes a lie away.

@@ -4,6 +4,7 @@ import ./helpers { answer, blame_the_dog, dine }
 import ./rules/guests { Guest }
 import ./rules/player { random_moves }
 import ./rules/things { Detail }
+import ./script/names { wording_of }
 
 fn expect_drawn(tab: BrowserTab, meal: Dinner) {
   expect tab.count(css(".bay .plank")) == meal.story.lies.size
@@ -16,7 +17,8 @@ fn expect_drawn(tab: BrowserTab, meal: Dinner) {
   gaps = meal.story.gaps().filter(gap => gap != :noise)
   asked = gaps.first_where(gap => gap == meal.question()?.detail)
   expect tab.count(css(".gap")) == gaps.size
-  expect tab.texts(css(".asked text")).join(" ") == (asked?.label else "")
+  expect tab.texts(css(".asked text")).join(" ")
+    == (asked.map(gap => wording_of(gap, meal.story.lies).label) else "")
 
   expect tab.texts(css(".answer .words")) == meal.answers().map(lie => lie.words)
   expect tab.texts(css(".height b")) == ["{meal.height()} ft"]

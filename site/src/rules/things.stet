@@ -19,45 +19,46 @@ pub table Thing | title: Str {
 pub Thing is Json
 
 // The noise is the one thing that really happened, so it belongs to no invention. In a question,
-// % stands for whatever the thing is called by then.
-pub table Detail    | thing: Thing? | label: Str       | question: Str {
-  noise             | none          | "The noise?"     | "Good heavens. What was that?"
-  dog_name          | :dog          | "Name?"          | "And what is this dog of yours called?"
-  dog_vet           | :dog          | "Sees a vet?"    | "He sounds unwell. Does % see a vet?"
-  dog_unseen        | :dog          | "Why invisible?" | "I've looked everywhere. Why can't I see %?"
-  condition_name    | :condition    | "Name?"          | "Does this condition have a name?"
-  condition_doctor  | :condition    | "Who treats it?" | "Are you seeing anyone about %?"
-  condition_cause   | :condition    | "Caught how?"    | "How does a person come down with %?"
-  ghost_name        | :ghost        | "Name?"          | "This ghost. Who was she?"
-  ghost_death       | :ghost        | "Died how?"      | "If it isn't rude to ask, how did % die?"
-  ghost_wish        | :ghost        | "Wants what?"    | "But what does % want from you?"
-  band_name         | :band         | "Name?"          | "Would I have heard of this band?"
-  band_singer       | :band         | "Who sings?"     | "Who does the singing in %?"
-  band_gig          | :band         | "Last gig?"      | "When did % last play in public?"
-  vet_name          | :vet          | "Name?"          | "I know every vet in the county. Which is yours?"
-  vet_meeting       | :vet          | "Met how?"       | "However did you come across %?"
-  vet_verdict       | :vet          | "Her verdict?"   | "And what did % say, last time?"
-  specialist_name   | :specialist   | "Name?"          | "I may play golf with this specialist. Who is he?"
-  specialist_cure   | :specialist   | "Prescribes?"    | "What has % got you on?"
-  specialist_record | :specialist   | "Qualified?"     | "Is % properly qualified?"
-  cousin_name       | :cousin       | "Name?"          | "Sam never mentioned a cousin. What's his name?"
-  cousin_job        | :cousin       | "His job?"       | "What does % do for a living?"
-  cousin_absence    | :cousin       | "Can we meet?"   | "You must bring % to lunch. Is he free on Sunday?"
-  nemesis_name      | :nemesis      | "Name?"          | "Sorry, you have a nemesis? Who?"
-  nemesis_feud      | :nemesis      | "Began how?"     | "How did it all start, with %?"
-  nemesis_plot      | :nemesis      | "Latest move?"   | "And what is % up to now?"
-  medium_name       | :medium       | "Name?"          | "Which medium do you use?"
-  medium_fee        | :medium       | "Her fee?"       | "What does % charge for that sort of thing?"
-  medium_vision     | :medium       | "Foresees what?" | "What does % see in your future?"
-  goose_name        | :goose        | "Name?"          | "Going back a bit. Does the goose have a name?"
-  goose_origin      | :goose        | "Got how?"       | "How did you come to own %?"
-  goose_sitter      | :goose        | "Who's minding?" | "So who is looking after % tonight?"
-  rash_name         | :rash         | "Name?"          | "I'm only asking as we're eating. What is this rash?"
-  rash_spread       | :rash         | "Catching?"      | "You passed me the bread. Is % catching?"
-  rash_shape        | :rash         | "Looks like?"    | "What does % look like? Don't show me."
-  trial_charge      | :trial        | "The charge?"    | "About this trial. What exactly is the charge?"
-  trial_lawyer      | :trial        | "Your lawyer?"   | "Who is representing you at %?"
-  trial_witness     | :trial        | "Star witness?"  | "Will anyone speak up for you at %?"
+// % stands for whatever the thing is called by then. These words have to fit however the thing came
+// up, and names.stet has others for when it's the excuse.
+pub table Detail    | thing: Thing? | label: Str        | question: Str {
+  noise             | none          | "The noise?"      | "Good heavens. What was that?"
+  dog_name          | :dog          | "Name?"           | "And what is this dog of yours called?"
+  dog_vet           | :dog          | "Sees a vet?"     | "I do hope he's looked after. Does % see a vet?"
+  dog_unseen        | :dog          | "Why never seen?" | "Sam has never once seen %. Why not?"
+  condition_name    | :condition    | "Name?"           | "Does this condition have a name?"
+  condition_doctor  | :condition    | "Who treats it?"  | "Are you seeing anyone about %?"
+  condition_cause   | :condition    | "Caught how?"     | "How does a person come down with %?"
+  ghost_name        | :ghost        | "Name?"           | "This ghost. Who was she?"
+  ghost_death       | :ghost        | "Died how?"       | "If it isn't rude to ask, how did % die?"
+  ghost_wish        | :ghost        | "Wants what?"     | "But what does % want from you?"
+  band_name         | :band         | "Name?"           | "Would I have heard of this band?"
+  band_singer       | :band         | "Who sings?"      | "Who does the singing in %?"
+  band_gig          | :band         | "Last gig?"       | "When did % last play in public?"
+  vet_name          | :vet          | "Name?"           | "I know every vet in the county. Which is yours?"
+  vet_meeting       | :vet          | "Met how?"        | "However did you come across %?"
+  vet_verdict       | :vet          | "Her verdict?"    | "And what did % say, last time?"
+  specialist_name   | :specialist   | "Name?"           | "I may play golf with this specialist. Who is he?"
+  specialist_cure   | :specialist   | "Prescribes?"     | "What has % got you on?"
+  specialist_record | :specialist   | "Qualified?"      | "Is % properly qualified?"
+  cousin_name       | :cousin       | "Name?"           | "Sam never mentioned a cousin. What's his name?"
+  cousin_job        | :cousin       | "His job?"        | "What does % do for a living?"
+  cousin_absence    | :cousin       | "Can we meet?"    | "You must bring % to lunch. Is he free on Sunday?"
+  nemesis_name      | :nemesis      | "Name?"           | "Sorry, you have a nemesis? Who?"
+  nemesis_feud      | :nemesis      | "Began how?"      | "How did it all start, with %?"
+  nemesis_plot      | :nemesis      | "Latest move?"    | "And what is % up to now?"
+  medium_name       | :medium       | "Name?"           | "Which medium do you use?"
+  medium_fee        | :medium       | "Her fee?"        | "What does % charge for that sort of thing?"
+  medium_vision     | :medium       | "Foresees what?"  | "What does % see in your future?"
+  goose_name        | :goose        | "Name?"           | "Going back a bit. Does the goose have a name?"
+  goose_origin      | :goose        | "Got how?"        | "How did you come to own %?"
+  goose_sitter      | :goose        | "Who's minding?"  | "So who is looking after % tonight?"
+  rash_name         | :rash         | "Name?"           | "I'm only asking as we're eating. What is this rash?"
+  rash_spread       | :rash         | "Catching?"       | "You passed me the bread. Is % catching?"
+  rash_shape        | :rash         | "Looks like?"     | "What does % look like? Don't show me."
+  trial_charge      | :trial        | "The charge?"     | "About this trial. What exactly is the charge?"
+  trial_lawyer      | :trial        | "Your lawyer?"    | "Who is representing you at %?"
+  trial_witness     | :trial        | "Star witness?"   | "Will anyone speak up for you at %?"
 }
 
 pub Detail is Json

@@ -28,7 +28,10 @@ test "no gap supposes that a thing is in the room or was heard, unless it's the 
       thing = mention.mentions else continue
       if mention.detail == :noise or excuse.mentions == thing { continue }
       for gap in Detail.all.filter(detail => detail.thing == thing) {
-        for words in [question_about(gap, [excuse, mention]), "{gap.label}"] {
+        for words in [
+          question_about(gap, [excuse, mention]),
+          wording_of(gap, [excuse, mention]).label,
+        ] {
           if signs_of_presence.any(sign => words.lower_ascii().contains(sign)) { slips.add(words) }
         }
       }
@@ -36,4 +39,15 @@ test "no gap supposes that a thing is in the room or was heard, unless it's the 
   }
 
   expect slips == Set()
+}
+
+test "a dog that's the excuse is still under the table, however else he comes up" {
+  told = [script.answers(:noise)[0], script.answers(:cousin_job)[0]]
+  gaps: List<Detail> = [:dog_name, :dog_vet, :dog_unseen]
+  expect gaps.map(gap => wording_of(gap, told).label) == ["Name?", "Sees a vet?", "Why invisible?"]
+  expect gaps.map(gap => question_about(gap, told)) == [
+    "And what is this dog of yours called?",
+    "He sounds unwell. Does the dog see a vet?",
+    "I've looked everywhere. Why can't I see the dog?",
+  ]
 }

@@ -1,5 +1,6 @@
 import ../rules/facts { Fact }
 import ../rules/player { random_moves }
+import ./names { wording_of }
 
 // Whether the guest has been given both versions of this topic.
 fn is_muddled(guest: Guest, topic: Topic, meal: Dinner) -> Bool {
@@ -64,7 +65,10 @@ test "the question that's spoken is the one that's open" (seed: u16) {
     if after.question() is some(open) {
       expect said.last() is some(:question(asker, words))
         and asker == open.asker
-        and open.detail.question.split('%').list().all(part => words.contains(part))
+        and wording_of(open.detail, after.story.lies).question
+          .split('%')
+          .list()
+          .all(part => words.contains(part))
         and not words.has('%')
     } else {
       expect not said.any(remark => remark is :question(_, _))

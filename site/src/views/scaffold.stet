@@ -2,6 +2,7 @@
 import ../evening
 import ../rules/lies { Lie }
 import ../rules/things { Detail }
+import ../script/names { wording_of }
 import ./culprit { Culprit }
 import ./layout { Bay, Layout, Pole, Storey, deck_width, label_lines, plank_height, plank_width }
 
@@ -80,12 +81,18 @@ view Support(pole: Pole) {
 
 view BayButton(bay: Bay, is_at_risk: Bool, on.point: Bool, on.press) {
   live is_cracked = bay.lie is some(lie) and evening.now.hearsay.is_cracked(lie)
+  live label = bay.lie?.label else wording_of(bay.detail, evening.now.story.lies).label
+  live name = if bay.lie is none and bay.detail.thing is some(thing) {
+    "{thing.title}: {@label}"
+  } else {
+    @label
+  }
 
   <g
     class="bay"
     role="button"
     tabindex="0"
-    aria-label={if @is_cracked { "{bay_name(bay)} (cracked)" } else { bay_name(bay) }}
+    aria-label={if @is_cracked { "{@name} (cracked)" } else { @name }}
     style.transform="translate({bay.at.x}px, {bay.at.y}px)"
     on.click={on.press()}
     on.keydown.enter.prevent={on.press()}
@@ -93,21 +100,15 @@ view BayButton(bay: Bay, is_at_risk: Bool, on.point: Bool, on.press) {
     on.pointerenter={on.point(true)}
     on.pointerleave={on.point(false)}
   >
-    if bay.lie is some(lie) {
-      <Plank label={lie.label} is_cracked={@is_cracked} is_at_risk={is_at_risk}/>
+    if bay.lie is not none {
+      <Plank label={@label} is_cracked={@is_cracked} is_at_risk={is_at_risk}/>
     } else {
       <g class="gap" class.asked={evening.now.question()?.detail == bay.detail}>
         <rect width={plank_width} height={plank_height - 2} rx="4"/>
-        <Label text={bay.detail.label}/>
+        <Label text={@label}/>
       </g>
     }
   </g>
-}
-
-fn bay_name(bay: Bay) -> Text {
-  if bay.lie is some(lie) { return lie.label }
-  thing = bay.detail.thing else return bay.detail.label
-  "{thing.title}: {bay.detail.label}"
 }
 
 // A confession takes effect at once, and what it withdrew is drawn again here so that it can fall.
