@@ -124,3 +124,10 @@ test "nobody hunts for a dog who only sings in your band" {
   tab.click("Leave it")
   expect tab.count("the dog: Why never seen?") == 1
 }
+
+test "Gerald goes back to his crossword between his accusation and the next question" {
+  tab = dine(1, [1, 2, 2])
+  expect tab.texts(css(".talk .accusation b, .talk .aside, .talk .question b"))
+    == ["Gerald", "Gerald goes back to his crossword.", "Nan"]
+  expect tab.texts(css(".listening b")) == ["Nan", "Kit"]
+}
