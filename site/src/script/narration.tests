@@ -125,3 +125,29 @@ test "the conversation says who took a question over, just when somebody did" (s
     }
   })
 }
+
+test "an accuser turns away, in their own way, just when they won't hear the open question" (
+  seed: u16,
+) {
+  for_each_turn(seed, (_, after, said) => {
+    last_accusation = said.find_last_where(remark => remark is :accusation(_, _, _)) else {
+      expect not said.any(remark => Guest.all.any(guest => is_turning_away(remark, guest)))
+      return
+    }
+
+    for guest in Guest.all {
+      has_accused = said.any(remark => remark is :accusation(accuser, _, _) and accuser == guest)
+      is_distracted = after.question() is some(open) and not open.listeners.has(guest)
+      times = if has_accused and is_distracted { 1 } else { 0 }
+      expect said.count(remark => is_turning_away(remark, guest)) == times
+      expect said[last_accusation..said.size - 1].count(remark => is_turning_away(remark, guest))
+        == times
+    }
+  })
+}
+
+// The line ends on what the guest's place card will say that they're doing.
+fn is_turning_away(remark: Remark, guest: Guest) -> Bool {
+  pastime = guest.distraction.cut_last(' ').1 else guest.distraction
+  remark is :aside(words) and words.starts_with(guest.title) and words.ends_with("{pastime}.")
+}
