@@ -30,6 +30,13 @@ table interruption(guest: Guest) -> Str {
   :kit      => "Oh, this is good."
 }
 
+table turning_away(guest: Guest) -> Str {
+  :nan      => "Nan shakes her head, and is soon asleep."
+  :margaret => "Margaret makes a note, and sweeps off to the kitchen."
+  :gerald   => "Gerald goes back to his crossword."
+  :kit      => "Kit grins, and disappears into her headphones."
+}
+
 table rejoining(guest: Guest) -> Str {
   :nan      => "wakes with a start"
   :margaret => "comes in from the kitchen"
@@ -60,9 +67,19 @@ fn next_question(meal: Dinner) -> List<Remark> {
 }
 
 fn remarks(before: Dinner, after: Dinner) -> List<Remark> {
-  happenings(before, after)
-    + Topic.all.flat_map(topic => accusations(topic, before.hearsay, after.hearsay))
-    + handover(before, after)
+  charges = Topic.all.flat_map(topic => accusations(topic, before.hearsay, after.hearsay))
+  happenings(before, after) + charges + departures(charges, after) + handover(before, after)
+}
+
+// The room already shows who'll hear the next answer, so an accuser who won't has to turn away.
+fn departures(charges: [Remark], after: Dinner) -> List<Remark> {
+  question = after.question() else return []
+  accusers = Guest.all.filter(
+    guest => charges.any(charge => charge is :accusation(accuser, _, _) and accuser == guest)
+  )
+  accusers
+    .filter(guest => not question.listeners.has(guest))
+    .map(guest => Remark.aside(turning_away(guest)))
 }
 
 // A question that wasn't answered, and is still open, may have passed to another guest.
