@@ -1,4 +1,4 @@
-import test_tabs { css, wait }
+import test_tabs { BoundingBox, BrowserTab, css, wait }
 import ../helpers { answer, blame_the_dog }
 
 with test_tabs
@@ -59,4 +59,34 @@ test "once the plates are cleared, you aren't told to change the subject" {
   tab = blame_the_dog()
   answer(tab, [2; 3])
   expect tab.texts(css(".lifelines li:not(.spent)")) == ["Pick a plank to confess it"]
+}
+
+// Scrolling goes by whole pixels, and layout doesn't.
+fn is_within(inner: BoundingBox, outer: BoundingBox) -> Bool {
+  inner.x > outer.x - 1.0
+    and inner.y > outer.y - 1.0
+    and inner.x + inner.width < outer.x + outer.width + 1.0
+    and inner.y + inner.height < outer.y + outer.height + 1.0
+}
+
+// The bay with the focus is inside the frame and the window, and isn't under a button.
+fn expect_focus_in_view(tab: BrowserTab) {
+  wait(500ms)
+  bay = tab.bounding_box(css(".bay:focus"))
+  expect is_within(bay, tab.bounding_box(css(".zoomable-frame")))
+  expect not tab.bounding_boxes(css(".sheet button")).any(button => button.overlaps(bay))
+}
+
+test "zoomed in, each plank and gap comes into view as Tab reaches it" {
+  set_time_limit(120s)
+  tab = blame_the_dog()
+  answer(tab, [2, 2])
+  for _ in 0..2 { tab.click("Zoom in") }
+  tab.focus(css(".zoomable-frame"))
+  for _ in 0..10 {
+    tab.press("tab")
+    expect_focus_in_view(tab)
+  }
+
+  expect tab.is_focused("the vet: Her verdict?") and tab.is_disabled("Zoom in")
 }
