@@ -1,5 +1,5 @@
 import test_tabs { BoundingBox, BrowserTab, css, wait }
-import ../helpers { answer, blame_the_dog }
+import ../helpers { answer, blame_the_dog, dine }
 
 with test_tabs
 
@@ -70,10 +70,11 @@ fn is_within(inner: BoundingBox, outer: BoundingBox) -> Bool {
 }
 
 // The bay with the focus is inside the frame and the window, and isn't under a button.
-fn expect_focus_in_view(tab: BrowserTab) {
-  wait(500ms)
+fn expect_focus_in_view(tab: BrowserTab, width: Int = 1280, height: Int = 800) {
+  wait(100ms)
   bay = tab.bounding_box(css(".bay:focus"))
   expect is_within(bay, tab.bounding_box(css(".zoomable-frame")))
+  expect is_within(bay, BoundingBox { x: 0.0, y: 0.0, width: F64(width), height: F64(height) })
   expect not tab.bounding_boxes(css(".sheet button")).any(button => button.overlaps(bay))
 }
 
@@ -89,4 +90,45 @@ test "zoomed in, each plank and gap comes into view as Tab reaches it" {
   }
 
   expect tab.is_focused("the vet: Her verdict?") and tab.is_disabled("Zoom in")
+}
+
+// With seed 183, these answers invent all twelve things, and the last one gets you found out.
+const tallest_answers = [2, 1, 2, 2, 2, 2, 3, 3, 1, 2, 1, 1, 2, 2, 2]
+
+test "the bay with the focus shows at any zoom, in any window, going up or down" {
+  set_time_limit(120s)
+  (width, height, zooms, told) = each(
+    (1280, 800, 2, 14),
+    (1280, 600, 1, 1),
+    (360, 560, 2, 8),
+    (750, 340, 2, 4),
+    (750, 340, 0, 4),
+  )
+  tab = dine(183, tallest_answers[..told])
+  tab.resize(width, height)
+  for _ in 0..zooms { tab.click("Zoom in") }
+  wait(1s)
+  tab.focus(css(".zoomable-frame"))
+  bays = tab.count(css(".bay"))
+  for step in 0..2 * bays - 1 {
+    tab.press(if step < bays { "tab" } else { "shift+tab" })
+    expect_focus_in_view(tab, width, height)
+  }
+}
+
+test "the bay with the focus stays in view as the scaffold grows, and after a confession" {
+  set_time_limit(120s)
+  tab = dine(183, tallest_answers[..4])
+  for _ in 0..2 { tab.click("Zoom in") }
+  tab.press_in("the goose: Name?", "tab")
+  for key in ["c", "c", "2", "2", "3", "3", "c", "c", "1"] {
+    tab.press(key)
+    wait(1s)
+    expect_focus_in_view(tab)
+  }
+
+  tab.press_in(css(".bay", showing: "Goose Lung"), "enter")
+  tab.press_in("Confess it", "enter")
+  wait(1s)
+  expect_focus_in_view(tab)
 }
