@@ -14,8 +14,10 @@
 .thing-rash { --thing: #ff8fa8; }
 .thing-trial { --thing: #f6d85c; }
 
-/* The whole building rocks on the back of the chair, and rocks harder with each crack. */
+/* The whole building rocks on the back of the chair, and rocks harder with each crack. It holds
+   still for the keyboard, or it could carry the bay with the focus out of a zoomed frame. */
 .tower { transform-origin: 280px -106px; animation: sway 2.8s ease-in-out infinite alternate; }
+.tower:not(.toppled):has(:focus-visible) { animation-play-state: paused; }
 .toppled { rotate: 4deg; animation: topple 1.4s; }
 
 .storey, .bay { animation: appear 0.6s; transition: transform 0.5s; }

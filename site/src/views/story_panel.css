@@ -23,6 +23,9 @@ header { display: flex; flex-wrap: wrap; align-items: center; justify-content: s
 .sheet-beliefs { --border: #ffffff26; }
 .sheet-beliefs :global(:is(div, table, thead, tr, th, td)) { background: none; }
 
+/* The picture jumps to the focus, so that the page can be scrolled at once to where it ends up. */
+.sheet :global(.zoomable-picture:has(:focus-visible)) { transition: none; }
+
 /* Under the conversation, the panel grows with the scaffold. */
 @media (max-width: 900px) {
   .story { position: static; height: auto; min-height: 0; }

@@ -1,5 +1,4 @@
 // Your story so far, as a scaffold, as a table of who knows what, or as it was told.
-import extra/zoomable { Zoomable }
 import widgets/tabs
 import ../evening
 import ../rules/dinner { Move }
@@ -9,6 +8,7 @@ import ./inspector { Inspector }
 import ./layout
 import ./scaffold { Scaffold }
 import ./talk { Transcript }
+import ./viewfinder { Viewfinder }
 
 table Sheet  | title: Str {
   scaffold   | "Scaffold"
@@ -50,14 +50,9 @@ pub view StoryPanel() {
     <tabs.Panel id="sheets" class="sheet sheet-{@sheet.name}">
       match @sheet {
         :scaffold => {
-          <Zoomable
-            key={evening.now.story.lies.is_empty()}
-            label="The scaffold"
-            fills={true}
-            most={3.0}
-          >
+          <Viewfinder key={evening.now.story.lies.is_empty()}>
             <Scaffold on.inspect={@inspected = value}/>
-          </Zoomable>
+          </Viewfinder>
         }
         :beliefs => <Beliefs/>
         :transcript => <Transcript/>

@@ -71,7 +71,6 @@ fn is_within(inner: BoundingBox, outer: BoundingBox) -> Bool {
 
 // The bay with the focus is inside the frame and the window, and isn't under a button.
 fn expect_focus_in_view(tab: BrowserTab, width: Int = 1280, height: Int = 800) {
-  wait(100ms)
   bay = tab.bounding_box(css(".bay:focus"))
   expect is_within(bay, tab.bounding_box(css(".zoomable-frame")))
   expect is_within(bay, BoundingBox { x: 0.0, y: 0.0, width: F64(width), height: F64(height) })
@@ -119,16 +118,42 @@ test "the bay with the focus shows at any zoom, in any window, going up or down"
 test "the bay with the focus stays in view as the scaffold grows, and after a confession" {
   set_time_limit(120s)
   tab = dine(183, tallest_answers[..4])
+  tab.set_frame_rate(4)
   for _ in 0..2 { tab.click("Zoom in") }
   tab.press_in("the goose: Name?", "tab")
   for key in ["c", "c", "2", "2", "3", "3", "c", "c", "1"] {
     tab.press(key)
-    wait(1s)
+    wait(2s)
     expect_focus_in_view(tab)
   }
 
   tab.press_in(css(".bay", showing: "Goose Lung"), "enter")
   tab.press_in("Confess it", "enter")
-  wait(1s)
+  wait(2s)
   expect_focus_in_view(tab)
+}
+
+test "on a phone, the top bay stays in view as the scaffold topples" {
+  set_time_limit(120s)
+  tab = dine(183, tallest_answers[..14])
+  tab.set_frame_rate(4)
+  tab.resize(360, 1600)
+  for _ in 0..2 { tab.click("Zoom in") }
+  tab.press_in("the medium: Name?", "tab")
+  tab.press("2")
+  wait(2s)
+  expect tab.count(css(".toppled")) == 1
+  expect_focus_in_view(tab, 360, 1600)
+}
+
+test "pressing a plank with the pointer doesn't move the zoomed picture" {
+  set_time_limit(120s)
+  tab = dine(1, [1, 2, 2])
+  tab.click("Zoom in")
+  wait(1s)
+  picture = tab.bounding_box(css(".scaffold"))
+  tab.click("The vet makes house calls (cracked)")
+  tab.click("Leave it")
+  wait(2s)
+  expect tab.bounding_box(css(".scaffold")) == picture
 }
