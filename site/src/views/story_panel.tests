@@ -157,3 +157,17 @@ test "pressing a plank with the pointer doesn't move the zoomed picture" {
   wait(2s)
   expect tab.bounding_box(css(".scaffold")) == picture
 }
+
+fn expect_all_in_frame(tab: BrowserTab) {
+  wait(2s)
+  frame = tab.bounding_box(css(".zoomable-frame"))
+  parts = tab.bounding_boxes(css(".storey > *, .bay, .clamp"))
+  expect parts.filter(part => not is_within(part, frame)) == []
+}
+
+test "the toppled scaffold isn't cut off" {
+  set_time_limit(120s)
+  tab = dine(1, [3; 9])
+  expect tab.count(css(".toppled")) == 1
+  expect_all_in_frame(tab)
+}
