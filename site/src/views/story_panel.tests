@@ -1,5 +1,8 @@
+import json
 import test_tabs { BoundingBox, BrowserTab, css, wait }
 import ../helpers { answer, blame_the_dog, dine }
+import ../rules/player { random_moves }
+import ../saving { Record }
 
 with test_tabs
 
@@ -159,7 +162,6 @@ test "pressing a plank with the pointer doesn't move the zoomed picture" {
 }
 
 fn expect_all_in_frame(tab: BrowserTab) {
-  wait(2s)
   frame = tab.bounding_box(css(".zoomable-frame"))
   parts = tab.bounding_boxes(css(".storey > *, .bay, .clamp"))
   expect parts.filter(part => not is_within(part, frame)) == []
@@ -170,4 +172,25 @@ test "the toppled scaffold isn't cut off" {
   tab = dine(1, [3; 9])
   expect tab.count(css(".toppled")) == 1
   expect_all_in_frame(tab)
+}
+
+fn expect_all_in_any_window(tab: BrowserTab) {
+  for (width, height) in [(1280, 800), (1280, 450), (920, 1400), (750, 340), (320, 560)] {
+    tab.resize(width, height)
+    expect_all_in_frame(tab)
+  }
+}
+
+test "zoomed out, all of the scaffold shows at any height, standing or toppled, in any window" {
+  set_time_limit(120s)
+  tab = dine(183, tallest_answers[..14])
+  expect_all_in_any_window(tab)
+  answer(tab, tallest_answers[14..])
+  expect tab.count(css(".toppled .storey")) == 12
+  expect_all_in_any_window(tab)
+
+  for seed in 0..12 {
+    tab.store(:local, "dinner", json.encode(Record(seed, random_moves(seed))))
+    if tab.count(css(".tower")) > 0 { expect_all_in_any_window(tab) }
+  }
 }
