@@ -18,7 +18,7 @@ It's a web page of HTML and SVG, written in Stet. Stet's pages are experimental,
 - **Keep your story straight.** Every follow-up lets slip something about your own life, such as that you live on a houseboat. A guest who knows two lies that clash gains a doubt on that topic, and both planks crack. If one guest has three doubts, dinner is over.
 - **Mind who's listening.** The place cards say who will hear you, and which two guests will compare notes after the course. Sam warns you of a clash, unless you turn the kicks off. The conversation says when an accuser turns away before the next question.
 - **Pick a plank to confess it, or a gap to change the subject to it.** You can do each once in a course, and can still confess while the gossips are away or once they're back. Either may pass the question to another guest, so a gap says who would ask and who would hear. Everyone hears a confession, so it clears any doubt that depended on what fell. A confessed lie can't be told again, though one that only fell with it can, and nobody asks about a gap whose answers have all been confessed. Confessing the first excuse is allowed at any time, and ends the dinner.
-- **Zoom in** on a tall scaffold. The plank or gap that Tab reaches comes into view.
+- **Zoom in** on a tall scaffold, and the plank or gap that Tab reaches comes into view. Zoomed out, all of it shows, however it leans.
 - **Look back** under "Talk", which has all that's been said, and "Who knows what".
 - **Your score** is the total height of the uncracked planks at dessert.
 

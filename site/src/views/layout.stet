@@ -19,6 +19,12 @@ const least_height = 560
 // Each storey is shoved a little to one side, since nobody planned this building.
 const shoves = [0, -14, 10, -6, 16, -12, 6]
 
+// The building leans about the back of the chair.
+pub const pivot = Point { x: width / 2, y: -106 }
+
+// The room at each side of an upright building, past the furthest deck and a clamp on its end.
+const side_room = 14
+
 pub data Point { x: Int, y: Int }
 
 // Each invention gets a storey. `at` is the left end of its deck.
@@ -40,6 +46,12 @@ pub fn Layout.new(story: Story) -> Layout {
   bays = [excuse] + storeys.flat_map(storey => bays_on(storey, story))
   poles = bays.filter_map(bay => pole_from(bay, storeys))
   Layout { height: max(least_height, 24 - deck_at(storeys.size).y), storeys, bays, poles }
+}
+
+// How much wider the picture has to be on each side, to hold the building at this lean either way.
+pub fn Layout.overhang(self, degrees: F64) -> F64 {
+  reach = F64(pivot.y - deck_at(@storeys.size).y)
+  max(0.0, (reach * degrees.to_radians().sin()).ceil() - F64(side_room))
 }
 
 fn deck_at(level: Int) -> Point {

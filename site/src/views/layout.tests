@@ -46,3 +46,35 @@ test "every label fits on a plank" {
     expect label_lines(lie.label).filter(line => line.char_count() > 16) == []
   }
 }
+
+// The page's tests see only where the scaffold comes to rest, and this covers its swaying too.
+test "at any height, each storey stays in the picture as the building leans either way" {
+  (storeys, degrees) = (each(1..=12), each(0.0, 0.2, 0.9, 1.7, 4.0))
+  plan = Layout(story_with(storeys))
+  expect plan.storeys.size == storeys
+  overhang = plan.overhang(degrees)
+  for storey in plan.storeys {
+    // These are the corners of the bracing, and of a clamp on the end of the deck.
+    for (across, up) in [(0, 64), (deck_width + 5, 64), (0, -15), (deck_width + 5, -15)] {
+      (x, y) = (F64(storey.at.x + across - pivot.x), F64(storey.at.y - up - pivot.y))
+      for angle in [degrees.to_radians(), -degrees.to_radians()] {
+        expect -overhang
+          <= F64(pivot.x) + x * angle.cos() - y * angle.sin()
+          <= F64(width) + overhang
+        expect F64(pivot.y) + x * angle.sin() + y * angle.cos() >= F64(-plan.height)
+      }
+    }
+  }
+
+  expect overhang == 0.0 or degrees > 0.2
+}
+
+fn story_with(storeys: Int) -> Story {
+  var story = Story()
+  for thing in Thing.all[..storeys] {
+    gap = story.gaps()[0]
+    if story.has_gap(gap) { story.tell(Lie(gap, 1, "", [], "", mentions: thing)) }
+  }
+
+  story
+}

@@ -16,9 +16,9 @@
 
 /* The whole building rocks on the back of the chair, and rocks harder with each crack. It holds
    still for the keyboard, or it could carry the bay with the focus out of a zoomed frame. */
-.tower { transform-origin: 280px -106px; animation: sway 2.8s ease-in-out infinite alternate; }
+.tower { animation: sway 2.8s ease-in-out infinite alternate; }
 .tower:not(.toppled):has(:focus-visible) { animation-play-state: paused; }
-.toppled { rotate: 4deg; animation: topple 1.4s; }
+.toppled { rotate: var(--lean); animation: topple 1.4s; }
 
 .storey, .bay { animation: appear 0.6s; transition: transform 0.5s; }
 .storey text { fill: var(--ink); font-size: 11px; font-weight: 700; letter-spacing: 0.08em; text-transform: uppercase; }
@@ -53,15 +53,17 @@
   100% { translate: 0 800px; rotate: var(--spin); }
 }
 
+/* The picture has room for --lean either way, and no more. */
 @keyframes sway {
-  from { rotate: calc(-1 * var(--sway)); }
-  to { rotate: var(--sway); }
+  from { rotate: calc(-1 * var(--lean)); }
+  to { rotate: var(--lean); }
 }
 
 @keyframes topple {
   0% { rotate: 0deg; }
-  30% { rotate: -5deg; }
-  70% { rotate: 8deg; }
+  30% { rotate: calc(-1 * var(--lean)); }
+  65% { rotate: var(--lean); }
+  82% { rotate: calc(0.6 * var(--lean)); }
 }
 
 @keyframes extend {

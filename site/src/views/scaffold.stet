@@ -7,13 +7,18 @@ import ./culprit { Culprit }
 import ./layout { Bay, Layout, Pole, Storey, deck_width, label_lines, plank_height, plank_width }
 
 const floor_depth = 16
+const toppled_lean = 4.0
 
 pub view Scaffold(on.inspect: Detail) {
   live plan = Layout(evening.now.story)
+  live is_toppled = evening.now.stage is :over(:exposed(_))
+  live cracks = evening.now.story.lies.count(lie => evening.now.hearsay.is_cracked(lie))
+  live lean = if @is_toppled { toppled_lean } else { 0.2 + F64(@cracks) * 0.1 }
+  live overhang = @plan.overhang(@lean)
 
   <svg
     class="scaffold"
-    viewBox="0 {-@plan.height} {layout.width} {@plan.height + floor_depth}"
+    viewBox="{-@overhang} {-@plan.height} {F64(layout.width) + 2.0 * @overhang} {@plan.height + floor_depth}"
     preserveAspectRatio="xMidYMax meet"
     role="group"
     aria-label="Your lies"
@@ -24,22 +29,22 @@ pub view Scaffold(on.inspect: Detail) {
       <Culprit/>
     } else {
       <image href="/chair.svg" x={layout.width / 2 - 56} y="-110" width="112" height="112"/>
-      <Tower plan={@plan} on.inspect={on.inspect(value)}/>
+      <Tower plan={@plan} lean={@lean} is_toppled={@is_toppled} on.inspect={on.inspect(value)}/>
     }
     if evening.now.event is :confessed(_, _) { <Debris key={evening.turn}/> }
   </svg>
 }
 
-// Pointing at a plank fades the ones that would fall with it.
-view Tower(plan: Layout, on.inspect: Detail) {
+// It leans no more than `lean` degrees. Pointing at a plank fades the ones that would fall with it.
+view Tower(plan: Layout, lean: F64, is_toppled: Bool, on.inspect: Detail) {
   var pointed_at: Detail? = none
   live at_risk = @pointed_at.map(detail => evening.now.story.dependents(detail)) else []
-  live cracks = evening.now.story.lies.count(lie => evening.now.hearsay.is_cracked(lie))
 
   <g
     class="tower"
-    class.toppled={evening.now.stage is :over(:exposed(_))}
-    style.--sway="{0.2 + F64(@cracks) * 0.1}deg"
+    class.toppled={is_toppled}
+    style.--lean="{lean}deg"
+    style.transform-origin="{layout.pivot.x}px {layout.pivot.y}px"
   >
     for storey in plan.storeys { <Deck storey={storey}/> }
     for pole in plan.poles { <Support pole={pole}/> }
