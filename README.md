@@ -8,9 +8,9 @@ It's a web page of HTML and SVG, written in Stet. Stet's pages are experimental,
     stet prove --thorough
     stet test --thorough --scripts    # some of the tests need Chromium
 
-## Open questions
+## Limits
 
-- **Should guests notice contradictions about your inventions?** Today only the six topics about your own life can clash. So the ghost can have come with your flat and with your hearse, and nobody minds where she came from.
+Only six topics about your own life can clash: your home, money, family, last summer, driving and nights. Guests don't notice contradictions about your inventions, so the ghost can have come with your flat and with your hearse, and nobody minds.
 
 ## How to play
 
@@ -29,7 +29,7 @@ The browser keeps the dinner, your best score and your settings. A saved dinner 
 The proofs cover every seed and every run of moves.
 
 **A guest spots a contradiction only between statements that guest has heard or been told.**
-- Proved: each doubt is between two lies that the guest knows and that do disagree, and a guest misses no topic on which they know such a pair. Lies disagree only over six topics: your home, money, family, last summer, driving and nights.
+- Proved: each doubt is between two lies that the guest knows and that do disagree, and a guest misses no topic on which they know such a pair. Lies disagree only over the six topics.
 - Proved: everyone who's listening learns your answer, and after every course each gossip learns all that the other knows. Nobody learns a lie in any other way, forgets one that still stands, or remembers one that has been withdrawn.
 - Only tested: which two guests gossip after each course, and who is named as having told whom. Who overhears is drawn at random, and it's proved only that the asker listens, and that everyone hears the excuse.
 
@@ -37,7 +37,7 @@ The proofs cover every seed and every run of moves.
 - Proved: the open question is about the noise or about something that a standing lie mentions, no standing lie was given as the answer to it, and it has an answer to give. The answer that you choose joins the story, and nothing else does.
 - Proved: the plates are cleared only once a course has had all its questions, or no guest has one left to ask.
 - Proved: at every moment, whoever is asking a follow-up is listening, and knows a standing lie that mentions its subject or is about it.
-- Proved: if a change of subject or a confession leaves the asker with no such lie, the question passes to a listener who has one, or failing that to another guest who has one, who starts listening. Ties go in the order Nan, Margaret, Gerald, Kit. Everyone who was listening still is, and nobody learns anything by it. Otherwise the asker and the listeners stay the same.
+- Proved: if a change of subject or a confession leaves the asker with no such lie, the question passes to a listener who has one, or failing that to another guest who has one, who starts listening. Ties go in the order Nan, Margaret, Gerald, Kit. Everyone who was listening still is, and nobody learns anything by it. Otherwise the asker and the listeners stay the same. A change of subject is never refused for want of an asker.
 - Only tested: which of the gaps is asked about, and which of the guests who could ask thinks of it, and that the lie which mentions a thing doesn't already answer a question about it. Nor does a question or a gap's label suppose that a thing is in the room or has been heard, unless it's the excuse.
 
 **Confessing a lie withdraws everything that depended solely on it, and leaves the rest standing.** A lie about a thing rests on every lie that mentions that thing.
@@ -52,7 +52,7 @@ The proofs cover every seed and every run of moves.
 - The score is the total height of the standing lies that aren't cracked. A lie is cracked just when one guest knows both it and a lie that it clashes with.
 - Sam warns of each fact that an answer denies and that a guest knows you've claimed, and of no other. A warning names just the guests who know it, and those of them who are listening.
 
-**The proofs stop at the script and at the page.** They take the script's word for what each lie gives away, mentions and answers, and for which facts clash. Tests of keywords check each lie against its words, but would miss a synonym such as "hound". Saving, the best score, and all that the page says and draws are only tested. The tests include random dinners, and compare them with a plain model, with the narration and with the page. The sounds are run in Chromium, but nobody has listened to them.
+**The proofs stop at the script and at the page.** They take the script's word for what each lie gives away, mentions and answers, and for which facts clash. Tests of keywords check each lie against its words, but would miss a synonym such as "hound". Saving, the best score, and all that the page says and draws are only tested. The tests include random dinners, and compare them with a plain model, with the narration and with the page. They can't run another version of the game, so they stand in for one by changing a save's seed and moves, and each part of what's fingerprinted. The sounds are run in Chromium, but nobody has listened to them.
 
 ## The code
 
