@@ -255,7 +255,7 @@ pub fn Dinner.play(edit self, move: Move) {
       and (if kept.detail == :noise {
         question == kept
       } else {
-        question.carries_on(kept, @hearsay)
+        question.continues(kept, @hearsay)
       })
   } else if @stage is :asking(question) {
     if old @stage == :arriving {

@@ -37,7 +37,7 @@ pub fn choose(gaps: [Detail], known: Hearsay, last_asker: Guest, edit rng: Rng) 
 // Gives the question to a guest who has heard of its subject, if its asker hasn't.
 pub fn hand_over(question: Question, known: Hearsay) -> Question {
   proved require any guest: Guest { known.could_ask(guest, question.detail) }
-  claim result.carries_on(question, known)
+  claim result.continues(question, known)
 
   if known.could_ask(question.asker, question.detail) { return question }
   informed = Guest.all.filter(guest => known.could_ask(guest, question.detail))
@@ -48,7 +48,7 @@ pub fn hand_over(question: Question, known: Hearsay) -> Question {
 
 // An asker who has heard of the subject keeps the question as it was. Otherwise it goes to the
 // guest with the best right to it, who joins those that were listening.
-pub spec fn Question.carries_on(self, earlier: Question, known: Hearsay) -> Bool {
+pub spec fn Question.continues(self, earlier: Question, known: Hearsay) -> Bool {
   if known.could_ask(earlier.asker, earlier.detail) { return self == earlier }
   @detail == earlier.detail
     and known.could_ask(@asker, @detail)
