@@ -27,6 +27,7 @@ p { margin: 0; }
 
 .yours { align-self: end; max-width: 88%; border-radius: 1rem 1rem 0.2rem; background: #ffffff14; }
 .talk .accusation { background: var(--alarm); color: white; animation-delay: 0.15s; }
+.talk .accusation ~ .aside { animation-delay: 0.2s; }
 
 .talk .question { background: var(--guest); color: var(--ink); animation-delay: 0.25s; }
 .talk .question span { font-size: 1.3rem; }
