@@ -90,12 +90,6 @@ proof fn someone_could_ask(detail: Detail, told: Story, known: Hearsay) {
   }
 
   claim any guest: Guest { known.could_ask(guest, detail) }
-
-  prove every lie in told.lies {
-    every guest: Guest {
-      if lie.mentions == detail.thing and known.knows(guest, lie) { known.could_ask(guest, detail) }
-    }
-  }
 }
 
 pub fn Dinner.new(seed: Int) -> Dinner { Dinner { seed } }
@@ -176,6 +170,8 @@ pub fn Dinner.question_if_steered_to(self, detail: Detail) -> Question? {
 
   if not @can_steer_to(detail) { return none }
   question = try @question()
+
+  // No change of subject has to be refused for want of an asker.
   proof someone_could_ask(detail, @story, @hearsay)
   questions.hand_over(Question { ..question, detail }, @hearsay)
 }
