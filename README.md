@@ -22,7 +22,7 @@ Only six topics about your own life can clash: your home, money, family, last su
 - **Look back** under "Talk", which has all that's been said, and "Who knows what".
 - **Your score** is the total height of the uncracked planks at dessert.
 
-The browser keeps the dinner, your best score and your settings. A saved dinner comes back only if the game still plays it just as it went: the same words, the same answers on offer, and the same guests asking, listening and knowing. Otherwise you get the opening screen, with a notice until you sit down, and the score and the settings stay. So even rewording a line drops the dinners that it was in, and no others. A dinner that was saved with no fingerprint to check is dropped too.
+The browser keeps the dinner, your best score and your settings. A saved dinner comes back only if the game still plays it just as it went: the same words, the same answers on offer, and the same guests asking, listening and knowing. Otherwise you get the opening screen, with a notice until you sit down, and the score and the settings stay. So even rewording a lie drops the dinners in which it was on offer, though no others. A dinner that was saved with no fingerprint to check is dropped too.
 
 ## The rules that it keeps
 
@@ -38,7 +38,8 @@ The proofs cover every seed and every run of moves.
 - Proved: the plates are cleared only once a course has had all its questions, or no guest has one left to ask.
 - Proved: at every moment, whoever is asking a follow-up is listening, and knows a standing lie that mentions its subject or is about it.
 - Proved: if a change of subject or a confession leaves the asker with no such lie, the question passes to a listener who has one, or failing that to another guest who has one, who starts listening. Ties go in the order Nan, Margaret, Gerald, Kit. Everyone who was listening still is, and nobody learns anything by it. Otherwise the asker and the listeners stay the same. A change of subject is never refused for want of an asker.
-- Only tested: which of the gaps is asked about, and which of the guests who could ask thinks of it, and that the lie which mentions a thing doesn't already answer a question about it. Nor does a question or a gap's label suppose that a thing is in the room or has been heard, unless it's the excuse.
+- Only tested: which of the gaps is asked about, and which of the guests who could ask thinks of it, and that the lie which mentions a thing doesn't already answer a question about it.
+- Only tested, by keywords: no question or gap's label supposes that a thing is in the room or has been heard, unless it's the excuse.
 
 **Confessing a lie withdraws everything that depended solely on it, and leaves the rest standing.** A lie about a thing rests on every lie that mentions that thing.
 - Proved: the confessed lie goes, and each lie that's left still leads back to the noise, so two lies can't hold each other up. Any part of the story that could have been told without the confessed lie stays, and no other move takes a lie away.
