@@ -45,6 +45,13 @@ pub fn about(answer: Lie, meal: Dinner) -> List<Warning> {
 
     aware = Guest.all.filter(guest => meal.hearsay.is_aware(guest, fact))
     listening = aware.filter(guest => question.listeners.has(guest))
+
+    // Without this step, the first claim needs the prover's longer search.
+    prove every guest: Guest {
+      aware.has(guest) == meal.hearsay.is_aware(guest, fact)
+        and listening.has(guest) == (aware.has(guest) and question.listeners.has(guest))
+    }
+
     if not aware.is_empty() { found.push(Warning { fact, aware, listening }) }
   }
 
