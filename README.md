@@ -10,17 +10,27 @@ It's a web page of HTML and SVG, written in Stet. Stet's pages are experimental,
 
 ## Limits
 
-Only six topics about your own life can clash: your home, money, family, last summer, driving and nights. Guests don't notice contradictions about your inventions, so the ghost can have come with your flat and with your hearse, and nobody minds.
+Only six topics about your own life can clash: your home, money, family, last summer, driving and nights. The one contradiction that guests notice about an invention is a mention of it after its send-off, so the ghost can have come with your flat and with your hearse, and nobody minds.
 
 ## How to play
 
-- **Answer each question** with a click, or with 1 to 4. C carries on between courses. Each lie is a plank in the scaffold, and whatever it invents gets a storey with three gaps.
-- **Keep your story straight.** Every follow-up lets slip something about your own life, such as that you live on a houseboat. A guest who knows two lies that clash gains a doubt on that topic, and both planks crack. If one guest has three doubts, dinner is over.
+- **Answer each question** with a click, or with 1 to 4. C carries on between courses. Each lie is a plank in the scaffold, and whatever it invents gets a storey with three gaps, which shows its name once it has one.
+- **Keep your story straight.** Every follow-up but a send-off lets slip something about your own life, such as that you live on a houseboat. A guest who knows two lies that clash gains a doubt on that topic, and both planks crack. If one guest has three doubts, dinner is over.
 - **Mind who's listening.** The place cards say who will hear you, and which two guests will compare notes after the course. Sam warns you of a clash, unless you turn the kicks off. The conversation says when an accuser turns away before the next question.
 - **Pick a plank to confess it, or a gap to change the subject to it.** You can do each once in a course, and can still confess while the gossips are away or once they're back. Either may pass the question to another guest, so a gap says who would ask and who would hear. Everyone hears a confession, so it clears any doubt that depended on what fell. A confessed lie can't be told again, though one that only fell with it can, and nobody asks about a gap whose answers have all been confessed. Confessing the first excuse is allowed at any time, and ends the dinner.
+- **Keep your inventions alive.** The fish, the roast and the cheese each open with an extra question, which asks after the most neglected invention. That's the one whose latest standing lie, about it or mentioning it, was told longest ago, or of two that share that lie, the one that it's about. An invention with a standing answer to this question is skipped, and if none is left, nobody asks.
+  - Just those who have heard of it listen, and the one who knows the fewest lies asks. Ties go in the order Nan, Margaret, Gerald, Kit.
+  - You can't change the subject from this question or to it. If you confess, it passes on as any question does, or is dropped for this course if the invention falls. The course's usual questions follow.
+  - News is worth 3 ft and gives away one fact, big news is worth 5 ft and gives away two, and a send-off is worth nothing and gives away none. Each is a plank like any other.
+  - Until the cheese is served, the scaffold marks the invention that would be asked after next. While one is being asked after, the mark is on the one that would follow it.
+- **Or send them off.** While its send-off stands, an invention is gone, and looks it. Confessing the send-off brings it back, with its gaps and its feet.
+  - Its gaps are closed, so nobody asks about them and you can't change the subject to them.
+  - Each plank that's about it or mentions it counts for nothing, but still stands and holds up what it did. The send-off's card says what that would cost. A worthless plank that's also cracked is drawn as cracked.
+  - An answer that mentions it is still offered, but adds nothing, and clashes with the send-off. Lies from before the send-off don't. Each invention is a topic of its own, which counts toward the three doubts.
+  - The ending at dessert leaves it out.
 - **Zoom in** on a tall scaffold, and the plank or gap that Tab reaches comes into view. Zoomed out, all of it shows, however it leans.
 - **Look back** under "Talk", which has all that's been said, and "Who knows what".
-- **Your score** is the total height of the uncracked planks at dessert.
+- **Your score** is the total height of the planks at dessert, leaving out the cracked and the worthless.
 
 The browser keeps the dinner, your best score and your settings. A saved dinner comes back only if the game still plays it just as it went: the same words, the same answers on offer, and the same guests asking, listening and knowing. Otherwise you get the opening screen, with a notice until you sit down, and the score and the settings stay. So even rewording a lie drops the dinners in which it was on offer, though no others. A dinner that was saved with no fingerprint to check is dropped too.
 
