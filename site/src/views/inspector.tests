@@ -24,7 +24,8 @@ test "confessing the cousin takes the medium and the trial too, and clears every
 
   tab.click("Little Keith (cracked)")
   tab.click("Confess it")
-  expect tab.texts(css(".storey text")) == ["the dog", "the vet", "the rash", "the specialist"]
+  expect tab.texts(css(".storey text"))
+    == ["the dog", "the vet", "Banker's Bloom", "the specialist"]
   expect tab.count(css(".bay .plank")) == 4 and tab.count(css(".figment")) == 4
   expect tab.texts(css(".height b")) == ["11 ft"]
   expect tab.texts(css(".debris text"))

@@ -7,6 +7,7 @@ pub const width = 560
 pub const plank_width = 128
 pub const plank_height = 42
 pub const deck_width = 490
+pub const deck_height = 22
 pub const storey_height = 78
 
 // The excuse balances on the chair, below the first storey.

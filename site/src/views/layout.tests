@@ -55,7 +55,8 @@ test "at any height, each storey stays in the picture as the building leans eith
   overhang = plan.overhang(degrees)
   for storey in plan.storeys {
     // These are the corners of the bracing, and of a clamp on the end of the deck.
-    for (across, up) in [(0, 64), (deck_width + 5, 64), (0, -15), (deck_width + 5, -15)] {
+    (right, bottom) = (deck_width + 5, -deck_height)
+    for (across, up) in [(0, 64), (right, 64), (0, bottom), (right, bottom)] {
       (x, y) = (F64(storey.at.x + across - pivot.x), F64(storey.at.y - up - pivot.y))
       for angle in [degrees.to_radians(), -degrees.to_radians()] {
         expect -overhang

@@ -21,7 +21,7 @@
 .toppled { rotate: var(--lean); animation: topple 1.4s; }
 
 .storey, .bay { animation: appear 0.6s; transition: transform 0.5s; }
-.storey text { fill: var(--ink); font-size: 11px; font-weight: 700; letter-spacing: 0.08em; text-transform: uppercase; }
+.storey text { fill: var(--ink); font-size: 17px; font-weight: 700; }
 .deck { fill: var(--thing); }
 .bracing { fill: none; stroke: #ffffff24; stroke-width: 2; }
 

@@ -2,7 +2,7 @@
 import ../evening
 import ../rules/lies { Lie }
 import ../rules/things { Detail }
-import ../script/names { wording_of }
+import ../script/names { name_of, wording_of }
 import ./culprit { Culprit }
 import ./layout { Bay, Layout, Pole, Storey, deck_width, label_lines, plank_height, plank_width }
 
@@ -71,9 +71,9 @@ view Deck(storey: Storey) {
       class="bracing"
       d="M69 0v-64l138 64v-64l138 64v-64l138 64v-64M69 0l138-64M207 0l138-64M345 0l138-64"
     />
-    <image href="/things/{storey.thing.name}.svg" x="6" y="-59" width="60" height="60"/>
-    <rect class="deck" width={deck_width} height="15" rx="3"/>
-    <text x="8" y="11.5">{storey.thing.title}</text>
+    <image href="/things/{storey.thing.name}.svg" x="8" y="-55" width="56" height="56"/>
+    <rect class="deck" width={deck_width} height={layout.deck_height} rx="3"/>
+    <text x="8" y="17">{name_of(storey.thing, evening.now.story.lies)}</text>
   </g>
 }
 

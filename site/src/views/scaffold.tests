@@ -11,12 +11,21 @@ test "blaming the dog builds one storey, with three gaps" {
   expect tab.texts(css(".asked text")) == ["Name?"]
 }
 
+test "a storey shows its invention's name for as long as it has one" {
+  tab = blame_the_dog()
+  answer(tab, [1, 1])
+  expect tab.texts(css(".storey text")) == ["Biscuit", "the vet"]
+  tab.click("Biscuit")
+  tab.click("Confess it")
+  expect tab.texts(css(".storey text")) == ["the dog", "the vet"]
+}
+
 test "a spotted contradiction cracks both planks, and takes them out of the height" {
   tab = blame_the_dog()
   answer(tab, [2])
   expect tab.texts(css(".height b")) == ["5 ft"]
   answer(tab, [2])
-  expect tab.texts(css(".storey text")) == ["the dog", "your cousin", "the vet"]
+  expect tab.texts(css(".storey text")) == ["Little Keith", "your cousin", "the vet"]
   expect tab.count(css(".pole")) == 3
   expect tab.texts(css(".cracked text")) == ["Little Keith", "The vet makes", "house calls"]
   expect tab.texts(css(".height b")) == ["2 ft"]
