@@ -60,7 +60,8 @@ fn Model.answers_to(self, detail: Detail) -> List<Lie> {
 }
 
 fn Model.is_open_gap(self, detail: Detail) -> Bool {
-  rests_on(detail, @standing)
+  not detail.name.ends_with("_news")
+    and rests_on(detail, @standing)
     and @standing.all(lie => lie.detail != detail)
     and @answers_to(detail).size > 0
 }
@@ -211,8 +212,8 @@ fn play_both(seed: Int) -> Stage {
   meal.stage
 }
 
-test "sixty dinners agree with the model, and between them reach every kind of ending" {
-  endings = List.filled_by(60, seed => play_both(seed))
+test "eighty dinners agree with the model, and between them reach every kind of ending" {
+  endings = List.filled_by(80, seed => play_both(seed))
   expect endings.count(stage => stage == :over(:dessert)) >= 10
   expect endings.count(stage => stage is :over(:exposed(_))) >= 10
   expect endings.has(:over(:came_clean))

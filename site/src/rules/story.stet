@@ -30,16 +30,19 @@ pub fn Story.lie_about(self, detail: Detail) -> Lie? {
   @lies.first_where(lie => lie.detail == detail)
 }
 
-// A gap is a detail of something that's in the story, which no standing lie has settled.
-pub fn Story.has_gap(self, detail: Detail) -> Bool {
+// A detail is open if its thing is in the story, and no standing lie has settled it.
+pub fn Story.is_open(self, detail: Detail) -> Bool {
   claim result == (is_supported(detail, @lies) and @lie_about(detail) is none)
 
-  // The noise is the only gap until the first lie is told, and is never one after that.
+  // Only the noise is open until the first lie is told, and it never is after that.
   claim if result { (detail == :noise) == @lies.is_empty() }
 
   prove if @lies.size > 0 { @lies[0].detail == :noise }
   is_supported(detail, @lies) and not @lies.any(lie => lie.detail == detail)
 }
+
+// A thing's news is no gap, since it only comes up when a guest asks after the thing.
+pub fn Story.has_gap(self, detail: Detail) -> Bool { @is_open(detail) and not detail.is_news() }
 
 pub fn Story.gaps(self) -> List<Detail> {
   claim every detail: Detail { result.has(detail) == @has_gap(detail) }
@@ -62,7 +65,7 @@ pub fn Story.things(self) -> List<Thing> {
 }
 
 pub fn Story.tell(edit self, lie: Lie) {
-  proved require @has_gap(lie.detail)
+  proved require @is_open(lie.detail)
   claim @lies == old @lies + [lie]
 
   @lies.push(lie)

@@ -59,6 +59,38 @@ pub table Detail    | thing: Thing? | label: Str        | question: Str {
   trial_charge      | :trial        | "The charge?"     | "About this trial. What exactly is the charge?"
   trial_lawyer      | :trial        | "Your lawyer?"    | "Who is representing you at %?"
   trial_witness     | :trial        | "Star witness?"   | "Will anyone speak up for you at %?"
+  dog_news          | :dog          | "Any news?"       | "And how is % these days?"
+  condition_news    | :condition    | "Any news?"       | "And how is % coming along?"
+  ghost_news        | :ghost        | "Any news?"       | "And how is % keeping, if that's the word?"
+  band_news         | :band         | "Any news?"       | "And how are things with %?"
+  vet_news          | :vet          | "Any news?"       | "And how is % getting on?"
+  specialist_news   | :specialist   | "Any news?"       | "And how is % bearing up?"
+  cousin_news       | :cousin       | "Any news?"       | "And what news of %?"
+  nemesis_news      | :nemesis      | "Any news?"       | "And is % keeping well?"
+  medium_news       | :medium       | "Any news?"       | "And is % in good spirits?"
+  goose_news        | :goose        | "Any news?"       | "And is % behaving itself?"
+  rash_news         | :rash         | "Any news?"       | "And how is % now? Don't scratch."
+  trial_news        | :trial        | "Any news?"       | "And is there any news of %?"
 }
 
 pub Detail is Json
+
+// The detail that's settled when a guest asks after this thing.
+pub table news_of(thing: Thing) -> Detail {
+  :dog        => :dog_news
+  :condition  => :condition_news
+  :ghost      => :ghost_news
+  :band       => :band_news
+  :vet        => :vet_news
+  :specialist => :specialist_news
+  :cousin     => :cousin_news
+  :nemesis    => :nemesis_news
+  :medium     => :medium_news
+  :goose      => :goose_news
+  :rash       => :rash_news
+  :trial      => :trial_news
+}
+
+claim every thing: Thing { news_of(thing).thing == thing }
+
+pub fn Detail.is_news(self) -> Bool { @thing is some(thing) and news_of(thing) == self }

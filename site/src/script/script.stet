@@ -2,10 +2,11 @@
 import ../rules/lies { Lie }
 import ../rules/things { Detail }
 import ./excuses
+import ./news
 import ./people
 import ./troubles
 
-const all_lies = excuses.answers + people.answers + troubles.answers
+const all_lies = excuses.answers + people.answers + troubles.answers + news.answers
 
 // The answers run from a modest fib to a whopper.
 pub fn answers(detail: Detail) -> List<Lie> { all_lies.filter(lie => lie.detail == detail) }

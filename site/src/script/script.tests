@@ -1,5 +1,5 @@
 import ../rules/facts { Fact }
-import ../rules/things { Thing }
+import ../rules/things { Thing, news_of }
 
 test "each excuse invents something different" {
   expect answers(:noise).filter_map(lie => lie.mentions) == [:dog, :condition, :ghost, :band]
@@ -16,12 +16,18 @@ test "no two lies share a label" {
   expect Set.of(all_lies.map(lie => lie.label)).size == all_lies.size
 }
 
-test "every follow-up has a fib, a stretch and a whopper" {
+test "every gap has a fib, a stretch and a whopper" {
   for detail in Detail.all {
-    if detail != :noise {
+    if detail != :noise and not detail.is_news() {
       expect answers(detail).map(lie => Int(lie.feet)) == [1, 3, 5]
     }
   }
+}
+
+test "news is worth 3 feet and gives away one fact, and big news 5 and two" (thing: Thing) {
+  told = answers(news_of(thing))
+  expect told.map(lie => (Int(lie.feet), lie.facts.size)) == [(3, 1), (5, 2)]
+  expect told.all(lie => lie.mentions is none)
 }
 
 test "every thing can be invented" {
@@ -30,10 +36,10 @@ test "every thing can be invented" {
 
 // Every rule takes a detail's thing on trust, so a wrong one would have guests ask about the wrong
 // invention.
-test "each thing has three details, which are the ones named after it" {
+test "each thing has three gaps and its news, which are the ones named after it" {
   for thing in Thing.all {
     own = Detail.all.filter(detail => detail.thing == thing)
-    expect own.size == 3
+    expect own.map(detail => detail.is_news()) == [false, false, false, true]
     expect own == Detail.all.filter(detail => detail.name.starts_with("{thing.name}_"))
   }
 }
@@ -134,14 +140,15 @@ table telltales(detail: Detail) -> List<Text> {
   :trial_charge      => ["charge", "charged", "accused"]
   :trial_lawyer      => ["lawyer", "barrister", "representing"]
   :trial_witness     => ["testify", "swear", "vouch"]
+  else               => []
 }
 
 // The rules take each lie to settle one detail, and leave the others as gaps to be asked about.
-test "a lie that mentions a thing answers none of the questions about it" {
+test "a lie that mentions a thing, or gives news of it, answers no other question about it" {
   var slips = List<(Text, Detail)>()
   for lie in all_lies {
-    thing = lie.mentions else continue
-    for gap in Detail.all.filter(detail => detail.thing == thing) {
+    thing = (if lie.detail.is_news() { lie.detail.thing } else { lie.mentions }) else continue
+    for gap in Detail.all.filter(detail => detail.thing == thing and detail != lie.detail) {
       phrases = telltales(gap) + answers(gap).map(answer => answer.label)
       if phrases.any(phrase => says(lie, phrase)) { slips.push((lie.label, gap)) }
     }

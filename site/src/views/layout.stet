@@ -64,7 +64,7 @@ fn deck_at(level: Int) -> Point {
 
 fn bays_on(storey: Storey, story: Story) -> List<Bay> {
   var bays = List<Bay>()
-  for i, detail in Detail.all.filter(it => it.thing == storey.thing) {
+  for i, detail in Detail.all.filter(it => it.thing == storey.thing and not it.is_news()) {
     at = Point { x: storey.at.x + portrait_width + i * bay_width, y: storey.at.y - plank_height }
     bays.push(Bay { detail, lie: story.lie_about(detail), at })
   }
