@@ -8,9 +8,16 @@ pub type Source = heard | told_by(Guest)
 
 type Memory { guest: Guest, lie: Lie, source: Source }
 
-pub type Hearsay { memories: List<Memory> }
+// `tellings` has all that's been told, in order, since a confession reorders the story's own list.
+pub type Hearsay { memories: List<Memory>, tellings: List<Lie> }
 
-pub fn Hearsay.new() -> Hearsay { Hearsay { memories: [] } }
+pub fn Hearsay.new() -> Hearsay { Hearsay { memories: [], tellings: [] } }
+
+// Which answer this lie was, counting from 1, or 0 if it hasn't been told. A lie that fell and was
+// told again counts from the second time.
+pub fn Hearsay.told_at(self, lie: Lie) -> Int {
+  if @tellings.find_last_where(told => told == lie) is some(at) { at + 1 } else { 0 }
+}
 
 pub fn Hearsay.knows(self, guest: Guest, lie: Lie) -> Bool {
   @memories.any(memory => memory.guest == guest and memory.lie == lie)
@@ -52,6 +59,12 @@ pub fn Hearsay.hear(edit self, lie: Lie, listeners: [Guest]) {
     }
   }
 
+  // This lie is now the latest, and the others keep their places.
+  claim every other: Lie {
+    other == lie or old @told_at(other) == @told_at(other) < @told_at(lie)
+  }
+
+  @tellings.push(lie)
   @memories.append(listeners.map(guest => Memory { guest, lie, source: :heard }))
 }
 

@@ -26,6 +26,9 @@ pub fn Lie.new(
   Lie { detail, feet, mentions, facts, label, words }
 }
 
+// Whether the lie is about this thing, or mentions it.
+pub fn Lie.involves(self, thing: Thing) -> Bool { @detail.thing == thing or @mentions == thing }
+
 pub fn Lie.disagrees(self, other: Lie, topic: Topic) -> Bool {
   claim result == (any mine in @facts {
     any theirs in other.facts {

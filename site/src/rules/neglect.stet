@@ -1,0 +1,67 @@
+// Which invention the family asks after, and who does the asking.
+import ./guests { Guest }
+import ./hearsay { Hearsay }
+import ./lies { Lie }
+import ./questions { Question }
+import ./things { Thing, news_of }
+
+// The one of these things that has gone longest without a word in the standing lies.
+pub fn most_neglected(things: [Thing], standing: [Lie], known: Hearsay) -> Thing? {
+  claim (result is none) == things.is_empty()
+  claim if result is some(chosen) {
+    things.has(chosen)
+      and (every other in things { not is_more_neglected(other, chosen, standing, known) })
+  }
+
+  things.min_by(thing => freshness(thing, standing, known))
+}
+
+// A lie freshens the thing that it mentions a little more than the one that it's about.
+fn freshness(thing: Thing, standing: [Lie], known: Hearsay) -> Int {
+  var latest = -1
+  for lie in standing {
+    if lie.involves(thing) {
+      latest = max(latest, 2 * known.told_at(lie) + (if lie.detail.thing == thing { 0 } else { 1 }))
+    }
+  }
+
+  latest
+}
+
+// Some lie of the other's is later than all of this thing's, or is its latest too, and is about it.
+pub spec fn is_more_neglected(thing: Thing, other: Thing, standing: [Lie], known: Hearsay) -> Bool {
+  any theirs in standing {
+    theirs.involves(other)
+      and (every own in standing {
+        not own.involves(thing)
+          or known.told_at(own) < known.told_at(theirs)
+          or (own == theirs and own.detail.thing == thing and thing != other)
+      })
+  }
+}
+
+// The question that asks after this thing, or none if nobody has heard of it.
+pub fn ask_after(thing: Thing, standing: [Lie], known: Hearsay) -> Question? {
+  claim (result is none) == (every guest: Guest { not known.could_ask(guest, news_of(thing)) })
+  claim if result is some(question) { asks_after(question, thing, standing, known) }
+
+  detail = news_of(thing)
+  listeners = Guest.all.filter(guest => known.could_ask(guest, detail))
+  asker = try listeners.min_by(guest => standing.count(lie => known.knows(guest, lie)))
+  Question { detail, asker, listeners }
+}
+
+// Just those who have heard of the thing listen. The one who knows the fewest lies asks, and ties
+// go round the table from Nan.
+pub spec fn asks_after(question: Question, thing: Thing, standing: [Lie], known: Hearsay) -> Bool {
+  fewest = standing.count(lie => known.knows(question.asker, lie))
+  question.detail == news_of(thing)
+    and question.listeners.has(question.asker)
+    and (every guest: Guest {
+      question.listeners.has(guest) == known.could_ask(guest, question.detail)
+    })
+    and (every guest in question.listeners {
+      theirs = standing.count(lie => known.knows(guest, lie))
+      fewest < theirs or (fewest == theirs and Int(question.asker) <= Int(guest))
+    })
+}
