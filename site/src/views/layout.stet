@@ -1,7 +1,7 @@
 // Where each part of the scaffold goes. The floor is at y = 0, and up is negative.
 import ../rules/lies { Lie }
 import ../rules/story { Story }
-import ../rules/things { Detail, Thing }
+import ../rules/things { Detail, Thing, news_of }
 
 pub const width = 560
 pub const plank_width = 128
@@ -9,6 +9,9 @@ pub const plank_height = 42
 pub const deck_width = 490
 pub const deck_height = 22
 pub const storey_height = 78
+
+// News goes on a shelf above the other planks. A fourth abreast would be too small for a phone.
+pub const shelf_height = 52
 
 // The excuse balances on the chair, below the first storey.
 const excuse_corner = Point { x: (width - plank_width) / 2, y: -148 }
@@ -29,7 +32,7 @@ const side_room = 14
 pub data Point { x: Int, y: Int }
 
 // Each invention gets a storey. `at` is the left end of its deck.
-pub data Storey { key thing: Thing, at: Point }
+pub data Storey { key thing: Thing, at: Point, has_shelf: Bool }
 
 // Each detail gets a bay, which holds a lie or is still a gap. `at` is its top left corner.
 pub data Bay { key detail: Detail, lie: Lie?, at: Point }
@@ -37,35 +40,41 @@ pub data Bay { key detail: Detail, lie: Lie?, at: Point }
 // A pole runs from a lie to the deck of the thing that it mentions.
 pub data Pole { key detail: Detail, thing: Thing, from: Point, to: Point }
 
-pub data Layout { height: Int, storeys: List<Storey>, bays: List<Bay>, poles: List<Pole> }
+// `top` is the y at which the next deck would go.
+pub data Layout { height: Int, top: Int, storeys: List<Storey>, bays: List<Bay>, poles: List<Pole> }
 
-pub fn Layout.new(story: Story) -> Layout {
-  things = story.things()
-  storeys =
-    List.filled_by(things.size, level => Storey { thing: things[level], at: deck_at(level) })
+// News gets a bay only while it stands, or is what's being `asked`.
+pub fn Layout.new(story: Story, asked: Detail? = none) -> Layout {
+  var storeys = List<Storey>(), top = first_deck_y
+  for level, thing in story.things() {
+    has_shelf = asked == news_of(thing) or story.lie_about(news_of(thing)) is not none
+    at = Point { x: (width - deck_width) / 2 + shoves[level % shoves.size], y: top }
+    storeys.push(Storey { thing, at, has_shelf })
+    top -= storey_height + (if has_shelf { shelf_height } else { 0 })
+  }
+
   excuse = Bay { detail: :noise, lie: story.lie_about(:noise), at: excuse_corner }
   bays = [excuse] + storeys.flat_map(storey => bays_on(storey, story))
   poles = bays.filter_map(bay => pole_from(bay, storeys))
-  Layout { height: max(least_height, 24 - deck_at(storeys.size).y), storeys, bays, poles }
+  Layout { height: max(least_height, 24 - top), top, storeys, bays, poles }
 }
 
 // How much wider the picture has to be on each side, to hold the building at this lean either way.
 pub fn Layout.overhang(self, degrees: F64) -> F64 {
-  reach = F64(pivot.y - deck_at(@storeys.size).y)
+  reach = F64(pivot.y - @top)
   max(0.0, (reach * degrees.to_radians().sin()).ceil() - F64(side_room))
-}
-
-fn deck_at(level: Int) -> Point {
-  Point {
-    x: (width - deck_width) / 2 + shoves[level % shoves.size],
-    y: first_deck_y - level * storey_height,
-  }
 }
 
 fn bays_on(storey: Storey, story: Story) -> List<Bay> {
   var bays = List<Bay>()
   for i, detail in Detail.all.filter(it => it.thing == storey.thing and not it.is_news()) {
     at = Point { x: storey.at.x + portrait_width + i * bay_width, y: storey.at.y - plank_height }
+    bays.push(Bay { detail, lie: story.lie_about(detail), at })
+  }
+
+  if storey.has_shelf {
+    detail = news_of(storey.thing)
+    at = Point { x: bays[0].at.x, y: bays[0].at.y - shelf_height }
     bays.push(Bay { detail, lie: story.lie_about(detail), at })
   }
 

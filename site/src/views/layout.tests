@@ -3,10 +3,10 @@ import ../script/script
 fn story_from(picks: [u8]) -> Story {
   var story = Story()
   for pick in picks {
-    answers = story.gaps().flat_map(gap => script.answers(gap))
+    answers = Detail.all.filter(detail => story.is_open(detail)).flat_map(script.answers)
     if answers.is_empty() { break }
     lie = answers[Int(pick) % answers.size]
-    if story.has_gap(lie.detail) { story.tell(lie) }
+    if story.is_open(lie.detail) { story.tell(lie) }
   }
 
   story
@@ -23,6 +23,18 @@ test "every lie and every gap gets a bay of its own, inside the picture" (picks:
       expect (bay.at.x - other.at.x).abs() >= plank_width
         or (bay.at.y - other.at.y).abs() >= plank_height
     }
+  }
+}
+
+test "news gets a bay on its own storey, from the moment that it's asked for" (picks: [u8; 12]) {
+  story = story_from(picks)
+  for thing in story.things() {
+    plan = Layout(story, asked: news_of(thing))
+    level = plan.storeys.find_where(storey => storey.thing == thing) else panic("it has a storey")
+    bay = plan.bays.first_where(it => it.detail == news_of(thing)) else panic("it has a bay")
+    ceiling = (plan.storeys.get(level + 1)?.at.y else plan.top) + deck_height
+    expect ceiling <= bay.at.y <= plan.storeys[level].at.y - 2 * plank_height
+    expect bay.lie == story.lie_about(news_of(thing))
   }
 }
 
@@ -50,13 +62,14 @@ test "every label fits on a plank" {
 // The page's tests see only where the scaffold comes to rest, and this covers its swaying too.
 test "at any height, each storey stays in the picture as the building leans either way" {
   (storeys, degrees) = (each(1..=12), each(0.0, 0.2, 0.9, 1.7, 4.0))
-  plan = Layout(story_with(storeys))
+  plan = Layout(story_with(storeys, shelves: each(0, 3)))
   expect plan.storeys.size == storeys
   overhang = plan.overhang(degrees)
   for storey in plan.storeys {
     // These are the corners of the bracing, and of a clamp on the end of the deck.
     (right, bottom) = (deck_width + 5, -deck_height)
-    for (across, up) in [(0, 64), (right, 64), (0, bottom), (right, bottom)] {
+    top = if storey.has_shelf { plank_height + shelf_height } else { 64 }
+    for (across, up) in [(0, top), (right, top), (0, bottom), (right, bottom)] {
       (x, y) = (F64(storey.at.x + across - pivot.x), F64(storey.at.y - up - pivot.y))
       for angle in [degrees.to_radians(), -degrees.to_radians()] {
         expect -overhang
@@ -70,11 +83,15 @@ test "at any height, each storey stays in the picture as the building leans eith
   expect overhang == 0.0 or degrees > 0.2
 }
 
-fn story_with(storeys: Int) -> Story {
+fn story_with(storeys: Int, shelves: Int) -> Story {
   var story = Story()
   for thing in Thing.all[..storeys] {
     gap = story.gaps()[0]
     if story.has_gap(gap) { story.tell(Lie(gap, 1, "", [], "", mentions: thing)) }
+  }
+
+  for thing in Thing.all[storeys - min(shelves, storeys)..storeys] {
+    if story.is_open(news_of(thing)) { story.tell(Lie(news_of(thing), 3, "", [], "")) }
   }
 
   story

@@ -23,6 +23,7 @@
 .storey, .bay { animation: appear 0.6s; transition: transform 0.5s; }
 .storey text { fill: var(--ink); font-size: 17px; font-weight: 700; }
 .deck { fill: var(--thing); }
+.shelf { fill: none; stroke: var(--thing); stroke-linejoin: round; stroke-width: 4; }
 .bracing { fill: none; stroke: #ffffff24; stroke-width: 2; }
 
 .pole path { stroke: var(--thing); stroke-dasharray: 1; stroke-width: 5; animation: extend 0.7s; }

@@ -71,6 +71,9 @@ view Deck(storey: Storey) {
       class="bracing"
       d="M69 0v-64l138 64v-64l138 64v-64l138 64v-64M69 0l138-64M207 0l138-64M345 0l138-64"
     />
+    if storey.has_shelf {
+      <path class="shelf" d="M69 0v-{layout.shelf_height - 2}h138V0"/>
+    }
     <image href="/things/{storey.thing.name}.svg" x="8" y="-55" width="56" height="56"/>
     <rect class="deck" width={deck_width} height={layout.deck_height} rx="3"/>
     <text x="8" y="17">{name_of(storey.thing, evening.now.story.lies)}</text>
