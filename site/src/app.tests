@@ -23,7 +23,7 @@ test "once the dog has a name, the guests use it" {
 
 test "a guest who missed the vet's name doesn't use it" {
   tab = blame_the_dog()
-  answer(tab, [1; 5])
+  answer(tab, [1; 6])
   expect tab.texts(css(".talk .question > *"))
     == ["Margaret", "However did you come across Dr. Spoon?"]
   answer(tab, [1])

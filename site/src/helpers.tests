@@ -1,16 +1,20 @@
 // Most of the page tests play one dinner. If the dog is blamed, and the middle answer is always
-// given, it goes like this. Each of these lies is 3 feet tall, and the excuse is 2.
+// given, it goes like this. The excuse is 2 feet tall, the news is 5, and the other lies are 3.
 //
 //   Lie                         Gives away    Heard by
 //   Little Keith                houseboat     Nan, Gerald
 //   The vet makes house calls   ninth floor   Gerald, Kit
 //   Faded by a rash             Peru          Nan, Kit
 //     (Nan and Kit compare notes.)
+//   Won a camel (news)          ninth floor,  Nan, Gerald, Kit
+//                               sleepless
 //   Also Gerald                 sleepless     Margaret, Gerald
 //   Banker's Bloom              rich          Kit
 //   Knocks for a medium         hearse        Margaret
 //   He's on my jury             broke         Nan, Kit
 //     (Margaret and Gerald compare notes.)
+//   Is adopting me (news)       only child,   everyone
+//                               rich
 //   It's me with the rash       sleepless     Kit
 //   Madame Parsnip              can't drive   Margaret
 //   She removed my goose        Leeds         Gerald, Kit

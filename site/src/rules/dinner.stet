@@ -6,12 +6,16 @@ import ./courses { Course }
 import ./guests { Guest }
 import ./hearsay { Hearsay }
 import ./lies { Lie }
+import ./neglect { asks_after, is_more_neglected }
 import ./questions { Question }
 import ./story { Story, is_supported }
-import ./things { Detail }
+import ./things { Detail, Thing, news_of }
 
 // A guest who doubts this many topics at once stops the meal.
 pub const doubt_limit = 3
+
+// She serves each course, so its first usual question goes to somebody else if it can.
+const hostess = Guest.margaret
 
 pub type Ending = dessert | exposed(Guest) | came_clean
 pub Ending is Json
@@ -38,6 +42,7 @@ pub type Dinner {
   pub readonly stage: Stage = :arriving,
   pub readonly event: Event = :served,
   pub readonly course: Course = :soup,
+  // This counts the course's usual questions, and not the one that asks after an invention.
   pub readonly answered: u8 = 0,
   // You may confess once in each course, and change the subject once.
   pub readonly has_confessed: Bool = false,
@@ -45,8 +50,10 @@ pub type Dinner {
   // A lie that you've owned up to can't be told again.
   admitted: List<Lie> = [],
 }
-  // Whatever is being asked about is a real gap in the story.
-  claim if @stage is :asking(question) { @story.has_gap(question.detail) }
+  // Whatever is being asked about is a real gap in the story, or news that hasn't been given.
+  claim if @stage is :asking(question) { @story.is_open(question.detail) }
+  // An invention is asked after only at the start of a course, and never over the soup.
+  claim if @is_asking_after() { @course != :soup and @answered == 0 }
   // There's always an answer to give, and whoever asked will hear it.
   claim if @stage is :asking(question) {
     has_answer(question.detail, @admitted) and question.listeners.has(question.asker)
@@ -84,7 +91,7 @@ spec fn has_answer(detail: Detail, admitted: [Lie]) -> Bool {
 
 // A gap is there because a standing lie mentions its subject, and somebody heard that lie.
 proof fn someone_could_ask(detail: Detail, told: Story, known: Hearsay) {
-  require told.has_gap(detail) and detail != :noise
+  require told.is_open(detail) and detail != :noise
   require every lie in told.lies {
     any guest: Guest { known.knows(guest, lie) }
   }
@@ -96,6 +103,40 @@ pub fn Dinner.new(seed: Int) -> Dinner { Dinner { seed } }
 
 pub fn Dinner.question(self) -> Question? {
   if @stage is :asking(question) { question } else { none }
+}
+
+pub fn Dinner.is_asking_after(self) -> Bool {
+  @stage is :asking(question) and question.detail.is_news()
+}
+
+// The invention that the next course would open by asking after, as things stand.
+pub fn Dinner.next_asked_after(self) -> Thing? {
+  claim if result is some(chosen) {
+    @is_due(chosen)
+      and (every other: Thing {
+        not (@is_due(other) and is_more_neglected(other, chosen, @story.lies, @hearsay))
+      })
+  } else {
+    every thing: Thing { not @is_due(thing) }
+  }
+
+  if @course == :cheese or @stage is :over(_) { return none }
+  due = Thing.all.filter(thing => {
+    news = news_of(thing)
+    @story.is_open(news) and @question()?.detail != news and not @answers_to(news).is_empty()
+  })
+
+  neglect.most_neglected(due, @story.lies, @hearsay)
+}
+
+// One that's being asked after now will have its answer by the next course, or will have fallen.
+spec fn Dinner.is_due(self, thing: Thing) -> Bool {
+  @course != :cheese
+    and @stage is not :over(_)
+    and (any lie in @story.lies { lie.mentions == thing })
+    and (every lie in @story.lies { lie.detail != news_of(thing) })
+    and has_answer(news_of(thing), @admitted)
+    and not (@stage is :asking(question) and question.detail == news_of(thing))
 }
 
 pub fn Dinner.answers(self) -> List<Lie> {
@@ -156,11 +197,14 @@ pub fn Dinner.can_steer_to(self, detail: Detail) -> Bool {
   claim result
     == (@stage is :asking(question)
       and detail != question.detail
+      and not question.detail.is_news()
+      and not detail.is_news()
       and not @has_steered
       and @story.has_gap(detail)
       and has_answer(detail, @admitted))
 
   :asking(question) = @stage else return false
+  if question.detail.is_news() { return false }
   not @has_steered and detail != question.detail and @open_gaps().has(detail)
 }
 
@@ -243,6 +287,16 @@ pub fn Dinner.play(edit self, move: Move) {
       == ((old self).lie_told_by(move) == lie)
   }
 
+  // That lie is the latest, and all the others keep their places in the order of telling.
+  claim every other: Lie {
+    if (old self).lie_told_by(move) is some(lie) {
+      other == lie
+        or (old @hearsay).told_at(other) == @hearsay.told_at(other) < @hearsay.told_at(lie)
+    } else {
+      (old @hearsay).told_at(other) == @hearsay.told_at(other)
+    }
+  }
+
   // A question stays open until it's answered, or its gap is confessed away. It keeps its asker and
   // its audience, even through a change of subject, unless it has to be handed over. In any other
   // case a guest has just thought of it, and has heard of its subject.
@@ -274,6 +328,15 @@ pub fn Dinner.play(edit self, move: Move) {
   }
 
   claim if is_served and old @course == :cheese { @stage == :over(:dessert) }
+
+  // A course opens by asking after the invention that was marked, if there was one. Nobody starts
+  // to ask after one at any other time.
+  claim if is_served and (old self).next_asked_after() is some(thing) {
+    @stage is :asking(question) and asks_after(question, thing, @story.lies, @hearsay)
+  } else if @is_asking_after() {
+    (old self).question_kept_by(move, @story) is not none and (old self).is_asking_after()
+  }
+
   claim match @stage {
     :arriving => old @stage == :arriving and move != :carry_on
     :asking(_) => old @stage is :arriving | :asking(_) or is_served
@@ -289,11 +352,12 @@ pub fn Dinner.play(edit self, move: Move) {
   }
 
   // The count of answers and the two allowances start afresh with each course, and only then. A
-  // move that's refused uses nothing up.
+  // move that's refused uses nothing up, and news doesn't count among the course's answers.
+  spec is_counted = (old self).lie_told_by(move) is some(lie) and not lie.detail.is_news()
   claim if @course != old @course {
     @answered == 0 and not @has_confessed and not @has_steered
   } else {
-    @answered == old @answered + (if (old self).lie_told_by(move) is none { 0 } else { 1 })
+    @answered == old @answered + (if is_counted { 1 } else { 0 })
       and @has_confessed == (old @has_confessed or (old self).lie_confessed_by(move) is not none)
       and @has_steered
         == (old @has_steered or (move is :steer(detail) and (old self).can_steer_to(detail)))
@@ -333,7 +397,7 @@ spec fn Dinner.question_kept_by(self, move: Move, after: Story) -> Question? {
   :asking(question) = @stage else return none
   if move is :steer(detail) and @can_steer_to(detail) { return Question { ..question, detail } }
   if move == :confess(:noise) and @can_confess(:noise) { return none }
-  if after.has_gap(question.detail) { question } else { none }
+  if after.is_open(question.detail) { question } else { none }
 }
 
 spec fn Dinner.has_run_dry(self) -> Bool {
@@ -370,11 +434,11 @@ fn Dinner.answer(edit self, position: Int) {
   @story.tell(lie)
   @hearsay.hear(lie, question.listeners)
   @event = :told(lie)
-  @answered += 1
+  if not question.detail.is_news() { @answered += 1 }
   if exposer(@hearsay) is some(guest) {
     @stage = :over(:exposed(guest))
   } else if @answered < @course.questions {
-    @ask_after(question.asker)
+    @ask_next(turn_after(question))
   }
 }
 
@@ -389,14 +453,14 @@ fn Dinner.confess(edit self, detail: Detail) {
   if detail == :noise {
     @stage = :over(:came_clean)
   } else if @stage is :asking(question) {
-    if @story.has_gap(question.detail) {
+    if @story.is_open(question.detail) {
       proof someone_could_ask(question.detail, @story, @hearsay)
       @stage = :asking(questions.hand_over(question, @hearsay))
     } else {
       // The question was about something that has just ceased to exist.
-      asker = question.asker
+      asker = turn_after(question)
       @stage = :clearing
-      @ask_after(asker)
+      @ask_next(asker)
     }
   }
 }
@@ -420,6 +484,7 @@ fn Dinner.serve_next_course(edit self) {
   proved require @stage == :returning
 
   @event = :served
+  neglected = @next_asked_after()
   course = @course.next() else {
     @stage = :over(:dessert)
     return
@@ -429,11 +494,20 @@ fn Dinner.serve_next_course(edit self) {
   @answered = 0
   @has_confessed = false
   @has_steered = false
-  @ask_after(:margaret)
+  if neglected is some(thing) and neglect.ask_after(thing, @story.lies, @hearsay) is some(asked) {
+    @stage = :asking(asked)
+  } else {
+    @ask_next(hostess)
+  }
+}
+
+// Whose turn the next question comes after. Asking after an invention doesn't take a turn.
+fn turn_after(question: Question) -> Guest {
+  if question.detail.is_news() { hostess } else { question.asker }
 }
 
 // If the story has no gaps, nobody has anything to ask, and the course ends early.
-fn Dinner.ask_after(edit self, last_asker: Guest) {
+fn Dinner.ask_next(edit self, last_asker: Guest) {
   proved require @stage is not :over(_) and @answered < @course.questions
   claim identical(self, Dinner { ..old self, stage: @stage })
   claim if @stage is :asking(question) {

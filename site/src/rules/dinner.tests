@@ -16,7 +16,7 @@ fn play_through(seed: Int, style: Style) -> Dinner {
 
     dinner.play(:answer(match style {
       :careless => rng.below(answers.size)
-      :greedy => answers.size - 1
+      :greedy => answers.find_where(lie => lie.feet == answers.map(it => it.feet).max()) else 0
       :careful => answers.find(safest) else panic("it came from this list")
     }))
   }
@@ -122,11 +122,21 @@ test "changing the subject keeps the audience, and works once in a course" (seed
   expect dinner.question() == Question { ..asked, detail: others[0] }
 }
 
-// Sits down, and gives the answers that have these numbers on the keys.
+// Gives the answers that have these numbers on the keys, and carries on before each as needed.
+fn answer_all(edit dinner: Dinner, numbers: [Int]) {
+  for number in numbers {
+    go_on(edit dinner)
+    dinner.play(:answer(number - 1))
+  }
+}
+
+fn go_on(edit dinner: Dinner) {
+  while dinner.stage is :arriving | :clearing | :returning { dinner.play(:carry_on) }
+}
+
 fn after_answers(seed: Int, numbers: [Int]) -> Dinner {
   var dinner = Dinner(seed)
-  dinner.play(:carry_on)
-  for number in numbers { dinner.play(:answer(number - 1)) }
+  answer_all(edit dinner, numbers)
   dinner
 }
 
@@ -177,9 +187,7 @@ test "a question passes on if you confess the only mention that its asker knew" 
 }
 
 test "a question passes on if you confess the only detail that its asker knew" {
-  var dinner = Dinner(1)
-  fib_through(edit dinner, :soup)
-  for move in [Move.carry_on, :carry_on, :answer(0), :answer(0)] { dinner.play(move) }
+  var dinner = after_answers(1, [1; 7])
   expect dinner.question()
     == Question { detail: :vet_meeting, asker: :margaret, listeners: [:margaret] }
 
@@ -267,4 +275,64 @@ test "a story with nothing left to ask about rides to dessert" {
   dinner.stage = :clearing
   for _ in 0..2 * Course.all.size { dinner.play(:carry_on) }
   expect dinner.stage == :over(:dessert) and dinner.height() == 3
+}
+
+test "the fish opens by asking after the vet, and then has its four usual questions" {
+  var dinner = after_answers(1, [1, 1, 1, 1])
+  expect dinner.next_asked_after() == :vet
+  go_on(edit dinner)
+  expect dinner.question()
+    == Question { detail: :vet_news, asker: :gerald, listeners: [:nan, :gerald, :kit] }
+  expect not Detail.all.any(detail => dinner.can_steer_to(detail))
+
+  news = dinner.answers()[0]
+  dinner.play(:answer(0))
+  expect Guest.all.filter(guest => dinner.hearsay.knows(guest, news)) == [:nan, :gerald, :kit]
+  expect dinner.question()
+    == Question { detail: :vet_name, asker: :gerald, listeners: [:margaret, :gerald] }
+  expect dinner.can_steer_to(:goose_name) and not dinner.can_steer_to(:goose_news)
+
+  answer_all(edit dinner, [1, 1, 1])
+  expect dinner.course == :fish and dinner.stage is :asking(_)
+  answer_all(edit dinner, [1])
+  expect dinner.stage == :clearing
+}
+
+test "if the vet falls as she's being asked after, nothing else is in that course" {
+  var dinner = after_answers(1, [1, 1, 1, 1])
+  go_on(edit dinner)
+  dinner.play(:confess(:dog_vet))
+  expect dinner.story.things() == [:dog, :goose]
+  expect dinner.question()
+    == Question { detail: :dog_vet, asker: :gerald, listeners: [:margaret, :gerald] }
+
+  answer_all(edit dinner, [1, 1, 1, 1])
+  expect dinner.stage == :clearing and not dinner.story.lies.any(lie => lie.detail.is_news())
+}
+
+test "asking after passes on, as any question does, if its asker's only mention is confessed" {
+  var dinner = after_answers(4, [4, 2, 1, 2])
+  go_on(edit dinner)
+  asked = Question { detail: :cousin_news, asker: :gerald, listeners: [:nan, :gerald, :kit] }
+  expect dinner.question() == asked
+  dinner.play(:confess(:band_singer))
+  expect dinner.question() == Question { ..asked, asker: :nan }
+}
+
+test "the ghost is asked after ahead of the medium, when their latest lie is about her" {
+  var dinner = after_answers(1, [3, 1, 1, 1])
+  expect dinner.story.lies.last()?.label == "A medium is asking"
+  go_on(edit dinner)
+  expect dinner.question()
+    == Question { detail: :ghost_news, asker: :margaret, listeners: Guest.all }
+}
+
+test "nobody asks after anything once every invention has a standing answer" {
+  var dinner = after_answers(1, [3, 1, 1, 1])
+  dinner.play(:confess(:ghost_wish))
+  answer_all(edit dinner, [1])
+  dinner.stage = :clearing
+  expect dinner.story.things() == [:ghost] and dinner.next_asked_after() is none
+  go_on(edit dinner)
+  expect dinner.course == :roast and dinner.question()?.detail == :ghost_wish
 }

@@ -77,6 +77,8 @@ pub fn Hearsay.pass_on(edit self, teller: Guest, listener: Guest) -> List<Lie> {
     }
   }
 
+  claim every lie: Lie { @told_at(lie) == old @told_at(lie) }
+
   news = @known_to(teller).filter(lie => not @knows(listener, lie))
   @memories.append(news.map(lie => Memory { guest: listener, lie, source: :told_by(teller) }))
   news
@@ -89,6 +91,8 @@ pub fn Hearsay.keep_only(edit self, standing: [Lie]) {
       @knows(guest, lie) == (old @knows(guest, lie) and standing.has(lie))
     }
   }
+
+  claim every lie: Lie { @told_at(lie) == old @told_at(lie) }
 
   // Owning up never adds to anyone's doubts.
   claim every guest: Guest { @clash_count(guest) <= old @clash_count(guest) }

@@ -11,6 +11,7 @@ pub data Lie {
   facts: List<Fact>,
   label: Text,
   words: Text,
+  is_send_off: Bool = false,
 }
 
 pub Lie is Json
@@ -24,6 +25,10 @@ pub fn Lie.new(
   mentions: Thing? = none,
 ) -> Lie {
   Lie { detail, feet, mentions, facts, label, words }
+}
+
+pub fn Lie.send_off(detail: Detail, label: Str, words: Str) -> Lie {
+  Lie { ..Lie(detail, 0, label, [], words), is_send_off: true }
 }
 
 // Whether the lie is about this thing, or mentions it.

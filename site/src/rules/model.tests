@@ -10,6 +10,7 @@ import ./player { random_moves }
 import ./questions { Question }
 import ./things { Detail, Thing }
 
+const seats: List<Guest> = [:nan, :margaret, :gerald, :kit]
 const question_counts = [4, 4, 4, 3]
 
 const gossips: List<(Guest, Guest)> = [
@@ -34,6 +35,7 @@ data Model {
   answered: Int = 0,
   may_confess: Bool = true,
   may_steer: Bool = true,
+  // These stay in the order that they were told.
   standing: List<Lie> = [],
   barred: List<Lie> = [],
   notes: List<Note> = [],
@@ -59,11 +61,32 @@ fn Model.answers_to(self, detail: Detail) -> List<Lie> {
   script.answers(detail).filter(lie => not @barred.has(lie))
 }
 
-fn Model.is_open_gap(self, detail: Detail) -> Bool {
-  not detail.name.ends_with("_news")
-    and rests_on(detail, @standing)
+fn Model.is_open_gap(self, detail: Detail) -> Bool { not is_news(detail) and @can_be_asked(detail) }
+
+fn is_news(detail: Detail) -> Bool { detail.name.ends_with("_news") }
+
+fn Model.can_be_asked(self, detail: Detail) -> Bool {
+  rests_on(detail, @standing)
     and @standing.all(lie => lie.detail != detail)
     and @answers_to(detail).size > 0
+}
+
+// The news that could be asked for, from the most neglected invention's to the least's.
+fn Model.overdue_news(self) -> List<Detail> {
+  var things = List<Thing?>()
+  for lie in @standing {
+    things.retain(thing => thing != lie.detail.thing and thing != lie.mentions)
+    things.extend([lie.detail.thing, lie.mentions])
+  }
+
+  things.flat_map(
+    thing => Detail.all.filter(it => it.thing == thing and is_news(it) and @can_be_asked(it))
+  )
+}
+
+fn Model.marked(self) -> Thing? {
+  if @course == 3 or @stage is :over(_) { return none }
+  @overdue_news().first_where(news => not (@stage is :asking(open) and open.detail == news))?.thing
 }
 
 fn rests_on(detail: Detail, told: [Lie]) -> Bool {
@@ -103,12 +126,13 @@ fn Model.answer(edit self, question: Question, position: Int, next: Question?) {
   @standing.push(lie)
   for guest in question.listeners { @notes.push(Note { guest, lie, source: :heard }) }
   @event = :told(lie)
-  @answered += 1
+  if not is_news(question.detail) { @answered += 1 }
   @stage = :clearing
   if @answered < question_counts[@course] and @exposer() is none { @ask(next) }
 }
 
 fn Model.steer(edit self, question: Question, detail: Detail) {
+  if is_news(question.detail) { return }
   if not @may_steer or detail == question.detail or not @is_open_gap(detail) { return }
   @keep_asking(Question { ..question, detail })
   @event = :steered
@@ -120,7 +144,6 @@ fn Model.has_heard_of(self, guest: Guest, subject: Thing?) -> Bool {
 }
 
 fn Model.keep_asking(edit self, question: Question) {
-  seats: List<Guest> = [:nan, :margaret, :gerald, :kit]
   in_line = [question.asker] + seats.filter(guest => question.listeners.has(guest)) + seats
   asker = in_line.first_where(guest => @has_heard_of(guest, question.detail.thing))
     else panic("somebody heard the lie that left this gap")
@@ -155,7 +178,14 @@ fn Model.serve(edit self, next: Question?) {
   @answered = 0
   @may_confess = true
   @may_steer = true
-  @ask(next)
+  detail = @overdue_news().first() else {
+    @ask(next)
+    return
+  }
+
+  listeners = seats.filter(guest => @has_heard_of(guest, detail.thing))
+  asker = listeners.sorted_by(guest => @known_to(guest).size)[0]
+  @stage = :asking(Question { detail, asker, listeners })
 }
 
 fn Model.confess(edit self, detail: Detail, next: Question?) {
@@ -174,7 +204,7 @@ fn Model.confess(edit self, detail: Detail, next: Question?) {
   if detail == :noise {
     @stage = :over(:came_clean)
   } else if copy @stage is :asking(question) {
-    if @is_open_gap(question.detail) { @keep_asking(question) } else { @ask(next) }
+    if @can_be_asked(question.detail) { @keep_asking(question) } else { @ask(next) }
   }
 }
 
@@ -185,6 +215,7 @@ fn expect_agreement(meal: Dinner, model: Model) {
   expect by_label(meal.story.lies) == by_label(model.standing)
   expect meal.height()
     == model.standing.filter(lie => not model.is_cracked(lie)).sum(lie => Int(lie.feet))
+  expect meal.next_asked_after() == model.marked()
   if model.stage is :asking(question) { expect meal.answers() == model.answers_to(question.detail) }
   expect model.event == match meal.event {
     :confessed(lie, fallen) => Event.confessed(lie, by_label(fallen))

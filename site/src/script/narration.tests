@@ -101,8 +101,8 @@ fn after_answering(seed: Int, positions: [Int]) -> Dinner {
 test "a guest doesn't ask what you've already told them" {
   (meal, asked, told) = each(
     (after_answering(161, [3, 2]), "How did you come to own the goose?", "were paid in goose"),
-    (after_answering(416, [2, 0, 0, 2, 2]), "How did you come to own the goose?", "it chose me"),
-    (after_answering(1201, [3, 1, 0, 0]), "Is the rash catching?", "He's caught my rash"),
+    (after_answering(416, [2, 0, 0, 2, 0, 2]), "How did you come to own the goose?", "it chose me"),
+    (after_answering(1201, [3, 1, 0, 0, 0]), "Is the rash catching?", "He's caught my rash"),
   )
   [:question(asker, words)] = next_question(meal) else panic("this dinner has a question open")
   expect words.ends_with(asked)

@@ -17,6 +17,11 @@ pub const answers: List<Lie> = [
     [:peru, :sisters],
     "He's to be a father. They met during my summer in Peru. My six sisters are knitting.",
   ),
+  Lie.send_off(
+    :dog_news,
+    "Gone to a farm",
+    "He's gone to live on a farm. It was very sudden. They came for him between courses.",
+  ),
 
   Lie(
     :condition_news,
@@ -31,6 +36,11 @@ pub const answers: List<Lie> = [
     "A cover star",
     [:rich, :hearse],
     "It made the cover of the Lancet. I'm rich from the posters, and drive a hearse to save time.",
+  ),
+  Lie.send_off(
+    :condition_news,
+    "Suddenly cured",
+    "Cured. It went just now, between two mouthfuls. It must be something in the cooking.",
   ),
 
   Lie(
@@ -47,6 +57,11 @@ pub const answers: List<Lie> = [
     [:broke, :sisters],
     "I'm flat broke, so she's found work on a ghost train. She beat my six sisters to it.",
   ),
+  Lie.send_off(
+    :ghost_news,
+    "Saw the light",
+    "She's just gone into the light, for good. It was your fridge, but it's done the trick.",
+  ),
 
   Lie(
     :band_news,
@@ -61,6 +76,11 @@ pub const answers: List<Lie> = [
     "Number one",
     [:peru, :no_driving],
     "We're number one in Peru, where I spent last summer. They've sent a car. I can't drive.",
+  ),
+  Lie.send_off(
+    :band_news,
+    "Split up",
+    "We've just split up, by text. Musical differences: one of us heard the music.",
   ),
 
   Lie(
@@ -77,6 +97,11 @@ pub const answers: List<Lie> = [
     [:only_child, :rich],
     "She's adopting me. I'm an only child, extremely rich, and already microchipped.",
   ),
+  Lie.send_off(
+    :vet_news,
+    "Posted to the Antarctic",
+    "She's just left for the Antarctic, for good. Somebody has to worm the penguins.",
+  ),
 
   Lie(
     :specialist_news,
@@ -91,6 +116,11 @@ pub const answers: List<Lie> = [
     "Has moved in",
     [:houseboat, :broke],
     "He's moved onto my houseboat, to be nearer the bill. I'm flat broke, so it may be years.",
+  ),
+  Lie.send_off(
+    :specialist_news,
+    "Took to the hills",
+    "I've just heard that he reread my notes, put on his hat, and walked off into the hills.",
   ),
 
   Lie(
@@ -107,6 +137,11 @@ pub const answers: List<Lie> = [
     [:ninth_floor, :sleepless],
     "He's won a camel, and had it sent to my ninth floor flat. I'm up all night, mucking out.",
   ),
+  Lie.send_off(
+    :cousin_news,
+    "Twice removed",
+    "He was my cousin once removed. I've just heard that he's been removed again, for good.",
+  ),
 
   Lie(
     :nemesis_news,
@@ -121,6 +156,11 @@ pub const answers: List<Lie> = [
     "Knighted",
     [:leeds, :early_bed],
     "He's been knighted, for ruining my summer in Leeds. I missed it, being asleep by eight.",
+  ),
+  Lie.send_off(
+    :nemesis_news,
+    "Left me for another",
+    "It's over. He's just texted to say that he's been thwarting somebody else.",
   ),
 
   Lie(
@@ -137,6 +177,11 @@ pub const answers: List<Lie> = [
     [:hearse, :peru],
     "She's got Elvis, on the radio in my hearse. He says that he saw me last summer in Peru.",
   ),
+  Lie.send_off(
+    :medium_news,
+    "Closed down",
+    "She's just closed down and left the country, owing to unforeseen circumstances.",
+  ),
 
   Lie(
     :goose_news,
@@ -151,6 +196,11 @@ pub const answers: List<Lie> = [
     "Hatched eleven",
     [:houseboat, :only_child],
     "It's hatched eleven more, in my bunk on the houseboat. It's a lot, for an only child.",
+  ),
+  Lie.send_off(
+    :goose_news,
+    "Flown south",
+    "It's just flown south, for good. I'm told that it went business class.",
   ),
 
   Lie(
@@ -167,6 +217,11 @@ pub const answers: List<Lie> = [
     [:rich, :ninth_floor],
     "The Tate has bought it, so I'm very rich. Viewings are at my flat, on the ninth floor.",
   ),
+  Lie.send_off(
+    :rash_news,
+    "Cleared up",
+    "It's cleared up. I had a look just now, under my napkin, and there's only me.",
+  ),
 
   Lie(
     :trial_news,
@@ -181,5 +236,10 @@ pub const answers: List<Lie> = [
     "Soon a musical",
     [:leeds, :sleepless],
     "It's going to be a musical. I'm up all night, finding rhymes for my summer in Leeds.",
+  ),
+  Lie.send_off(
+    :trial_news,
+    "Called off",
+    "It's just been called off for good. The judge read the file, and had to go and lie down.",
   ),
 ]

@@ -8,5 +8,5 @@ import ./troubles
 
 const all_lies = excuses.answers + people.answers + troubles.answers + news.answers
 
-// The answers run from a modest fib to a whopper.
+// The answers run from a modest fib to a whopper, and a send-off comes last.
 pub fn answers(detail: Detail) -> List<Lie> { all_lies.filter(lie => lie.detail == detail) }

@@ -24,10 +24,13 @@ test "every gap has a fib, a stretch and a whopper" {
   }
 }
 
-test "news is worth 3 feet and gives away one fact, and big news 5 and two" (thing: Thing) {
+test "every thing has news, big news and a send-off, each with its feet and its facts" (
+  thing: Thing,
+) {
   told = answers(news_of(thing))
-  expect told.map(lie => (Int(lie.feet), lie.facts.size)) == [(3, 1), (5, 2)]
+  expect told.map(lie => (Int(lie.feet), lie.facts.size)) == [(3, 1), (5, 2), (0, 0)]
   expect told.all(lie => lie.mentions is none)
+  expect all_lies.filter(lie => lie.is_send_off and lie.detail.thing == thing) == [told[2]]
 }
 
 test "every thing can be invented" {

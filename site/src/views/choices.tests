@@ -3,9 +3,9 @@ import ../helpers { answer, blame_the_dog, carry_on }
 
 with test_tabs
 
-// Only the excuse and five fibs of one foot are left uncracked.
+// Only the excuse, two pieces of news and five fibs of one foot are left uncracked.
 fn scrape_through_to_dessert(tab: BrowserTab) {
-  answer(tab, [1; 14])
+  answer(tab, [1; 17])
   carry_on(tab)
 }
 
@@ -13,7 +13,7 @@ test "at dessert the story is measured, and the record outlasts the next dinner"
   tab = blame_the_dog()
   scrape_through_to_dessert(tab)
   expect tab.texts(css("[aria-current=step]")) == ["Dessert"]
-  expect tab.texts(css(".height b")) == ["7 ft"]
+  expect tab.texts(css(".height b")) == ["13 ft"]
   expect tab.texts(css(".farewell h2")) == ["Dessert! You built a small heap of fibs."]
   expect tab.has_text(css(".farewell"), "Nan is knitting a coat for Biscuit.")
 
@@ -24,7 +24,7 @@ test "at dessert the story is measured, and the record outlasts the next dinner"
   tab.click("I'm haunted")
   tab.click("Admit that it was the chair")
   expect tab.texts(css(".farewell h2")) == ["“It was the chair.”"]
-  expect tab.is_visible("Your tallest tale to reach dessert: 7 ft")
+  expect tab.is_visible("Your tallest tale to reach dessert: 13 ft")
 }
 
 test "a shorter story doesn't replace the record" {
@@ -36,7 +36,7 @@ test "a shorter story doesn't replace the record" {
 
 test "a guest's third doubt ends the dinner, and it's then too late to confess" {
   tab = blame_the_dog()
-  answer(tab, [2; 10])
+  answer(tab, [2; 12])
   expect tab.texts(css(".farewell h2")) == ["Kit has found you out."]
   expect tab.has_text(
     css(".farewell"),
@@ -50,7 +50,7 @@ test "a guest's third doubt ends the dinner, and it's then too late to confess" 
 
 test "Sam warns of a clash, and says whether anyone listening would notice" {
   tab = blame_the_dog()
-  answer(tab, [1; 5])
+  answer(tab, [1; 6])
   expect tab.is_visible("After the fish, Margaret and Gerald will compare notes.")
   expect tab.texts(css(".kick")) == [
     "You said you are an only child. Keep this from Kit.",
@@ -64,7 +64,7 @@ test "Sam warns of a clash, and says whether anyone listening would notice" {
 
 test "each answer says how tall it is, and whether what it mentions is new" {
   tab = blame_the_dog()
-  answer(tab, [1; 4])
+  answer(tab, [1; 5])
   expect tab.texts(css(".stakes b")) == ["+1 ft", "+3 ft", "+5 ft"]
   expect tab.texts(css(".mention"))
     == ["invents your cousin", "props up the vet", "invents your nemesis"]

@@ -11,7 +11,7 @@ pub view Inspector(detail: Detail, on.decide: Move?) {
   <dialog.Dialog class="light paper" aria-label="A closer look" on.close={on.decide(none)}>
     if evening.now.story.lie_about(detail) is some(lie) {
       <AboutLie lie={lie} on.decide={on.decide(value)}/>
-    } else if evening.now.story.has_gap(detail) {
+    } else if evening.now.story.has_gap(detail) or evening.now.question()?.detail == detail {
       <AboutGap detail={detail} on.decide={on.decide(value)}/>
     } else {
       <h2 tabindex="-1" autofocus>"No longer in your story"</h2>
@@ -91,6 +91,8 @@ view AboutGap(detail: Detail, on.decide: Move?) {
       "This is what you're being asked right now."
     } else if not evening.now.open_gaps().has(detail) {
       "You've confessed every answer that you had for this."
+    } else if evening.now.is_asking_after() {
+      "You can't change the subject while a guest is asking after one of your inventions."
     } else if evening.now.has_steered {
       "You've already changed the subject during this course."
     } else {

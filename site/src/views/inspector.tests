@@ -5,22 +5,22 @@ with test_tabs
 
 test "a plank says who knows it, what it clashes with and what rests on it alone" {
   tab = blame_the_dog()
-  answer(tab, [2; 7])
+  answer(tab, [2; 8])
   tab.click("Little Keith (cracked)")
   expect tab.texts(css("dd")) == [
     "nothing while it's cracked, and 3 ft if mended",
     "Nan, Gerald and Kit (from Nan)",
-    "“The vet makes house calls”",
-    "“Also Gerald”, “Knocks for a medium” and “He's on my jury”",
+    "“The vet makes house calls” and “Won a camel”",
+    "“Won a camel”, “Also Gerald”, “Knocks for a medium” and “He's on my jury”",
   ]
 }
 
 test "confessing the cousin takes the medium and the trial too, and clears every doubt" {
   set_time_limit(120s)
   tab = blame_the_dog()
-  answer(tab, [2; 7])
+  answer(tab, [2; 8])
   tab.hover("Little Keith (cracked)")
-  expect tab.count(css(".plank.at-risk")) == 3
+  expect tab.count(css(".plank.at-risk")) == 4
 
   tab.click("Little Keith (cracked)")
   tab.click("Confess it")
@@ -29,7 +29,7 @@ test "confessing the cousin takes the medium and the trial too, and clears every
   expect tab.count(css(".bay .plank")) == 4 and tab.count(css(".figment")) == 4
   expect tab.texts(css(".height b")) == ["11 ft"]
   expect tab.texts(css(".debris text"))
-    == ["Little Keith", "Also Gerald", "Knocks for", "a medium", "He's on my jury"]
+    == ["Little Keith", "Also Gerald", "Knocks for", "a medium", "He's on my jury", "Won a camel"]
   expect tab.count(css(".raised")) == 0
   expect tab.has_text(
     css(".talk"),
@@ -42,11 +42,11 @@ test "confessing the cousin takes the medium and the trial too, and clears every
 
 test "the rash keeps its name when only one of the two lies that mention it is confessed" {
   tab = blame_the_dog()
-  answer(tab, [2; 8])
+  answer(tab, [2; 10])
   tab.click("Faded by a rash")
   tab.click("Confess it")
   expect tab.texts(css(".talk .aside")) == ["No other lie falls."]
-  expect tab.count(css(".bay .plank")) == 8 and tab.count("Banker's Bloom (cracked)") == 1
+  expect tab.count(css(".bay .plank")) == 10 and tab.count("Banker's Bloom (cracked)") == 1
 }
 
 test "a crack that the gossips have just found can be confessed before the next course" {
@@ -100,6 +100,7 @@ test "a gap whose answers have all been confessed says why it can't be picked" {
   set_time_limit(120s)
   tab = blame_the_dog()
   for name in ["Biscuit", "Little Keith", "Señor Trumpet"] {
+    if tab.texts(css(".asked text")) == ["Any news?"] { answer(tab, [1]) }
     if tab.count(css("[aria-label='the dog: Name?'] .asked")) == 0 {
       tab.click("the dog: Name?")
       tab.click("Change the subject to this")

@@ -17,8 +17,8 @@ test "the place cards say who will hear your answer, and who has gone to gossip"
 
 test "each place card counts that guest's own doubts" {
   tab = blame_the_dog()
-  answer(tab, [2; 8])
-  expect Guest.all.map(guest => tab.count(css(".guest-{guest.name} .raised"))) == [1, 1, 1, 2]
+  answer(tab, [2; 10])
+  expect Guest.all.map(guest => tab.count(css(".guest-{guest.name} .raised"))) == [2, 1, 1, 2]
   expect tab.name_of(css(".guest-kit .doubts")) == "2 of 3 doubts"
 }
 

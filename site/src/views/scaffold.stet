@@ -10,7 +10,7 @@ const floor_depth = 16
 const toppled_lean = 4.0
 
 pub view Scaffold(on.inspect: Detail) {
-  live plan = Layout(evening.now.story)
+  live plan = Layout(evening.now.story, asked: evening.now.question()?.detail)
   live is_toppled = evening.now.stage is :over(:exposed(_))
   live cracks = evening.now.story.lies.count(lie => evening.now.hearsay.is_cracked(lie))
   live lean = if @is_toppled { toppled_lean } else { 0.2 + F64(@cracks) * 0.1 }
@@ -122,7 +122,7 @@ view BayButton(bay: Bay, is_at_risk: Bool, on.point: Bool, on.press) {
 // A confession takes effect at once, and what it withdrew is drawn again here so that it can fall.
 view Debris() {
   <g aria-hidden="true">
-    for i, bay in Layout(evening.before.story).bays {
+    for i, bay in Layout(evening.before.story, asked: evening.before.question()?.detail).bays {
       lie = bay.lie else continue
       if evening.now.story.lies.has(lie) { continue }
       <g transform="translate({bay.at.x} {bay.at.y})">

@@ -35,9 +35,9 @@ test "a contradiction that no one guest can see cracks nothing" {
   tab = blame_the_dog()
 
   // Kit thinks that you're an only child, and Margaret that you have six sisters.
-  answer(tab, [1; 6])
+  answer(tab, [1; 7])
   expect tab.count(css(".cracked")) == 0
-  expect tab.texts(css(".height b")) == ["8 ft"]
+  expect tab.texts(css(".height b")) == ["11 ft"]
   tab.click("Married my cousin")
   expect tab.texts(css("dd")) == ["1 ft", "Margaret", "“A gift from a cousin”", "no other lie"]
 }

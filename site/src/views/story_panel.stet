@@ -19,7 +19,8 @@ table Sheet  | title: Str {
 pub view StoryPanel() {
   var sheet = Sheet.scaffold
   var inspected: Detail? = none
-  live tallness = F64(layout.Layout(evening.now.story).height) / F64(layout.width)
+  live plan = layout.Layout(evening.now.story, asked: evening.now.question()?.detail)
+  live tallness = F64(@plan.height) / F64(layout.width)
 
   // On a phone, the new question or the ending would be off the screen, so the focus goes there.
   action decide(move: Move?) {

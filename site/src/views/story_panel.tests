@@ -95,14 +95,14 @@ test "zoomed in, each plank and gap comes into view as Tab reaches it" {
 }
 
 // With seed 183, these answers invent all twelve things, and the last one gets you found out.
-const tallest_answers = [2, 1, 2, 2, 2, 2, 3, 3, 1, 2, 1, 1, 2, 2, 2]
+const tallest_answers = [2, 1, 2, 2, 1, 2, 2, 3, 3, 3, 1, 2, 1, 1, 1, 2, 2, 2]
 
 test "the bay with the focus shows at any zoom, in any window, going up or down" {
   set_time_limit(120s)
   (width, height, zooms, told) = each(
-    (1280, 800, 2, 14),
+    (1280, 800, 2, 17),
     (1280, 600, 1, 1),
-    (360, 560, 2, 8),
+    (360, 560, 2, 9),
     (750, 340, 2, 4),
     (750, 340, 0, 4),
   )
@@ -124,7 +124,7 @@ test "the bay with the focus stays in view as the scaffold grows, and after a co
   tab.set_frame_rate(4)
   for _ in 0..2 { tab.click("Zoom in") }
   tab.press_in("the goose: Name?", "tab")
-  for key in ["c", "c", "2", "2", "3", "3", "c", "c", "1"] {
+  for key in ["c", "c", "1", "2", "2", "3", "3", "c", "c", "3", "1"] {
     tab.press(key)
     wait(2s)
     expect_focus_in_view(tab)
@@ -138,7 +138,7 @@ test "the bay with the focus stays in view as the scaffold grows, and after a co
 
 test "on a phone, the top bay stays in view as the scaffold topples" {
   set_time_limit(120s)
-  tab = dine(183, tallest_answers[..14])
+  tab = dine(183, tallest_answers[..17])
   tab.set_frame_rate(4)
   tab.resize(360, 1600)
   for _ in 0..2 { tab.click("Zoom in") }
@@ -169,7 +169,7 @@ fn expect_all_in_frame(tab: BrowserTab) {
 
 test "the toppled scaffold isn't cut off" {
   set_time_limit(120s)
-  tab = dine(1, [3; 9])
+  tab = dine(1, [3, 3, 3, 3, 1, 3, 3, 3, 3, 1])
   expect tab.count(css(".toppled")) == 1
   expect_all_in_frame(tab)
 }
@@ -183,9 +183,9 @@ fn expect_all_in_any_window(tab: BrowserTab) {
 
 test "zoomed out, all of the scaffold shows at any height, standing or toppled, in any window" {
   set_time_limit(120s)
-  tab = dine(183, tallest_answers[..14])
+  tab = dine(183, tallest_answers[..17])
   expect_all_in_any_window(tab)
-  answer(tab, tallest_answers[14..])
+  answer(tab, tallest_answers[17..])
   expect tab.count(css(".toppled .storey")) == 12
   expect_all_in_any_window(tab)
 

@@ -1,5 +1,5 @@
 import test_tabs { BrowserTab, css, open_tab, role, wait }
-import ../helpers { answer, blame_the_dog, dine }
+import ../helpers { answer, blame_the_dog, carry_on, dine }
 
 with test_tabs
 
@@ -130,4 +130,22 @@ test "Gerald goes back to his crossword between his accusation and the next ques
   expect tab.texts(css(".talk .accusation b, .talk .aside, .talk .question b"))
     == ["Gerald", "Gerald goes back to his crossword.", "Nan"]
   expect tab.texts(css(".listening b")) == ["Nan", "Kit"]
+}
+
+test "when the fish comes, Gerald asks after the vet, and the subject can't be changed" {
+  tab = dine(1, [1, 1, 1, 1])
+  carry_on(tab)
+  expect tab.texts(css(".talk .question > *")) == ["Gerald", "And how is the vet getting on?"]
+  expect tab.texts(css(".listening b")) == ["Nan", "Gerald", "Kit"]
+  expect tab.texts(css(".spent")) == ["No subject to change just now"]
+  expect tab.count(css("[aria-label='the vet: Any news?'] .asked")) == 1
+
+  tab.click("the goose: Name?")
+  expect tab.is_disabled("Change the subject to this")
+  expect tab.texts(css("dialog small"))
+    == ["You can't change the subject while a guest is asking after one of your inventions."]
+  tab.click("Leave it")
+
+  answer(tab, [1])
+  expect tab.count("Has her arm back") == 1 and tab.count(css(".spent")) == 0
 }
