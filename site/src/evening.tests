@@ -20,6 +20,7 @@ fn expect_drawn(tab: BrowserTab, meal: Dinner) {
   expect tab.texts(css(".asked text")).join(" ")
     == (asked.map(gap => wording_of(gap, meal.story.lies).label) else "")
 
+  expect tab.count(css(".marker")) == (if meal.next_asked_after() is none { 0 } else { 1 })
   expect tab.texts(css(".answer .words")) == meal.answers().map(lie => lie.words)
   expect tab.texts(css(".height b")) == ["{meal.height()} ft"]
   expect tab.texts(css(".listening b"))

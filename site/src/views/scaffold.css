@@ -20,11 +20,14 @@
 .tower:not(.toppled):has(:focus-visible) { animation-play-state: paused; }
 .toppled { rotate: var(--lean); animation: topple 1.4s; }
 
-.storey, .bay { animation: appear 0.6s; transition: transform 0.5s; }
+.storey, .bay, .marker { animation: appear 0.6s; transition: transform 0.5s; }
 .storey text { fill: var(--ink); font-size: 17px; font-weight: 700; }
 .deck { fill: var(--thing); }
 .shelf { fill: none; stroke: var(--thing); stroke-linejoin: round; stroke-width: 4; }
 .bracing { fill: none; stroke: #ffffff24; stroke-width: 2; }
+
+.marker path { fill: var(--night); stroke: var(--gold); stroke-linejoin: round; stroke-width: 2; }
+.marker text { fill: var(--gold); font-size: 17px; font-weight: 700; text-anchor: middle; }
 
 .pole path { stroke: var(--thing); stroke-dasharray: 1; stroke-width: 5; animation: extend 0.7s; }
 .clamp { fill: var(--thing); stroke: var(--ink); stroke-width: 2; }

@@ -38,6 +38,7 @@ pub view Scaffold(on.inspect: Detail) {
 // It leans no more than `lean` degrees. Pointing at a plank fades the ones that would fall with it.
 view Tower(plan: Layout, lean: F64, is_toppled: Bool, on.inspect: Detail) {
   var pointed_at: Detail? = none
+  live next_asked_after = evening.now.next_asked_after()
   live at_risk = @pointed_at.map(detail => evening.now.story.dependents(detail)) else []
 
   <g
@@ -59,6 +60,9 @@ view Tower(plan: Layout, lean: F64, is_toppled: Bool, on.inspect: Detail) {
     for pole in plan.poles {
       <circle class="clamp thing-{pole.thing.name}" cx={pole.from.x} cy={pole.from.y} r="6"/>
     }
+    for storey in plan.storeys {
+      if storey.thing == @next_asked_after { <Marker storey={storey}/> }
+    }
   </g>
 }
 
@@ -77,6 +81,19 @@ view Deck(storey: Storey) {
     <image href="/things/{storey.thing.name}.svg" x="8" y="-55" width="56" height="56"/>
     <rect class="deck" width={deck_width} height={layout.deck_height} rx="3"/>
     <text x="8" y="17">{name_of(storey.thing, evening.now.story.lies)}</text>
+  </g>
+}
+
+// It's drawn over the poles, which would otherwise cross its words.
+view Marker(storey: Storey) {
+  <g
+    class="marker"
+    role="img"
+    aria-label="Asked after next: {name_of(storey.thing, evening.now.story.lies)}"
+    style.transform="translate({storey.at.x + deck_width}px, {storey.at.y}px)"
+  >
+    <path d="M-200 11l16-12h166v24h-166z"/>
+    <text x="-102" y="17">"Asked after next"</text>
   </g>
 }
 

@@ -1,5 +1,5 @@
-import test_tabs { css }
-import ../helpers { answer, blame_the_dog }
+import test_tabs { BrowserTab, css }
+import ../helpers { answer, blame_the_dog, carry_on }
 
 with test_tabs
 
@@ -47,4 +47,38 @@ test "a pole is drawn from each plank up to the storey that it invented" {
   answer(tab, [2])
   expect tab.attribute(css(".pole.thing-dog path"), "d") == "M280 -145L280 -191"
   expect tab.attribute(css(".pole.thing-cousin path"), "d") == "M237 -235L245 -269"
+}
+
+fn expect_marked(tab: BrowserTab, name: Str) {
+  expect tab.texts(css(".marker")) == ["Asked after next"]
+  expect tab.name_of(css(".marker")) == "Asked after next: {name}"
+}
+
+test "until the cheese is served, the invention that would be asked after next is marked" {
+  tab = blame_the_dog()
+  expect_marked(tab, "the dog")
+  answer(tab, [1, 1, 1])
+  expect_marked(tab, "the vet")
+
+  // The vet is being asked after now. The dog and the goose share their latest lie.
+  carry_on(tab)
+  expect_marked(tab, "Biscuit")
+
+  answer(tab, [1; 10])
+  tab.click("Let them talk")
+  expect_marked(tab, "Colin Flower")
+  tab.click("Bring on the cheese")
+  expect tab.texts(css(".talk .question span")) == ["And what news of your cousin?"]
+  expect tab.count(css(".marker")) == 0
+}
+
+test "the mark is on the deck of the invention that it names, and fits a phone" {
+  set_time_limit(120s)
+  tab = blame_the_dog()
+  answer(tab, [1, 1, 1])
+  tab.set_reduced_motion(true)
+  tab.resize(360, 640)
+  marker = tab.bounding_box(css(".marker"))
+  expect tab.bounding_boxes(css(".deck")).map(deck => deck.overlaps(marker)) == [false, true, false]
+  expect tab.bounding_boxes(css(".marker text, .storey text")).all(text => text.height >= 10.0)
 }
