@@ -16,7 +16,8 @@ fn expect_drawn(tab: BrowserTab, meal: Dinner) {
   // An unexplained noise is drawn as the chair itself, and not as a gap.
   gaps = meal.story.gaps().filter(gap => gap != :noise)
   asked = Detail.all.first_where(gap => gap != :noise and gap == meal.question()?.detail)
-  expect tab.count(css(".gap")) == gaps.size + (if meal.is_asking_after() { 1 } else { 0 })
+  expect tab.count(css(".gap:not(.closed)"))
+    == gaps.size + (if meal.is_asking_after() { 1 } else { 0 })
   expect tab.texts(css(".asked text")).join(" ")
     == (asked.map(gap => wording_of(gap, meal.story.lies).label) else "")
 

@@ -52,6 +52,10 @@ pub type Dinner {
 }
   // Whatever is being asked about is a real gap in the story, or news that hasn't been given.
   claim if @stage is :asking(question) { @story.is_open(question.detail) }
+  // Nobody asks about a thing while its send-off stands.
+  claim if @stage is :asking(question) and question.detail.thing is some(thing) {
+    every lie in @story.lies { not (lie.is_send_off and lie.detail.thing == thing) }
+  }
   // An invention is asked after only at the start of a course, and never over the soup.
   claim if @is_asking_after() { @course != :soup and @answered == 0 }
   // There's always an answer to give, and whoever asked will hear it.
@@ -134,7 +138,7 @@ spec fn Dinner.is_due(self, thing: Thing) -> Bool {
   @course != :cheese
     and @stage is not :over(_)
     and (any lie in @story.lies { lie.mentions == thing })
-    and (every lie in @story.lies { lie.detail != news_of(thing) })
+    and (every lie in @story.lies { lie.detail != news_of(thing) and not lie.sends_off(thing) })
     and has_answer(news_of(thing), @admitted)
     and not (@stage is :asking(question) and question.detail == news_of(thing))
 }
@@ -173,11 +177,24 @@ pub fn Dinner.open_gaps(self) -> List<Detail> {
   gaps.sorted_by(gap => @story.lies.find_where(lie => lie.mentions == gap.thing) else 0)
 }
 
-// The score. A cracked lie adds nothing to it.
+// The score. A lie adds nothing to it if it's cracked, or is about or mentions a thing that's gone.
 pub fn Dinner.height(self) -> Int {
-  claim result == @story.lies.sum(lie => if @hearsay.is_cracked(lie) { 0 } else { Int(lie.feet) })
+  claim result == @story.lies.sum(lie => if @hearsay.is_cracked(lie) or @story.is_worthless(lie) {
+    0
+  } else {
+    Int(lie.feet)
+  })
 
-  @story.lies.filter(lie => not @hearsay.is_cracked(lie)).sum(lie => Int(lie.feet))
+  @story.lies.filter(lie => @scores(lie)).sum(lie => Int(lie.feet))
+}
+
+fn Dinner.scores(self, lie: Lie) -> Bool {
+  not @hearsay.is_cracked(lie) and not @story.is_worthless(lie)
+}
+
+// The feet that the score would lose.
+pub fn Dinner.cost_of_sending_off(self, thing: Thing) -> Int {
+  @story.lies.filter(lie => lie.involves(thing) and @scores(lie)).sum(lie => Int(lie.feet))
 }
 
 // The excuse itself can be confessed at any time, since that ends the dinner.

@@ -1,3 +1,5 @@
+import ./player { random_moves }
+
 type Style = careless | greedy | careful
 
 // Plays a whole dinner. A careful player tells the tallest lie that clashes with the least.
@@ -335,4 +337,50 @@ test "nobody asks after anything once every invention has a standing answer" {
   expect dinner.story.things() == [:ghost] and dinner.next_asked_after() is none
   go_on(edit dinner)
   expect dinner.course == :roast and dinner.question()?.detail == :ghost_wish
+}
+
+test "sending the ghost off closes her gaps and costs her feet, until it's confessed" {
+  var dinner = after_answers(7, [3, 2, 1, 2])
+  go_on(edit dinner)
+  expect dinner.question() is some(asked) and (asked.detail, asked.asker) == (:ghost_news, :gerald)
+  expect dinner.height() == 9 and dinner.cost_of_sending_off(:ghost) == 6
+
+  before = copy dinner.story
+  send_off = dinner.answers()[2]
+  dinner.play(:answer(2))
+  expect dinner.height() == 3 and dinner.story.lies == before.lies + [send_off]
+  expect not dinner.story.lies.any(lie => dinner.hearsay.is_cracked(lie))
+  expect dinner.story.things() == [:ghost, :goose, :vet]
+  expect not dinner.open_gaps().has(:ghost_wish) and not dinner.can_steer_to(:ghost_wish)
+
+  dinner.play(:confess(:ghost_news))
+  expect dinner.height() == 9 and dinner.can_steer_to(:ghost_wish)
+}
+
+test "once a send-off is confessed, the ghost is asked after again, with only news on offer" {
+  var dinner = after_answers(7, [3, 2, 1, 2, 3])
+  dinner.play(:confess(:ghost_news))
+  answer_all(edit dinner, [1, 1, 1, 1])
+  go_on(edit dinner)
+  expect dinner.course == :roast
+  expect dinner.question() is some(asked) and (asked.detail, asked.asker) == (:ghost_news, :nan)
+  expect dinner.answers().map(lie => Int(lie.feet)) == [3, 5]
+}
+
+test "a send-off costs just what was foretold, and withdraws and cracks nothing" (seed: u16) {
+  var dinner = Dinner(seed)
+  for move in random_moves(seed) {
+    if dinner.answers().find_where(lie => lie.is_send_off) is some(position) {
+      thing = dinner.question()?.detail.thing else panic("it's about an invention")
+      var after = copy dinner
+      after.play(:answer(position))
+      expect after.height() == dinner.height() - dinner.cost_of_sending_off(thing)
+      for lie in dinner.story.lies {
+        expect after.story.lies.has(lie)
+        expect after.hearsay.is_cracked(lie) == dinner.hearsay.is_cracked(lie)
+      }
+    }
+
+    dinner.play(move)
+  }
 }

@@ -31,6 +31,8 @@ pub fn Lie.send_off(detail: Detail, label: Str, words: Str) -> Lie {
   Lie { ..Lie(detail, 0, label, [], words), is_send_off: true }
 }
 
+pub fn Lie.sends_off(self, thing: Thing) -> Bool { @is_send_off and @detail.thing == thing }
+
 // Whether the lie is about this thing, or mentions it.
 pub fn Lie.involves(self, thing: Thing) -> Bool { @detail.thing == thing or @mentions == thing }
 

@@ -57,6 +57,16 @@ fn Model.is_cracked(self, lie: Lie) -> Bool {
   )
 }
 
+fn Model.is_gone(self, thing: Thing?) -> Bool {
+  @standing.any(lie => lie.is_send_off and lie.detail.thing == thing)
+}
+
+fn Model.height(self) -> Int {
+  @standing
+    .filter(lie => not (@is_cracked(lie) or @is_gone(lie.detail.thing) or @is_gone(lie.mentions)))
+    .sum(lie => Int(lie.feet))
+}
+
 fn Model.answers_to(self, detail: Detail) -> List<Lie> {
   script.answers(detail).filter(lie => not @barred.has(lie))
 }
@@ -67,6 +77,7 @@ fn is_news(detail: Detail) -> Bool { detail.name.ends_with("_news") }
 
 fn Model.can_be_asked(self, detail: Detail) -> Bool {
   rests_on(detail, @standing)
+    and not @is_gone(detail.thing)
     and @standing.all(lie => lie.detail != detail)
     and @answers_to(detail).size > 0
 }
@@ -213,8 +224,8 @@ fn by_label(told: [Lie]) -> List<Lie> { told.sorted_by(lie => lie.label[..]) }
 fn expect_agreement(meal: Dinner, model: Model) {
   expect meal.stage == model.stage and Int(meal.course) == model.course
   expect by_label(meal.story.lies) == by_label(model.standing)
-  expect meal.height()
-    == model.standing.filter(lie => not model.is_cracked(lie)).sum(lie => Int(lie.feet))
+  expect meal.height() == model.height()
+  expect Set.of(meal.open_gaps()) == Set.of(Detail.all.filter(detail => model.is_open_gap(detail)))
   expect meal.next_asked_after() == model.marked()
   if model.stage is :asking(question) { expect meal.answers() == model.answers_to(question.detail) }
   expect model.event == match meal.event {

@@ -30,15 +30,43 @@ pub fn Story.lie_about(self, detail: Detail) -> Lie? {
   @lies.first_where(lie => lie.detail == detail)
 }
 
-// A detail is open if its thing is in the story, and no standing lie has settled it.
+// A thing is gone for as long as its send-off stands. It's still in the story.
+pub fn Story.is_gone(self, thing: Thing) -> Bool { @lies.any(lie => lie.sends_off(thing)) }
+
+// The gone things that the lie is about or mentions. If there are any, it counts for nothing.
+pub fn Story.gone_from(self, lie: Lie) -> List<Thing> {
+  claim every thing: Thing {
+    result.has(thing) == (lie.involves(thing) and @is_gone(thing))
+  }
+
+  Thing.all.filter(thing => lie.involves(thing) and @is_gone(thing))
+}
+
+pub fn Story.is_worthless(self, lie: Lie) -> Bool {
+  claim result == (any thing: Thing {
+    (lie.detail.thing == thing or lie.mentions == thing)
+      and (any other in @lies { other.is_send_off and other.detail.thing == thing })
+  })
+
+  not @gone_from(lie).is_empty()
+}
+
+pub fn Story.is_closed(self, detail: Detail) -> Bool {
+  detail.thing is some(thing) and @is_gone(thing)
+}
+
+// A detail is open if its thing is in the story and isn't gone, and no standing lie has settled it.
 pub fn Story.is_open(self, detail: Detail) -> Bool {
-  claim result == (is_supported(detail, @lies) and @lie_about(detail) is none)
+  claim result
+    == (is_supported(detail, @lies) and @lie_about(detail) is none and not @is_closed(detail))
 
   // Only the noise is open until the first lie is told, and it never is after that.
   claim if result { (detail == :noise) == @lies.is_empty() }
 
   prove if @lies.size > 0 { @lies[0].detail == :noise }
-  is_supported(detail, @lies) and not @lies.any(lie => lie.detail == detail)
+  is_supported(detail, @lies)
+    and not @lies.any(lie => lie.detail == detail)
+    and not @is_closed(detail)
 }
 
 // A thing's news is no gap, since it only comes up when a guest asks after the thing.

@@ -43,8 +43,7 @@ pub fn epilogue(ending: Ending, meal: Dinner) -> Epilogue {
   match ending {
     :dessert => Epilogue {
       headline: "Dessert! You built {rank(meal.height())}.",
-      paragraphs: [
-        consequences(meal),
+      paragraphs: consequences(meal) + [
         "As you leave, Margaret sinks into your chair. It makes the noise. She looks you in the eye. “That,” she says, “was my horse.”",
       ],
     }
@@ -68,8 +67,10 @@ pub fn epilogue(ending: Ending, meal: Dinner) -> Epilogue {
   }
 }
 
-fn consequences(meal: Dinner) -> Text {
-  var things = meal.story.things()
+// One paragraph about the things that are still about, or none if they've all gone.
+fn consequences(meal: Dinner) -> List<Text> {
+  var things = meal.story.things().filter(thing => not meal.story.is_gone(thing))
+  if things.is_empty() { return [] }
   things.truncate(most_consequences)
-  things.map(thing => consequence(thing).replace("%", name_of(thing, meal.story.lies))).join(" ")
+  [things.map(thing => consequence(thing).replace("%", name_of(thing, meal.story.lies))).join(" ")]
 }

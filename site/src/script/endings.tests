@@ -1,3 +1,6 @@
+import ../rules/dinner { Move }
+import ../rules/player { random_moves }
+
 test rank {
   0  => "a small heap of fibs"
   14 => "a small heap of fibs"
@@ -8,4 +11,30 @@ test rank {
   45 => "a local landmark"
   57 => "a local landmark"
   58 => "a hazard to aircraft"
+}
+
+fn after(seed: Int, moves: [Move]) -> Dinner {
+  var meal = Dinner(seed)
+  for move in moves { meal.play(move) }
+  meal
+}
+
+test "dessert speaks of the first four things that aren't gone, and of no other" (seed: u16) {
+  meal = after(seed, random_moves(seed))
+  words = epilogue(:dessert, meal).paragraphs.join(" ")
+  var spoken_of = 0
+  for thing in meal.story.things() {
+    is_sent_off = meal.story.lies.any(lie => lie.is_send_off and lie.detail.thing == thing)
+    is_spoken_of = words.contains(consequence(thing).replace("%", name_of(thing, meal.story.lies)))
+    expect is_spoken_of == (not is_sent_off and spoken_of < 4)
+    if is_spoken_of { spoken_of += 1 }
+  }
+}
+
+test "if the only invention is sent off, dessert comes with no word of it" {
+  soup: List<Move> = [:carry_on, :answer(2), :answer(0), :answer(0), :answer(0)]
+  rest: List<Move> = [:confess(:ghost_wish), :carry_on, :carry_on, :answer(2)]
+  meal = after(1, soup + rest + List.filled(6, Move.carry_on))
+  expect meal.stage == :over(:dessert) and meal.height() == 0
+  expect epilogue(:dessert, meal).paragraphs is [last] and last.starts_with("As you leave")
 }

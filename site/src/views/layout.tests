@@ -15,9 +15,10 @@ fn story_from(picks: [u8]) -> Story {
 test "every lie and every gap gets a bay of its own, inside the picture" (picks: [u8; 24]) {
   story = story_from(picks)
   plan = Layout(story)
-  expect plan.bays.size == story.lies.size + story.gaps().size
+  closed = Detail.all.filter(it => story.is_closed(it) and story.lie_about(it) is none)
+  expect plan.bays.size == story.lies.size + story.gaps().size + closed.size
   for i, bay in plan.bays {
-    expect (bay.lie is none) == story.has_gap(bay.detail)
+    expect (bay.lie is none) == (story.has_gap(bay.detail) or closed.has(bay.detail))
     expect 0 <= bay.at.x <= width - plank_width and bay.at.y >= -plan.height
     for other in plan.bays[..i] {
       expect (bay.at.x - other.at.x).abs() >= plank_width

@@ -106,6 +106,7 @@ view Support(pole: Pole) {
 
 view BayButton(bay: Bay, is_at_risk: Bool, on.point: Bool, on.press) {
   live is_cracked = bay.lie is some(lie) and evening.now.hearsay.is_cracked(lie)
+  live is_closed = bay.lie is none and evening.now.story.is_closed(bay.detail)
   live label = bay.lie?.label else wording_of(bay.detail, evening.now.story.lies).label
   live name = if bay.lie is none and bay.detail.thing is some(thing) {
     "{thing.title}: {@label}"
@@ -128,7 +129,11 @@ view BayButton(bay: Bay, is_at_risk: Bool, on.point: Bool, on.press) {
     if bay.lie is not none {
       <Plank label={@label} is_cracked={@is_cracked} is_at_risk={is_at_risk}/>
     } else {
-      <g class="gap" class.asked={evening.now.question()?.detail == bay.detail}>
+      <g
+        class="gap"
+        class.asked={evening.now.question()?.detail == bay.detail}
+        class.closed={@is_closed}
+      >
         <rect width={plank_width} height={plank_height - 2} rx="4"/>
         <Label text={@label}/>
       </g>
