@@ -27,7 +27,10 @@ fn expect_drawn(tab: BrowserTab, meal: Dinner) {
   expect tab.texts(css(".listening b"))
     == (meal.question()?.listeners else []).map(guest => "{guest.title}")
   for guest in Guest.all {
-    expect tab.count(css(".guest-{guest.name} .raised")) == meal.hearsay.doubts(guest).size
+    // One answer can take a guest from two doubts to four, and a card has three dots.
+    doubts = meal.hearsay.doubts(guest).size
+    expect tab.count(css(".guest-{guest.name} .raised")) == min(doubts, 3)
+    expect tab.name_of(css(".guest-{guest.name} .doubts")) == "{doubts} of 3 doubts"
   }
 
   // A hint is given just when it could be followed.

@@ -1,3 +1,4 @@
+import ./facts { Topic }
 import ./player { random_moves }
 
 type Style = careless | greedy | careful
@@ -353,8 +354,51 @@ test "sending the ghost off closes her gaps and costs her feet, until it's confe
   expect dinner.story.things() == [:ghost, :goose, :vet]
   expect not dinner.open_gaps().has(:ghost_wish) and not dinner.can_steer_to(:ghost_wish)
 
+  dinner.play(:steer(:goose_sitter))
+  expect dinner.question()?.listeners == [:kit]
+  dinner.play(:answer(1))
+  expect doubted_topics(dinner) == [[], [], [], [:ghost]] and dinner.height() == 3
+  expect cracked_labels(dinner) == ["Saw the light", "A ghost has it"]
+
   dinner.play(:confess(:ghost_news))
-  expect dinner.height() == 9 and dinner.can_steer_to(:ghost_wish)
+  expect doubted_topics(dinner) == [[], [], [], []] and cracked_labels(dinner) == []
+  expect dinner.height() == 12 and dinner.open_gaps().has(:ghost_wish)
+}
+
+// For Nan, Margaret, Gerald and Kit.
+fn doubted_topics(dinner: Dinner) -> List<List<Topic>> {
+  Guest.all.map(guest => dinner.hearsay.doubts(guest).map(doubt => doubt.topic))
+}
+
+fn cracked_labels(dinner: Dinner) -> List<Text> {
+  dinner.story.lies.filter(lie => dinner.hearsay.is_cracked(lie)).map(lie => lie.label)
+}
+
+test "a send-off and a later mention clash once they're gossiped, and an earlier one never does" {
+  var dinner = after_answers(1, [1, 2, 1, 2])
+  go_on(edit dinner)
+  expect dinner.height() == 9 and dinner.question()?.detail == :cousin_news
+  answer_all(edit dinner, [3])
+  expect dinner.height() == 6 and not dinner.hearsay.knows_send_off(:margaret, :cousin)
+
+  answer_all(edit dinner, [1, 1])
+  expect dinner.question()
+    == Question { detail: :vet_meeting, asker: :margaret, listeners: [:margaret] }
+  answer_all(edit dinner, [1, 2])
+  expect doubted_topics(dinner) == [[], [], [], []] and dinner.height() == 11
+
+  dinner.play(:carry_on)
+  expect doubted_topics(dinner) == [[], [:cousin], [:cousin], []] and dinner.height() == 11
+  expect cracked_labels(dinner) == ["Twice removed", "Married my cousin"]
+
+  dinner.play(:carry_on)
+  expect dinner.question() is some(asked) and (asked.detail, asked.asker) == (:dog_news, :nan)
+}
+
+test "a doubt over an invention counts toward the three" {
+  dinner = after_answers(1, [4, 1, 3, 2, 3, 2])
+  expect dinner.stage == :over(:exposed(:kit))
+  expect doubted_topics(dinner)[3] == [:driving, :nights, :ghost]
 }
 
 test "once a send-off is confessed, the ghost is asked after again, with only news on offer" {

@@ -2,7 +2,7 @@
 import ./facts { Fact, Topic }
 import ./guests { Guest }
 import ./lies { Lie }
-import ./things { Detail }
+import ./things { Detail, Thing }
 
 pub type Source = heard | told_by(Guest)
 
@@ -28,6 +28,28 @@ pub fn Hearsay.is_aware(self, guest: Guest, fact: Fact) -> Bool {
   claim result == (any lie: Lie { @knows(guest, lie) and lie.facts.has(fact) })
 
   @memories.any(memory => memory.guest == guest and memory.lie.facts.has(fact))
+}
+
+pub fn Hearsay.knows_send_off(self, guest: Guest, thing: Thing) -> Bool {
+  claim result == (any lie: Lie { @knows(guest, lie) and lie.sends_off(thing) })
+
+  @memories.any(memory => memory.guest == guest and memory.lie.sends_off(thing))
+}
+
+// Whether the lie mentions the thing that the other sent off, and was told after it.
+pub fn Hearsay.revives(self, lie: Lie, send_off: Lie) -> Bool {
+  lie.mentions is some(thing) and send_off.sends_off(thing) and @told_at(send_off) < @told_at(lie)
+}
+
+pub fn Hearsay.disagree(self, a: Lie, b: Lie, topic: Topic) -> Bool {
+  thing = topic.thing else return a.disagrees(b, topic)
+  (a.sends_off(thing) and @revives(b, a)) or (b.sends_off(thing) and @revives(a, b))
+}
+
+pub fn Hearsay.clash(self, a: Lie, b: Lie) -> Bool {
+  claim result == (any topic: Topic { @disagree(a, b, topic) })
+
+  a.clashes(b) or @revives(a, b) or @revives(b, a)
 }
 
 // Whether the guest knows a lie that mentions this detail's thing, or says something about it.
@@ -115,7 +137,7 @@ pub spec fn Hearsay.sees_clash(self, guest: Guest, topic: Topic) -> Bool {
 
   any a: Lie {
     any b: Lie {
-      @knows(guest, a) and @knows(guest, b) and a.disagrees(b, topic)
+      @knows(guest, a) and @knows(guest, b) and @disagree(a, b, topic)
     }
   }
 }
@@ -131,15 +153,29 @@ pub fn Hearsay.doubts(self, guest: Guest) -> List<Contradiction> {
   claim every doubt in result {
     @knows(guest, doubt.first)
       and @knows(guest, doubt.second)
-      and doubt.first.disagrees(doubt.second, doubt.topic)
+      and @disagree(doubt.first, doubt.second, doubt.topic)
   }
 
   // No guest misses a contradiction between two lies that they do know.
   claim every a in @known_to(guest) {
     every b in @known_to(guest) {
       every topic: Topic {
-        if a.disagrees(b, topic) { result.any(doubt => doubt.topic == topic) }
+        if @disagree(a, b, topic) { result.any(doubt => doubt.topic == topic) }
       }
+    }
+  }
+
+  // A guest doubts you over an invention just if they know its send-off, and a lie that mentions it
+  // and was told later.
+  claim every topic: Topic {
+    if topic.thing is some(thing) {
+      result.any(doubt => doubt.topic == topic) == (any send_off in @known_to(guest) {
+        any later in @known_to(guest) {
+          send_off.sends_off(thing)
+            and later.mentions == thing
+            and @told_at(send_off) < @told_at(later)
+        }
+      })
     }
   }
 
@@ -148,27 +184,27 @@ pub fn Hearsay.doubts(self, guest: Guest) -> List<Contradiction> {
 
   known = @known_to(guest)
   prove every topic: Topic {
-    (contradiction_among(known, topic) is not none) == @sees_clash(guest, topic)
+    (@contradiction_among(known, topic) is not none) == @sees_clash(guest, topic)
   }
 
-  Topic.all.filter_map(topic => contradiction_among(known, topic))
+  Topic.all.filter_map(topic => @contradiction_among(known, topic))
 }
 
-fn contradiction_among(lies: [Lie], topic: Topic) -> Contradiction? {
+fn Hearsay.contradiction_among(self, lies: [Lie], topic: Topic) -> Contradiction? {
   claim (result is not none) == (any a in lies {
-    any b in lies { a.disagrees(b, topic) }
+    any b in lies { @disagree(a, b, topic) }
   })
 
-  first = try lies.first_where(lie => lies.any(other => lie.disagrees(other, topic)))
-  second = try lies.first_where(other => first.disagrees(other, topic))
+  first = try lies.first_where(lie => lies.any(other => @disagree(lie, other, topic)))
+  second = try lies.first_where(other => @disagree(first, other, topic))
   Contradiction { topic, first, second }
 }
 
 // A lie cracks when one guest knows both it and a lie that it clashes with.
 pub fn Hearsay.is_cracked(self, lie: Lie) -> Bool {
   claim result == (any guest: Guest {
-    @knows(guest, lie) and (any other: Lie { @knows(guest, other) and other.clashes(lie) })
+    @knows(guest, lie) and (any other: Lie { @knows(guest, other) and @clash(other, lie) })
   })
 
-  @memories.any(memory => memory.lie.clashes(lie) and @knows(memory.guest, lie))
+  @memories.any(memory => @clash(memory.lie, lie) and @knows(memory.guest, lie))
 }

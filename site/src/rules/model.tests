@@ -50,10 +50,35 @@ fn Model.doubts(self, guest: Guest) -> List<(Fact, Fact)> {
   opposites.filter(((one, other)) => facts.has(one) and facts.has(other))
 }
 
+// Each send-off that the guest knows, with each later mention of its thing that they know.
+fn Model.revivals(self, guest: Guest) -> List<(Lie, Lie)> {
+  known = @known_to(guest)
+  var pairs = List<(Lie, Lie)>()
+  for at, send_off in @standing {
+    if not (send_off.is_send_off and known.has(send_off)) { continue }
+    for later in @standing[at + 1..] {
+      if later.mentions == send_off.detail.thing and known.has(later) {
+        pairs.push((send_off, later))
+      }
+    }
+  }
+
+  pairs
+}
+
+fn Model.doubted_things(self, guest: Guest) -> Set<Thing> {
+  Set.of(@revivals(guest).filter_map(((_, later)) => later.mentions))
+}
+
+fn Model.doubt_count(self, guest: Guest) -> Int {
+  @doubts(guest).size + @doubted_things(guest).size
+}
+
 fn Model.is_cracked(self, lie: Lie) -> Bool {
   @notes.any(
     note => note.lie == lie
-      and @doubts(note.guest).any(((one, other)) => lie.facts.has(one) or lie.facts.has(other))
+      and (@doubts(note.guest).any(((one, other)) => lie.facts.has(one) or lie.facts.has(other))
+        or @revivals(note.guest).any(((send_off, later)) => lie == send_off or lie == later))
   )
 }
 
@@ -120,7 +145,7 @@ fn Model.play(edit self, move: Move, next: Question?) {
   if @exposer() is some(guest) { @stage = :over(:exposed(guest)) }
 }
 
-fn Model.exposer(self) -> Guest? { Guest.all.first_where(guest => @doubts(guest).size >= 3) }
+fn Model.exposer(self) -> Guest? { Guest.all.first_where(guest => @doubt_count(guest) >= 3) }
 
 fn Model.ask(edit self, next: Question?) {
   if next is some(question) {
@@ -239,8 +264,12 @@ fn expect_agreement(meal: Dinner, model: Model) {
 
   for guest in Guest.all {
     expect meal.hearsay.known_to(guest) == model.known_to(guest)
-    expect meal.hearsay.doubts(guest).size == model.doubts(guest).size
+    doubts = meal.hearsay.doubts(guest)
+    expect doubts.size == model.doubt_count(guest)
+    expect Set.of(doubts.filter_map(doubt => doubt.topic.thing)) == model.doubted_things(guest)
   }
+
+  for lie in model.standing { expect meal.hearsay.is_cracked(lie) == model.is_cracked(lie) }
 }
 
 fn play_both(seed: Int) -> Stage {

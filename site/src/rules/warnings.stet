@@ -2,32 +2,37 @@
 import ./dinner { Dinner }
 import ./facts { Fact }
 import ./guests { Guest }
+import ./hearsay { Hearsay }
 import ./lies { Lie }
+import ./things { Thing }
 
-// `aware` are the guests who know that you've claimed this fact, and `listening` are those of them
-// who would hear you deny it.
-pub data Warning { key fact: Fact, aware: List<Guest>, listening: List<Guest> }
+// Something that you've claimed: a fact about your life, or that an invention has gone.
+pub type Statement = fact(Fact) | gone(Thing)
+
+// `aware` are the guests who know that you've made this statement, and `listening` are those of
+// them who would hear you deny it.
+pub data Warning { key said: Statement, aware: List<Guest>, listening: List<Guest> }
 
 pub fn about(answer: Lie, meal: Dinner) -> List<Warning> {
-  // Each warning is about a fact that the answer denies, and names just the guests who know that
-  // you've claimed it, and just those of them who are listening.
+  // Each warning is about a statement that the answer denies, and names just the guests who know
+  // that you've made it, and just those of them who are listening.
   claim every warning in result {
-    answer.denies(warning.fact)
+    denies(answer, warning.said)
       and not warning.aware.is_empty()
       and meal.question() is some(asked)
       and (every guest: Guest {
-        warning.aware.has(guest) == meal.hearsay.is_aware(guest, warning.fact)
+        warning.aware.has(guest) == is_aware(meal.hearsay, guest, warning.said)
           and warning.listening.has(guest)
             == (warning.aware.has(guest) and asked.listeners.has(guest))
       })
   }
 
-  // Sam misses no such fact.
+  // Sam misses no such statement.
   claim if meal.question() is not none {
-    every fact: Fact {
+    every said: Statement {
       every guest: Guest {
-        if answer.denies(fact) and meal.hearsay.is_aware(guest, fact) {
-          result.any(warning => warning.fact == fact)
+        if denies(answer, said) and is_aware(meal.hearsay, guest, said) {
+          result.any(warning => warning.said == said)
         }
       }
     }
@@ -35,38 +40,62 @@ pub fn about(answer: Lie, meal: Dinner) -> List<Warning> {
 
   question = meal.question() else return []
   var found = List<Warning>()
-  denied = Fact.all.filter(it => answer.denies(it))
-  for at, fact in denied {
+  denied = denied_by(answer)
+  for at, said in denied {
     invariant every done in denied[..at] {
       every guest: Guest {
-        if meal.hearsay.is_aware(guest, done) { found.any(warning => warning.fact == done) }
+        if is_aware(meal.hearsay, guest, done) { found.any(warning => warning.said == done) }
       }
     }
 
-    aware = Guest.all.filter(guest => meal.hearsay.is_aware(guest, fact))
+    aware = Guest.all.filter(guest => is_aware(meal.hearsay, guest, said))
     listening = aware.filter(guest => question.listeners.has(guest))
 
     // Without this step, the first claim needs the prover's longer search.
     prove every guest: Guest {
-      aware.has(guest) == meal.hearsay.is_aware(guest, fact)
+      aware.has(guest) == is_aware(meal.hearsay, guest, said)
         and listening.has(guest) == (aware.has(guest) and question.listeners.has(guest))
     }
 
-    if not aware.is_empty() { found.push(Warning { fact, aware, listening }) }
+    if not aware.is_empty() { found.push(Warning { said, aware, listening }) }
   }
 
   found
 }
 
-test "a warning names a listener just when the answer would crack" (seed: u16, picks: [u8; 12]) {
+// An answer comes after every send-off so far, so any mention of a gone thing denies that it's
+// gone.
+spec fn denies(answer: Lie, said: Statement) -> Bool {
+  match said {
+    :fact(fact) => answer.denies(fact)
+    :gone(thing) => answer.mentions == thing
+  }
+}
+
+fn denied_by(answer: Lie) -> List<Statement> {
+  claim every said: Statement { result.has(said) == denies(answer, said) }
+
+  var denied = Fact.all.filter(fact => answer.denies(fact)).map(fact => Statement.fact(fact))
+  if answer.mentions is some(thing) { denied.push(:gone(thing)) }
+  denied
+}
+
+fn is_aware(known: Hearsay, guest: Guest, said: Statement) -> Bool {
+  match said {
+    :fact(fact) => known.is_aware(guest, fact)
+    :gone(thing) => known.knows_send_off(guest, thing)
+  }
+}
+
+test "a warning names a listener just when the answer would crack" (seed: u16, picks: [u8; 20]) {
   var meal = Dinner(seed)
   for pick in picks {
     meal.play(:carry_on)
     position = Int(pick) % 3
     answer = meal.answers().get(position) else continue
     warnings = about(answer, meal)
-    expect warnings.is_empty() != meal.story.lies.any(lie => lie.clashes(answer))
     meal.play(:answer(position))
+    expect warnings.is_empty() != meal.story.lies.any(lie => meal.hearsay.clash(lie, answer))
     expect meal.hearsay.is_cracked(answer) == warnings.any(warning => warning.listening.size > 0)
   }
 }

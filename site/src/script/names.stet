@@ -23,6 +23,38 @@ pub fn name_of(thing: Thing, told: [Lie]) -> Text {
   if naming.label.strip_prefix("The ") is some(rest) { "the {rest}" } else { naming.label }
 }
 
+// These follow the word "you". The first is what a send-off says, and the second is what a later
+// mention implies.
+pub table parting(thing: Thing) -> Str {
+  :dog        => "sent the dog to a farm"
+  :condition  => "are cured of your condition"
+  :ghost      => "saw the ghost go into the light"
+  :band       => "split up with your band"
+  :vet        => "lost the vet to the Antarctic"
+  :specialist => "lost the specialist to the hills"
+  :cousin     => "had your cousin removed for good"
+  :nemesis    => "were dumped by your nemesis"
+  :medium     => "lost the medium when she closed down"
+  :goose      => "waved the goose off for good"
+  :rash       => "are rid of the rash"
+  :trial      => "had the trial called off"
+}
+
+pub table lingering(thing: Thing) -> Str {
+  :dog        => "still have the dog"
+  :condition  => "still have your condition"
+  :ghost      => "still have the ghost"
+  :band       => "are still in your band"
+  :vet        => "still see the vet"
+  :specialist => "still see the specialist"
+  :cousin     => "still have your cousin"
+  :nemesis    => "still have your nemesis"
+  :medium     => "still use the medium"
+  :goose      => "still have the goose"
+  :rash       => "still have the rash"
+  :trial      => "still face the trial"
+}
+
 pub data Wording { label: Text, question: Text }
 
 // Only a thing that's blamed for the noise is known to be in the room.

@@ -6,7 +6,7 @@ import ../rules/facts { Topic }
 import ../rules/guests { Guest }
 import ../rules/hearsay { Contradiction, Hearsay }
 import ../rules/lies { Lie }
-import ./names { guest_list, in_a_list, name_of, question_about, quoted }
+import ./names { guest_list, in_a_list, lingering, name_of, parting, question_about, quoted }
 
 pub type Remark =
   | aside(Text)
@@ -67,7 +67,8 @@ fn next_question(meal: Dinner) -> List<Remark> {
 }
 
 fn remarks(before: Dinner, after: Dinner) -> List<Remark> {
-  charges = Topic.all.flat_map(topic => accusations(topic, before.hearsay, after.hearsay))
+  fresh = new_doubts(before.hearsay, after.hearsay)
+  charges = Topic.all.flat_map(topic => accusations(topic, fresh, after.hearsay))
   happenings(before, after) + charges + departures(charges, after) + handover(before, after)
 }
 
@@ -135,13 +136,18 @@ fn collapse(fallen: [Lie], before: Dinner, after: Dinner) -> Text {
   "{crash} There is a short silence for {in_a_list(lost.map(thing => name_of(thing, before.story.lies)))}."
 }
 
+fn new_doubts(before: Hearsay, after: Hearsay) -> List<(Guest, Contradiction)> {
+  Guest.all.flat_map(guest => {
+    doubted = before.doubts(guest).map(doubt => doubt.topic)
+    after.doubts(guest).filter(doubt => not doubted.has(doubt.topic)).map(doubt => (guest, doubt))
+  })
+}
+
 // If several guests spot the same thing at once, the first speaks for all of them.
-fn accusations(topic: Topic, before: Hearsay, after: Hearsay) -> List<Remark> {
-  spotters = Guest.all.filter(
-    guest => doubt_on(topic, guest, before) is none and doubt_on(topic, guest, after) is not none
-  )
-  guest = spotters.first() else return []
-  doubt = doubt_on(topic, guest, after) else panic("a spotter has this doubt")
+fn accusations(topic: Topic, fresh: [(Guest, Contradiction)], after: Hearsay) -> List<Remark> {
+  spotted = fresh.filter(((_, doubt)) => doubt.topic == topic)
+  spotters = spotted.map(((guest, _)) => guest)
+  (guest, doubt) = spotted.first() else return []
   charge = "You {version(doubt.first, topic)}, but you {version(doubt.second, topic)}?"
   var evidence =
     "{guest.title} {learned(guest, doubt.first, after)}, and {learned(guest, doubt.second, after)}."
@@ -150,11 +156,11 @@ fn accusations(topic: Topic, before: Hearsay, after: Hearsay) -> List<Remark> {
   [:accusation(guest, "{interruption(guest)} {charge} {topic.retort}", evidence)]
 }
 
-fn doubt_on(topic: Topic, guest: Guest, hearsay: Hearsay) -> Contradiction? {
-  hearsay.doubts(guest).first_where(doubt => doubt.topic == topic)
-}
-
 fn version(lie: Lie, topic: Topic) -> Text {
+  if topic.thing is some(thing) {
+    return if lie.is_send_off { parting(thing) } else { lingering(thing) }
+  }
+
   lie.facts.first_where(fact => fact.topic == topic)?.phrase else panic("the lie is on this topic")
 }
 

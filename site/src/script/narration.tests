@@ -4,7 +4,14 @@ import ./names { wording_of }
 
 // Whether the guest has been given both versions of this topic.
 fn is_muddled(guest: Guest, topic: Topic, meal: Dinner) -> Bool {
-  facts = meal.hearsay.known_to(guest).flat_map(lie => lie.facts)
+  known = meal.hearsay.known_to(guest)
+  if topic.thing is some(thing) {
+    send_off = known.first_where(lie => lie.sends_off(thing)) else return false
+    sent_at = meal.hearsay.told_at(send_off)
+    return known.any(lie => lie.mentions == thing and meal.hearsay.told_at(lie) > sent_at)
+  }
+
+  facts = known.flat_map(lie => lie.facts)
   Fact.all.all(fact => fact.topic != topic or facts.has(fact))
 }
 
@@ -30,6 +37,14 @@ test "a guest who speaks up quotes two lies that they know, and that clash" (see
       :accusation(guest, words, evidence) = remark else continue
       cited = after.hearsay.known_to(guest).filter(lie => evidence.contains("“{lie.label}”"))
       expect cited.size == 2
+      if cited.first_where(lie => lie.is_send_off)?.detail.thing is some(thing) {
+        (gone, still) = (parting(thing), lingering(thing))
+        (first, second) = if cited[0].is_send_off { (gone, still) } else { (still, gone) }
+        expect cited.any(lie => lie.mentions == thing)
+        expect words.contains("You {first}, but you {second}?")
+        continue
+      }
+
       expect cited[0].facts.any(
         one => cited[1].facts.any(
           other => one.contradicts(other)

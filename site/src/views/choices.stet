@@ -5,7 +5,7 @@ import ../rules/dinner { Ending }
 import ../rules/lies { Lie }
 import ../rules/warnings { Warning }
 import ../script/endings
-import ../script/names { guest_list }
+import ../script/names { guest_list, parting }
 import ./house_rules { HouseRules }
 
 pub view Choices() {
@@ -98,8 +98,13 @@ view Answers() {
 
 // Sam kicks you under the table when you're about to contradict yourself.
 view Kick(warning: Warning) {
+  phrase = match warning.said {
+    :fact(fact) => fact.phrase
+    :gone(thing) => parting(thing)
+  }
+
   <span class="kick" class.sharp={not warning.listening.is_empty()}>
-    "You said you {warning.fact.phrase}. "
+    "You said you {phrase}. "
     if warning.listening.is_empty() {
       <b>"Keep this from {guest_list(warning.aware)}."</b>
     } else {

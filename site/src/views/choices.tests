@@ -1,5 +1,5 @@
 import test_tabs { BrowserTab, css }
-import ../helpers { answer, blame_the_dog, carry_on }
+import ../helpers { answer, blame_the_dog, carry_on, dine }
 
 with test_tabs
 
@@ -68,4 +68,31 @@ test "each answer says how tall it is, and whether what it mentions is new" {
   expect tab.texts(css(".stakes b")) == ["+1 ft", "+3 ft", "+5 ft"]
   expect tab.texts(css(".mention"))
     == ["invents your cousin", "props up the vet", "invents your nemesis"]
+}
+
+test "Sam warns of a mention after a send-off, and the accusation says what's wrong" {
+  tab = dine(7, [3, 2, 1, 2, 3])
+  tab.click("the goose: Who's minding?")
+  tab.click("Change the subject to this")
+  expect tab.texts(css(".answer:nth-child(2) .kick"))
+    == ["You said you saw the ghost go into the light. Kit will notice."]
+
+  answer(tab, [2])
+  expect tab.texts(css(".talk .accusation > *")) == [
+    "Kit",
+    "Oh, this is good. You saw the ghost go into the light, but you still have the ghost? Did she forget her handbag?",
+    "Kit heard “Saw the light”, and heard “A ghost has it”.",
+  ]
+}
+
+test "Sam says who to keep a mention from, if no listener knows of the send-off" {
+  tab = dine(1, [1, 2, 1, 2, 3, 1, 1])
+  expect tab.texts(css(".answer:nth-child(1) .kick"))
+    == ["You said you had your cousin removed for good. Keep this from Nan, Gerald and Kit."]
+}
+
+test "the ending names an invention among the topics that you were found out over" {
+  tab = dine(1, [4, 1, 3, 2, 3, 2])
+  expect tab.texts(css(".farewell h2")) == ["Kit has found you out."]
+  expect tab.has_text(css(".farewell"), "two accounts of your driving, your nights and the ghost.")
 }
