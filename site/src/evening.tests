@@ -9,9 +9,19 @@ import ./script/names { wording_of }
 fn expect_drawn(tab: BrowserTab, meal: Dinner) {
   expect tab.count(css(".bay .plank")) == meal.story.lies.size
   for lie in meal.story.lies {
-    name = if meal.hearsay.is_cracked(lie) { "{lie.label} (cracked)" } else { lie.label }
+    name = if meal.hearsay.is_cracked(lie) {
+      "{lie.label} (cracked)"
+    } else if meal.story.is_worthless(lie) {
+      "{lie.label} (worthless)"
+    } else {
+      lie.label
+    }
+
     expect tab.count(css(".bay[aria-label=\"{name}\"] .plank")) == 1
   }
+
+  gone = meal.story.lies.count(lie => lie.is_send_off)
+  expect tab.count(css(".storey.gone")) == gone and tab.count(css(".figment.gone")) == gone
 
   // An unexplained noise is drawn as the chair itself, and not as a gap.
   gaps = meal.story.gaps().filter(gap => gap != :noise)

@@ -1,5 +1,5 @@
 import test_tabs { css }
-import ../helpers { answer, blame_the_dog }
+import ../helpers { answer, blame_the_dog, dine }
 
 with test_tabs
 
@@ -27,4 +27,12 @@ test "each invention joins the party" {
   expect tab.attribute(css(".figment"), "href") == "/things/dog.svg"
   answer(tab, [1, 1])
   expect tab.count(css(".figment")) == 2 and tab.count(css(".figment[href$='vet.svg']")) == 1
+}
+
+test "an invention that's sent off leaves a shadow and a card, and the others stay" {
+  tab = dine(7, [3, 2, 1, 2])
+  expect tab.count(css(".figment.gone, .notice")) == 0
+  answer(tab, [3])
+  expect tab.attribute(css(".figment.gone"), "href") == "/things/ghost.svg"
+  expect tab.texts(css(".notice")) == ["Gone"] and tab.count(css(".figment:not(.gone)")) == 2
 }

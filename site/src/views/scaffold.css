@@ -20,14 +20,20 @@
 .tower:not(.toppled):has(:focus-visible) { animation-play-state: paused; }
 .toppled { rotate: var(--lean); animation: topple 1.4s; }
 
-.storey, .bay, .marker { animation: appear 0.6s; transition: transform 0.5s; }
+.storey, .bay, .sign { animation: appear 0.6s; transition: transform 0.5s; }
 .storey text { fill: var(--ink); font-size: 17px; font-weight: 700; }
 .deck { fill: var(--thing); }
 .shelf { fill: none; stroke: var(--thing); stroke-linejoin: round; stroke-width: 4; }
 .bracing { fill: none; stroke: #ffffff24; stroke-width: 2; }
 
-.marker path { fill: var(--night); stroke: var(--gold); stroke-linejoin: round; stroke-width: 2; }
-.marker text { fill: var(--gold); font-size: 17px; font-weight: 700; text-anchor: middle; }
+.storey.gone { --thing: #565a72; }
+.gone text { fill: #f0f1f8; font-style: italic; }
+.gone image { filter: grayscale(1); opacity: 0.3; }
+
+.marker { --sign: var(--gold); }
+.epitaph { --sign: #d5d8e6; }
+.sign path { fill: var(--night); stroke: var(--sign); stroke-linejoin: round; stroke-width: 2; }
+.sign text { fill: var(--sign); font-size: 17px; font-weight: 700; text-anchor: middle; }
 
 .pole path { stroke: var(--thing); stroke-dasharray: 1; stroke-width: 5; animation: extend 0.7s; }
 .clamp { fill: var(--thing); stroke: var(--ink); stroke-width: 2; }
@@ -38,6 +44,8 @@
 
 .gap rect { fill: #1e2447d9; stroke: #929ccf; stroke-dasharray: 5 4; stroke-width: 1.5; }
 .gap text { fill: #c3caf0; font-style: italic; font-weight: 400; }
+.closed rect { fill: #1e2447a0; stroke: #565a72; stroke-dasharray: none; }
+.closed text { fill: #a2a8cc; text-decoration: line-through; }
 .asked rect { stroke: var(--gold); stroke-width: 3; animation: march 1s linear infinite; }
 .asked text { fill: var(--gold); font-weight: 700; }
 
@@ -45,6 +53,7 @@
 .plank rect { fill: #f3d9a4; stroke: var(--ink); stroke-width: 1.5; }
 .plank text { fill: var(--ink); }
 .grain { stroke: #00000026; stroke-linecap: round; stroke-width: 1.5; }
+.worthless rect { fill: #aeb1c0; }
 .cracked rect { fill: var(--alarm); }
 .cracked text { fill: white; }
 .crack { fill: var(--ink); }

@@ -1,5 +1,6 @@
 // The story as a building: a storey for each invention, and a plank for each lie.
 import ../evening
+import ../rules/dinner { Dinner }
 import ../rules/lies { Lie }
 import ../rules/things { Detail }
 import ../script/names { name_of, wording_of }
@@ -61,7 +62,11 @@ view Tower(plan: Layout, lean: F64, is_toppled: Bool, on.inspect: Detail) {
       <circle class="clamp thing-{pole.thing.name}" cx={pole.from.x} cy={pole.from.y} r="6"/>
     }
     for storey in plan.storeys {
-      if storey.thing == @next_asked_after { <Marker storey={storey}/> }
+      if storey.thing == @next_asked_after {
+        <Sign storey={storey} kind="marker" words="Asked after next"/>
+      } else if evening.now.story.is_gone(storey.thing) {
+        <Sign storey={storey} kind="epitaph" words="Gone"/>
+      }
     }
   </g>
 }
@@ -69,6 +74,7 @@ view Tower(plan: Layout, lean: F64, is_toppled: Bool, on.inspect: Detail) {
 view Deck(storey: Storey) {
   <g
     class="storey thing-{storey.thing.name}"
+    class.gone={evening.now.story.is_gone(storey.thing)}
     style.transform="translate({storey.at.x}px, {storey.at.y}px)"
   >
     <path
@@ -85,15 +91,15 @@ view Deck(storey: Storey) {
 }
 
 // It's drawn over the poles, which would otherwise cross its words.
-view Marker(storey: Storey) {
+view Sign(storey: Storey, kind: Literal, words: Str) {
   <g
-    class="marker"
+    class="sign {kind}"
     role="img"
-    aria-label="Asked after next: {name_of(storey.thing, evening.now.story.lies)}"
+    aria-label="{words}: {name_of(storey.thing, evening.now.story.lies)}"
     style.transform="translate({storey.at.x + deck_width}px, {storey.at.y}px)"
   >
     <path d="M-200 11l16-12h166v24h-166z"/>
-    <text x="-102" y="17">"Asked after next"</text>
+    <text x="-102" y="17">{words}</text>
   </g>
 }
 
@@ -104,9 +110,22 @@ view Support(pole: Pole) {
   </g>
 }
 
+// A crack matters more than worthlessness, since it stands for a doubt.
+table Condition | remark: Str {
+  sound         | ""
+  cracked       | " (cracked)"
+  worthless     | " (worthless)"
+  closed        | " (closed)"
+}
+
+fn condition_of(bay: Bay, now: Dinner) -> Condition {
+  lie = bay.lie else return if now.story.is_closed(bay.detail) { :closed } else { :sound }
+  if now.hearsay.is_cracked(lie) { return :cracked }
+  if now.story.is_worthless(lie) { :worthless } else { :sound }
+}
+
 view BayButton(bay: Bay, is_at_risk: Bool, on.point: Bool, on.press) {
-  live is_cracked = bay.lie is some(lie) and evening.now.hearsay.is_cracked(lie)
-  live is_closed = bay.lie is none and evening.now.story.is_closed(bay.detail)
+  live condition = condition_of(bay, evening.now)
   live label = bay.lie?.label else wording_of(bay.detail, evening.now.story.lies).label
   live name = if bay.lie is none and bay.detail.thing is some(thing) {
     "{thing.title}: {@label}"
@@ -118,7 +137,7 @@ view BayButton(bay: Bay, is_at_risk: Bool, on.point: Bool, on.press) {
     class="bay"
     role="button"
     tabindex="0"
-    aria-label={if @is_cracked { "{@name} (cracked)" } else { @name }}
+    aria-label="{@name}{@condition.remark}"
     style.transform="translate({bay.at.x}px, {bay.at.y}px)"
     on.click={on.press()}
     on.keydown.enter.prevent={on.press()}
@@ -127,12 +146,12 @@ view BayButton(bay: Bay, is_at_risk: Bool, on.point: Bool, on.press) {
     on.pointerleave={on.point(false)}
   >
     if bay.lie is not none {
-      <Plank label={@label} is_cracked={@is_cracked} is_at_risk={is_at_risk}/>
+      <Plank label={@label} condition={@condition} is_at_risk={is_at_risk}/>
     } else {
       <g
         class="gap"
         class.asked={evening.now.question()?.detail == bay.detail}
-        class.closed={@is_closed}
+        class.closed={@condition == :closed}
       >
         <rect width={plank_width} height={plank_height - 2} rx="4"/>
         <Label text={@label}/>
@@ -154,11 +173,11 @@ view Debris() {
   </g>
 }
 
-view Plank(label: Str, is_cracked: Bool = false, is_at_risk: Bool = false) {
-  <g class="plank" class.cracked={is_cracked} class.at-risk={is_at_risk}>
+view Plank(label: Str, condition: Condition = :sound, is_at_risk: Bool = false) {
+  <g class="plank {condition.name}" class.at-risk={is_at_risk}>
     <rect width={plank_width} height={plank_height} rx="4"/>
     <path class="grain" d="M8 5h30M70 38h46M6 37h14"/>
-    if is_cracked {
+    if condition == :cracked {
       <path class="crack" d="M9 0l-4 7 3 3-5 10 10-11-3-3 7-6zM112 42l7-6-2-3 8-8-3 8 3 3-5 6z"/>
     }
     <Label text={label}/>

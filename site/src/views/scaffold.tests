@@ -1,5 +1,5 @@
 import test_tabs { BrowserTab, css }
-import ../helpers { answer, blame_the_dog, carry_on }
+import ../helpers { answer, blame_the_dog, carry_on, dine }
 
 with test_tabs
 
@@ -81,4 +81,26 @@ test "the mark is on the deck of the invention that it names, and fits a phone" 
   marker = tab.bounding_box(css(".marker"))
   expect tab.bounding_boxes(css(".deck")).map(deck => deck.overlaps(marker)) == [false, true, false]
   expect tab.bounding_boxes(css(".marker text, .storey text")).all(text => text.height >= 10.0)
+}
+
+test "a gone invention's storey, planks and gaps look it, until the send-off is confessed" {
+  tab = dine(7, [3, 2, 1, 2, 3])
+  expect tab.texts(css(".height b")) == ["3 ft"]
+  expect tab.texts(css(".storey text")) == ["Maureen", "the goose", "the vet"]
+  expect tab.texts(css(".storey.gone text")) == ["Maureen"]
+  expect tab.texts(css(".epitaph")) == ["Gone"] and tab.name_of(css(".epitaph")) == "Gone: Maureen"
+  expect tab.texts(css(".worthless text"))
+    == ["I'm haunted", "Maureen", "Killed by", "my goose", "Saw the light"]
+  expect tab.texts(css(".closed text")) == ["Wants what?"] and tab.count(css(".cracked")) == 0
+  expect tab.count("the ghost: Wants what? (closed)") == 1
+
+  tab.click("the goose: Who's minding?")
+  tab.click("Change the subject to this")
+  answer(tab, [2])
+  expect tab.texts(css(".cracked text")) == ["Saw the light", "A ghost has it"]
+
+  tab.click("Saw the light (cracked)")
+  tab.click("Confess it")
+  expect tab.texts(css(".height b")) == ["12 ft"]
+  expect tab.count(css(".gone, .epitaph, .worthless, .closed, .cracked")) == 0
 }
