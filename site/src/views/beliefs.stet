@@ -4,31 +4,52 @@ import extra/data_table
 import ../evening
 import ../rules/facts { Fact }
 import ../rules/guests { Guest }
+import ../rules/lies { Lie }
+import ../script/names { lingering, parting }
 
 data Row { fact: Text, nan: Text, margaret: Text, gerald: Text, kit: Text }
 Row is fields.Fields
 
-fn row_for(fact: Fact) -> Row {
+// Something that these `lies` say about you, and that the `rivals` deny.
+fn row_for(phrase: Str, lies: [Lie], rivals: [Lie]) -> Row {
   Row {
-    fact: fact.phrase,
-    nan: belief(:nan, fact),
-    margaret: belief(:margaret, fact),
-    gerald: belief(:gerald, fact),
-    kit: belief(:kit, fact),
+    fact: phrase,
+    nan: belief(:nan, lies, rivals),
+    margaret: belief(:margaret, lies, rivals),
+    gerald: belief(:gerald, lies, rivals),
+    kit: belief(:kit, lies, rivals),
   }
 }
 
-fn belief(guest: Guest, fact: Fact) -> Text {
+fn belief(guest: Guest, lies: [Lie], rivals: [Lie]) -> Text {
   hearsay = evening.now.hearsay
-  if not hearsay.is_aware(guest, fact) { return "–" }
-  if hearsay.known_to(guest).any(lie => lie.denies(fact)) { "doubts" } else { "believes" }
+  if not lies.any(lie => hearsay.knows(guest, lie)) { return "–" }
+  if rivals.any(lie => hearsay.knows(guest, lie)) { "doubts" } else { "believes" }
+}
+
+fn rows() -> List<Row> {
+  told = evening.now.story.lies
+  var found = List<Row>()
+  for fact in Fact.all {
+    lies = told.filter(lie => lie.facts.has(fact))
+    if lies.is_empty() { continue }
+    found.push(row_for(fact.phrase, lies, told.filter(lie => lie.denies(fact))))
+  }
+
+  for thing in evening.now.story.things() {
+    send_off = told.first_where(lie => lie.sends_off(thing)) else continue
+    later = told.filter(lie => evening.now.hearsay.revives(lie, send_off))
+    found.push(row_for(parting(thing), [send_off], later))
+    if not later.is_empty() { found.push(row_for(lingering(thing), later, [send_off])) }
+  }
+
+  found
 }
 
 pub view Beliefs() {
-  live facts = Fact.all.filter(fact => evening.now.story.lies.any(lie => lie.facts.has(fact)))
   live columns = [data_table.column("fact", "That you…", sortable: false)]
     + Guest.all.map(guest => data_table.column(guest.name, guest.title, sortable: false))
-  live table = data_table.table(@facts.map(fact => row_for(fact)), row => row.fact, @columns)
+  live table = data_table.table(rows(), row => row.fact, @columns)
 
   <data_table.Table
     table={@table}

@@ -33,6 +33,7 @@
 .kick.sharp { background: var(--alarm); color: white; }
 .stakes { display: flex; align-items: baseline; gap: 0.5rem; color: #66593f; font-size: 0.75rem; }
 .stakes b { color: var(--ink); white-space: nowrap; }
+.loss { color: var(--alarm); font-weight: 600; }
 
 @media (max-width: 640px) {
   .answers { grid-auto-flow: row; }

@@ -114,11 +114,20 @@ view Kick(warning: Warning) {
 }
 
 view Stakes(lie: Lie) {
+  live story = evening.now.story
+
   <span class="stakes">
-    <b>"+{lie.feet} ft"</b>
-    if lie.mentions is some(thing) {
-      verb = if evening.now.story.things().has(thing) { "props up" } else { "invents" }
-      <span class="mention">"{verb} {thing.title}"</span>
+    <b>"+{if @story.is_worthless(lie) { 0 } else { lie.feet }} ft"</b>
+    if lie.is_send_off and lie.detail.thing is some(thing) {
+      cost = evening.now.cost_of_sending_off(thing)
+      <span class="loss">"sends {thing.title} off, which would cost {cost} ft"</span>
+    } else if lie.mentions is some(thing) {
+      if @story.is_gone(thing) {
+        <span class="loss">"would add nothing, as {thing.title} is gone"</span>
+      } else {
+        verb = if @story.things().has(thing) { "props up" } else { "invents" }
+        <span class="mention">"{verb} {thing.title}"</span>
+      }
     }
   </span>
 }

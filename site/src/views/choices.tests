@@ -96,3 +96,16 @@ test "the ending names an invention among the topics that you were found out ove
   expect tab.texts(css(".farewell h2")) == ["Kit has found you out."]
   expect tab.has_text(css(".farewell"), "two accounts of your driving, your nights and the ghost.")
 }
+
+test "a send-off's card says what it would cost, and a later mention's that it adds nothing" {
+  tab = dine(7, [3, 2, 1, 2])
+  carry_on(tab)
+  expect tab.texts(css(".stakes > *"))
+    == ["+3 ft", "+5 ft", "+0 ft", "sends the ghost off, which would cost 6 ft"]
+
+  answer(tab, [3])
+  tab.click("the goose: Who's minding?")
+  tab.click("Change the subject to this")
+  expect tab.texts(css(".stakes > *"))
+    == ["+1 ft", "props up the vet", "+0 ft", "would add nothing, as the ghost is gone", "+5 ft"]
+}

@@ -13,6 +13,12 @@ pub view Inspector(detail: Detail, on.decide: Move?) {
       <AboutLie lie={lie} on.decide={on.decide(value)}/>
     } else if evening.now.story.has_gap(detail) or evening.now.question()?.detail == detail {
       <AboutGap detail={detail} on.decide={on.decide(value)}/>
+    } else if detail.thing is some(thing) and evening.now.story.is_gone(thing) {
+      <h2 tabindex="-1" autofocus>"A closed gap"</h2>
+      <p>
+        "Nobody will ask about this while {thing.title} is gone, and you can't change the subject to it."
+      </p>
+      <footer><button on.click={on.decide(none)}>"Leave it"</button></footer>
     } else {
       <h2 tabindex="-1" autofocus>"No longer in your story"</h2>
       <p>"The dinner has moved on in another tab."</p>
@@ -22,20 +28,14 @@ pub view Inspector(detail: Detail, on.decide: Move?) {
 }
 
 view AboutLie(lie: Lie, on.decide: Move?) {
-  live clashes = evening.now.story.lies.filter(other => other.clashes(lie))
+  live clashes = evening.now.story.lies.filter(other => evening.now.hearsay.clash(other, lie))
   live dependents = evening.now.story.dependents(lie.detail)
 
   <h2 tabindex="-1" autofocus>{lie.label}</h2>
   <p>"“{lie.words}”"</p>
   <dl>
     <dt>"Worth"</dt>
-    <dd>
-      if evening.now.hearsay.is_cracked(lie) {
-        "nothing while it's cracked, and {lie.feet} ft if mended"
-      } else {
-        "{lie.feet} ft"
-      }
-    </dd>
+    <dd>{worth(lie)}</dd>
     <dt>"Known to"</dt>
     <dd>{in_a_list(Guest.all.filter_map(guest => knower(guest, lie)))}</dd>
     <dt>"Clashes with"</dt>
@@ -60,6 +60,25 @@ view AboutLie(lie: Lie, on.decide: Move?) {
       "You can confess one lie in each course."
     }
   </Offer>
+}
+
+fn worth(lie: Lie) -> Text {
+  is_cracked = evening.now.hearsay.is_cracked(lie)
+  gone = evening.now.story.gone_from(lie).map(thing => "{thing.title}")
+  if gone.is_empty() {
+    if is_cracked {
+      return "nothing while it's cracked, and {lie.feet} ft if mended"
+    }
+
+    return "{lie.feet} ft"
+  }
+
+  if lie.is_send_off {
+    return "nothing, and confessing it brings {in_a_list(gone)} back"
+  }
+
+  reasons = (if is_cracked { ["it's cracked"] } else { [] }) + gone.map(it => "{it} is gone")
+  "nothing while {reasons.join(" or ")}, and otherwise {lie.feet} ft"
 }
 
 fn knower(guest: Guest, lie: Lie) -> Text? {

@@ -127,3 +127,34 @@ test "a gap that's confessed away in another tab is no longer offered" {
   expect second.texts(css("dialog h2")) == ["No longer in your story"]
   expect second.texts(css("dialog button")) == ["Leave it"]
 }
+
+fn worth_and_clashes(tab: BrowserTab, plank: Str) -> (Text, Text) {
+  tab.click(plank)
+  shown = tab.texts(css("dd"))
+  tab.click("Leave it")
+  (shown[0], shown[2])
+}
+
+test "a closer look shows what a send-off has made worthless, and what clashes with it" {
+  tab = dine(1, [1, 2, 1, 2, 3, 1, 1, 1, 2])
+  tab.click("Let them talk")
+  expect worth_and_clashes(tab, "Little Keith (worthless)")
+    == ("nothing while your cousin is gone, and otherwise 3 ft", "nothing")
+  expect worth_and_clashes(tab, "Married my cousin (cracked)")
+    == ("nothing while it's cracked or your cousin is gone, and otherwise 1 ft", "“Twice removed”")
+  expect worth_and_clashes(tab, "Twice removed (cracked)")
+    == ("nothing, and confessing it brings your cousin back", "“Married my cousin”")
+
+  answer(tab, [3])
+  expect worth_and_clashes(tab, "Little Keith (worthless)").0
+    == "nothing while the dog is gone or your cousin is gone, and otherwise 3 ft"
+}
+
+test "a closed gap says why it can't be picked" {
+  tab = dine(7, [3, 2, 1, 2, 3])
+  tab.click("the ghost: Wants what? (closed)")
+  expect tab.texts(css("dialog p")) == [
+    "Nobody will ask about this while the ghost is gone, and you can't change the subject to it.",
+  ]
+  expect tab.texts(css("dialog button")) == ["Leave it"]
+}
