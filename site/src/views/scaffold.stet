@@ -111,21 +111,21 @@ view Support(pole: Pole) {
 }
 
 // A crack matters more than worthlessness, since it stands for a doubt.
-table Condition | remark: Str {
-  sound         | ""
-  cracked       | " (cracked)"
-  worthless     | " (worthless)"
-  closed        | " (closed)"
+table Status | remark: Str {
+  sound      | ""
+  cracked    | " (cracked)"
+  worthless  | " (worthless)"
+  closed     | " (closed)"
 }
 
-fn condition_of(bay: Bay, now: Dinner) -> Condition {
+fn status_of(bay: Bay, now: Dinner) -> Status {
   lie = bay.lie else return if now.story.is_closed(bay.detail) { :closed } else { :sound }
   if now.hearsay.is_cracked(lie) { return :cracked }
   if now.story.is_worthless(lie) { :worthless } else { :sound }
 }
 
 view BayButton(bay: Bay, is_at_risk: Bool, on.point: Bool, on.press) {
-  live condition = condition_of(bay, evening.now)
+  live status = status_of(bay, evening.now)
   live label = bay.lie?.label else wording_of(bay.detail, evening.now.story.lies).label
   live name = if bay.lie is none and bay.detail.thing is some(thing) {
     "{thing.title}: {@label}"
@@ -137,7 +137,7 @@ view BayButton(bay: Bay, is_at_risk: Bool, on.point: Bool, on.press) {
     class="bay"
     role="button"
     tabindex="0"
-    aria-label="{@name}{@condition.remark}"
+    aria-label="{@name}{@status.remark}"
     style.transform="translate({bay.at.x}px, {bay.at.y}px)"
     on.click={on.press()}
     on.keydown.enter.prevent={on.press()}
@@ -146,12 +146,12 @@ view BayButton(bay: Bay, is_at_risk: Bool, on.point: Bool, on.press) {
     on.pointerleave={on.point(false)}
   >
     if bay.lie is not none {
-      <Plank label={@label} condition={@condition} is_at_risk={is_at_risk}/>
+      <Plank label={@label} status={@status} is_at_risk={is_at_risk}/>
     } else {
       <g
         class="gap"
         class.asked={evening.now.question()?.detail == bay.detail}
-        class.closed={@condition == :closed}
+        class.closed={@status == :closed}
       >
         <rect width={plank_width} height={plank_height - 2} rx="4"/>
         <Label text={@label}/>
@@ -173,11 +173,11 @@ view Debris() {
   </g>
 }
 
-view Plank(label: Str, condition: Condition = :sound, is_at_risk: Bool = false) {
-  <g class="plank {condition.name}" class.at-risk={is_at_risk}>
+view Plank(label: Str, status: Status = :sound, is_at_risk: Bool = false) {
+  <g class="plank {status.name}" class.at-risk={is_at_risk}>
     <rect width={plank_width} height={plank_height} rx="4"/>
     <path class="grain" d="M8 5h30M70 38h46M6 37h14"/>
-    if condition == :cracked {
+    if status == :cracked {
       <path class="crack" d="M9 0l-4 7 3 3-5 10 10-11-3-3 7-6zM112 42l7-6-2-3 8-8-3 8 3 3-5 6z"/>
     }
     <Label text={label}/>
