@@ -167,3 +167,9 @@ test "every dialog opens at its heading in a short window, and Enter there decid
     expect tab.count(css("dialog")) == 0 and tab.stored(:local, "dinner") == kept
   }
 }
+
+test "the house rules tell of asking after, and of send-offs" {
+  tab = blame_the_dog()
+  tab.click("How to play")
+  expect tab.texts(css("dialog .house-rules b"))[4..] == ["Keep them alive.", "Or send them off."]
+}

@@ -18,5 +18,13 @@ pub view HouseRules() {
       <b>"Wriggle."</b>
       " In each course you can change the subject once, and confess one lie. All that rested on it alone falls too."
     </li>
+    <li>
+      <b>"Keep them alive."</b>
+      " Each course after the soup opens by asking after your most neglected invention, which the scaffold marks. All who've heard of it listen, and you can't change the subject."
+    </li>
+    <li>
+      <b>"Or send them off."</b>
+      " Its gaps close, and planks that are about it or mention it count for nothing. Mention it again, and that's a clash. Confess the send-off to bring it back."
+    </li>
   </ul>
 }
