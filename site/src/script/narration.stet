@@ -107,7 +107,7 @@ fn happenings(before: Dinner, after: Dinner) -> List<Remark> {
     ]
     :confessed(lie, fallen) => [
       :yours("Everyone, a small correction. “{lie.label}”? I made that up."),
-      :aside(collapse(fallen, before, after)),
+      :aside(collapse(fallen, before, after) + comeback(lie, after)),
     ]
     :compared(first_told, second_told) => {
       (first, second) = after.course.gossips
@@ -134,6 +134,12 @@ fn collapse(fallen: [Lie], before: Dinner, after: Dinner) -> Text {
   lost = before.story.things().filter(thing => not after.story.things().has(thing))
   if lost.is_empty() { return crash }
   "{crash} There is a short silence for {in_a_list(lost.map(thing => name_of(thing, before.story.lies)))}."
+}
+
+fn comeback(confessed: Lie, after: Dinner) -> Text {
+  if not confessed.is_send_off { return "" }
+  thing = confessed.detail.thing else panic("a send-off is about a thing")
+  " There is a small cheer for the return of {name_of(thing, after.story.lies)}."
 }
 
 fn new_doubts(before: Hearsay, after: Hearsay) -> List<(Guest, Contradiction)> {

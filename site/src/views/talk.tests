@@ -149,3 +149,11 @@ test "when the fish comes, Gerald asks after the vet, and the subject can't be c
   answer(tab, [1])
   expect tab.count("Has her arm back") == 1 and tab.count(css(".spent")) == 0
 }
+
+test "the conversation says that an invention is back, once its send-off is confessed" {
+  tab = dine(7, [3, 2, 1, 2, 3])
+  tab.click("Saw the light (worthless)")
+  tab.click("Confess it")
+  expect tab.texts(css(".talk .aside"))
+    == ["No other lie falls. There is a small cheer for the return of Maureen."]
+}
