@@ -124,13 +124,15 @@ pub fn Dinner.next_asked_after(self) -> Thing? {
     every thing: Thing { not @is_due(thing) }
   }
 
-  if @course == :cheese or @stage is :over(_) { return none }
-  due = Thing.all.filter(thing => {
-    news = news_of(thing)
-    @story.is_open(news) and @question()?.detail != news and not @answers_to(news).is_empty()
-  })
+  neglect.most_neglected(Thing.all.filter(thing => @could_ask_after(thing)), @story.lies, @hearsay)
+}
 
-  neglect.most_neglected(due, @story.lies, @hearsay)
+fn Dinner.could_ask_after(self, thing: Thing) -> Bool {
+  claim result == @is_due(thing)
+
+  if @course == :cheese or @stage is :over(_) { return false }
+  news = news_of(thing)
+  @story.is_open(news) and @question()?.detail != news and not @answers_to(news).is_empty()
 }
 
 // One that's being asked after now will have its answer by the next course, or will have fallen.

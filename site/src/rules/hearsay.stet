@@ -187,6 +187,8 @@ pub fn Hearsay.doubts(self, guest: Guest) -> List<Contradiction> {
     (@contradiction_among(known, topic) is not none) == @sees_clash(guest, topic)
   }
 
+  prove Topic.all.count(topic => @contradiction_among(known, topic) is not none)
+    == @clash_count(guest)
   Topic.all.filter_map(topic => @contradiction_among(known, topic))
 }
 

@@ -16,16 +16,25 @@ pub fn most_neglected(things: [Thing], standing: [Lie], known: Hearsay) -> Thing
   things.min_by(thing => freshness(thing, standing, known))
 }
 
-// A lie freshens the thing that it mentions a little more than the one that it's about.
+// How fresh its latest lie leaves the thing, or -1 if it has none.
 fn freshness(thing: Thing, standing: [Lie], known: Hearsay) -> Int {
-  var latest = -1
-  for lie in standing {
-    if lie.involves(thing) {
-      latest = max(latest, 2 * known.told_at(lie) + (if lie.detail.thing == thing { 0 } else { 1 }))
-    }
+  claim result >= -1
+  claim every lie in standing {
+    not lie.involves(thing) or freshening(lie, thing, known) <= result
   }
 
-  latest
+  claim result == -1
+    or (any lie in standing {
+      lie.involves(thing) and freshening(lie, thing, known) == result
+    })
+
+  standing.filter(lie => lie.involves(thing)).map(lie => freshening(lie, thing, known)).max()
+    else -1
+}
+
+// A lie freshens the thing that it mentions a little more than the one that it's about.
+fn freshening(lie: Lie, thing: Thing, known: Hearsay) -> Int {
+  2 * known.told_at(lie) + (if lie.detail.thing == thing { 0 } else { 1 })
 }
 
 // Some lie of the other's is later than all of this thing's, or is its latest too, and is about it.
