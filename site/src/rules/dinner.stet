@@ -447,6 +447,10 @@ fn Dinner.carry_on(edit self) {
 }
 
 fn Dinner.answer(edit self, position: Int) {
+  claim if @stage == :clearing and old @stage != :clearing {
+    @answered == @course.questions or @has_run_dry()
+  }
+
   question = @question() else return
   lie = @answers().get(position) else return
   @stage = :clearing
@@ -462,6 +466,8 @@ fn Dinner.answer(edit self, position: Int) {
 }
 
 fn Dinner.confess(edit self, detail: Detail) {
+  claim if @stage == :clearing and old @stage != :clearing { @has_run_dry() }
+
   if not @can_confess(detail) { return }
   lie = @story.lie_about(detail) else return
   fallen = @story.confess(detail)
@@ -501,6 +507,7 @@ fn Dinner.compare_notes(edit self) {
 
 fn Dinner.serve_next_course(edit self) {
   proved require @stage == :returning
+  claim if @stage == :clearing { @has_run_dry() }
 
   @event = :served
   neglected = @next_asked_after()
