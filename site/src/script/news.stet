@@ -88,7 +88,7 @@ pub const answers: List<Lie> = [
     3,
     "Has her arm back",
     [:leeds],
-    "She's got her arm back. It was in a cow for the whole of my summer in Leeds.",
+    "She's got her arm back. It was in a cow for most of my summer in Leeds.",
   ),
   Lie(
     :vet_news,
