@@ -272,7 +272,7 @@ fn expect_agreement(meal: Dinner, model: Model) {
   for lie in model.standing { expect meal.hearsay.is_cracked(lie) == model.is_cracked(lie) }
 }
 
-fn play_both(seed: Int) -> Stage {
+fn play_both(seed: Int) -> Model {
   var meal = Dinner(seed), model = Model {}
   for move in random_moves(seed) + [:carry_on, :answer(0), :confess(:noise)] {
     meal.play(move)
@@ -280,16 +280,19 @@ fn play_both(seed: Int) -> Stage {
     expect_agreement(meal, model)
   }
 
-  meal.stage
+  model
 }
 
-test "eighty dinners agree with the model, and between them reach every kind of ending" {
-  endings = List.filled_by(80, seed => play_both(seed))
+test "eighty dinners agree with the model, and reach every kind of ending and of clash" {
+  models = List.filled_by(80, seed => play_both(seed))
+  expect models.count(model => Guest.all.any(guest => model.revivals(guest).size > 0)) >= 10
+
+  endings = models.map(model => model.stage)
   expect endings.count(stage => stage == :over(:dessert)) >= 10
   expect endings.count(stage => stage is :over(:exposed(_))) >= 10
   expect endings.has(:over(:came_clean))
 }
 
 test "a dinner with any seed agrees with the model" (seed: Int) {
-  expect play_both(seed) is :over(_)
+  expect play_both(seed).stage is :over(_)
 }
