@@ -17,6 +17,11 @@ Only six topics about your own life can clash: your home, money, family, last su
 - **Answer each question** with a click, or with 1 to 4. C carries on between courses. Each lie is a plank in the scaffold, and whatever it invents gets a storey with three gaps, which shows its name once it has one.
 - **Keep your story straight.** Every follow-up but a send-off lets slip something about your own life, such as that you live on a houseboat. A guest who knows two lies that clash gains a doubt on that topic, and both planks crack. If one guest has three doubts, dinner is over.
 - **Mind who's listening.** The place cards say who will hear you, and which two guests will compare notes after the course. Sam warns you of a clash, unless you turn the kicks off. The conversation says when an accuser turns away before the next question.
+- **Whoever catches you out presses you.** If your answer draws an accusation, and the course has a usual question to come, the accuser asks it, and the conversation says that they aren't finished with you. Of several accusations, only the first in the conversation counts. Those who heard your answer go on listening, and nobody else.
+  - The question follows up the two lies that were quoted. It's the leftmost gap of the first of these inventions that has one: the one that the earlier lie is about, the one that it mentions, the one that your answer is about, and the one that it mentions. "Any news?" isn't a gap, and one that's closed, or whose answers have all been confessed, is passed over. If that leaves nothing, nobody presses, and the next question is drawn as usual.
+  - It uses up one of the course's usual questions, and the next is drawn as after any other that this guest had asked. An answer to it can get you pressed again.
+  - You can confess or change the subject as usual. The question stays even if the doubt goes, though like any other it may pass to another guest, or go if its invention falls.
+  - Nobody presses after a course's last answer, or over a doubt that came from gossip.
 - **Pick a plank to confess it, or a gap to change the subject to it.** You can do each once in a course, and can still confess while the gossips are away or once they're back. Either may pass the question to another guest, so a gap says who would ask and who would hear. Everyone hears a confession, so it clears any doubt that depended on what fell. A confessed lie can't be told again, though one that only fell with it can, and nobody asks about a gap whose answers have all been confessed. Confessing the first excuse is allowed at any time, and ends the dinner.
 - **Keep your inventions alive.** The fish, the roast and the cheese each open with an extra question, which asks after the most neglected invention. That's the one whose latest standing lie, about it or mentioning it, was told longest ago, or of two that share that lie, the one that it's about. An invention with a standing answer to this question is skipped, and if none is left, nobody asks.
   - Just those who have heard of it listen, and the one who knows the fewest lies asks. Ties go in the order Nan, Margaret, Gerald, Kit.
