@@ -22,6 +22,7 @@ header { display: flex; flex-wrap: wrap; align-items: center; justify-content: s
 .sheet-beliefs, .sheet-transcript { overflow: auto; padding: 0.8rem 1rem; }
 .sheet-beliefs { --border: #ffffff26; }
 .sheet-beliefs :global(:is(div, table, thead, tr, th, td)) { background: none; }
+.sheet-beliefs :global(:is(th, td)) { white-space: normal; }
 
 /* The picture jumps to the focus, so that the page can be scrolled at once to where it ends up. */
 .sheet :global(.zoomable-picture:has(:focus-visible)) { transition: none; }
@@ -31,6 +32,11 @@ header { display: flex; flex-wrap: wrap; align-items: center; justify-content: s
   .story { position: static; height: auto; min-height: 0; }
   .sheet { flex: none; }
   .sheet-scaffold { height: calc((100vw - 2rem) * var(--tallness)); }
-  .sheet-beliefs { padding-inline: 0.6rem; }
-  .sheet-beliefs :global(:is(th, td)) { padding-inline: 0.2rem; font-size: 0.75rem; white-space: normal; }
+}
+
+/* Beside the room on a small laptop, the panel is hardly wider than on a phone. */
+@media (max-width: 1100px) {
+  /* The table's frame reaches this far past each side. */
+  .sheet-beliefs { padding-inline: 10px; }
+  .sheet-beliefs :global(:is(th, td)) { padding-inline: 0.2rem; font-size: 0.75rem; }
 }
