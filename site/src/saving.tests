@@ -64,3 +64,32 @@ test "the history has each question, each lie on offer in full, and who knew wha
 
   expect played.scenes.size == 3 and played.said.size == 3
 }
+
+// The game saved these before anyone pressed you. Each reaches dessert by way of confessions and
+// changes of subject, and its only accusations come from gossip.
+test "a dinner in which no answer draws an accusation goes just as it always did" {
+  kept = each(
+    Record {
+      seed: 227,
+      moves: [
+        :carry_on, :answer(3), :answer(0), :answer(0), :answer(1), :carry_on, :carry_on, :answer(1),
+        :answer(0), :steer(:goose_name), :answer(0), :answer(1), :answer(0), :carry_on,
+        :confess(:goose_name), :carry_on, :answer(2), :answer(0), :confess(:band_gig), :answer(0),
+        :answer(0), :answer(0), :carry_on, :carry_on, :confess(:band_news), :answer(2), :answer(1),
+        :answer(0), :answer(0), :carry_on, :carry_on,
+      ],
+      fingerprint: "8fe48da7d897ec27a575d6d9f8ea87487bd4c12f17a012739bee90dde9af2052",
+    },
+    Record {
+      seed: 398,
+      moves: [
+        :carry_on, :answer(2), :answer(2), :answer(1), :steer(:medium_vision), :answer(0),
+        :confess(:medium_vision), :carry_on, :carry_on, :answer(0), :steer(:medium_fee),
+        :confess(:ghost_death), :answer(0), :answer(0), :answer(0), :answer(0), :carry_on,
+        :carry_on, :answer(2), :answer(1), :carry_on, :carry_on, :answer(0), :carry_on, :carry_on,
+      ],
+      fingerprint: "3b25dd1c37ec85dfc79ea2c7e4e3311f165b816e86876700782c3259600919ca",
+    },
+  )
+  expect kept.replays_truly()
+}

@@ -1,10 +1,11 @@
 // Puts what a move did into words.
 import json { Json }
+import ../rules/accusations { Accusation }
 import ../rules/courses { Course }
 import ../rules/dinner { Dinner, Move }
 import ../rules/facts { Topic }
 import ../rules/guests { Guest }
-import ../rules/hearsay { Contradiction, Hearsay }
+import ../rules/hearsay { Hearsay }
 import ../rules/lies { Lie }
 import ./names { guest_list, in_a_list, lingering, name_of, parting, question_about, quoted }
 
@@ -67,8 +68,8 @@ fn next_question(meal: Dinner) -> List<Remark> {
 }
 
 fn remarks(before: Dinner, after: Dinner) -> List<Remark> {
-  fresh = new_doubts(before.hearsay, after.hearsay)
-  charges = Topic.all.flat_map(topic => accusations(topic, fresh, after.hearsay))
+  charges =
+    accusations.between(before.hearsay, after.hearsay).map(it => put_into_words(it, after.hearsay))
   happenings(before, after) + charges + departures(charges, after) + handover(before, after)
 }
 
@@ -142,24 +143,17 @@ fn comeback(confessed: Lie, after: Dinner) -> Text {
   " There is a small cheer for the return of {name_of(thing, after.story.lies)}."
 }
 
-fn new_doubts(before: Hearsay, after: Hearsay) -> List<(Guest, Contradiction)> {
-  Guest.all.flat_map(guest => {
-    doubted = before.doubts(guest).map(doubt => doubt.topic)
-    after.doubts(guest).filter(doubt => not doubted.has(doubt.topic)).map(doubt => (guest, doubt))
-  })
-}
-
-// If several guests spot the same thing at once, the first speaks for all of them.
-fn accusations(topic: Topic, fresh: [(Guest, Contradiction)], after: Hearsay) -> List<Remark> {
-  spotted = fresh.filter(((_, doubt)) => doubt.topic == topic)
-  spotters = spotted.map(((guest, _)) => guest)
-  (guest, doubt) = spotted.first() else return []
+fn put_into_words(accusation: Accusation, after: Hearsay) -> Remark {
+  (guest, doubt) = (accusation.accuser, accusation.doubt)
+  topic = doubt.topic
   charge = "You {version(doubt.first, topic)}, but you {version(doubt.second, topic)}?"
   var evidence =
     "{guest.title} {learned(guest, doubt.first, after)}, and {learned(guest, doubt.second, after)}."
-  if spotters.size > 1 { evidence.add(" {guest_list(spotters[1..])} noticed too.") }
+  if accusation.others.size > 0 {
+    evidence.add(" {guest_list(accusation.others)} noticed too.")
+  }
 
-  [:accusation(guest, "{interruption(guest)} {charge} {topic.retort}", evidence)]
+  :accusation(guest, "{interruption(guest)} {charge} {topic.retort}", evidence)
 }
 
 fn version(lie: Lie, topic: Topic) -> Text {
