@@ -42,8 +42,10 @@ test "only the guest who heard both lies objects, until the others compare notes
   answer(tab, [2])
   expect tab.count(css(".talk .accusation")) == 0
   tab.click("Let them talk")
-  expect tab.texts(css(".talk .aside"))
-    == ["Nan tells Kit about “Little Keith”.", "Kit tells Nan about “The vet makes house calls”."]
+  expect tab.texts(css(".talk .aside")) == [
+    "Nan tells Kit about “Little Keith”.",
+    "Kit tells Nan about “The vet makes house calls” and “Faded by a rash”.",
+  ]
   expect tab.texts(css(".talk .accusation small"))
     == ["Nan heard “Little Keith”, and got “The vet makes house calls” from Kit. Kit noticed too."]
 

@@ -41,7 +41,7 @@ pub fn play(move: Move) {
 fn sound_of(meal: Dinner) -> Sound? {
   match meal.event {
     :served if meal.story.lies.is_empty() => :chair
-    :told(lie) => if meal.hearsay.is_cracked(lie) { :creak } else { :knock }
+    :told(lie, _) => if meal.hearsay.is_cracked(lie) { :creak } else { :knock }
     :confessed(_, _) => :tumble
     else => none
   }

@@ -4,7 +4,7 @@
 //   Lie                         Gives away    Heard by
 //   Little Keith                houseboat     Nan, Gerald
 //   The vet makes house calls   ninth floor   Gerald, Kit
-//   Faded by a rash             Peru          Nan, Kit
+//   Faded by a rash             Peru          Gerald, Kit (Gerald presses)
 //     (Nan and Kit compare notes.)
 //   Won a camel (news)          ninth floor,  Nan, Gerald, Kit
 //                               sleepless
@@ -15,9 +15,10 @@
 //     (Margaret and Gerald compare notes.)
 //   Is adopting me (news)       only child,   everyone
 //                               rich
-//   It's me with the rash       sleepless     Kit
-//   Madame Parsnip              can't drive   Margaret
-//   She removed my goose        Leeds         Gerald, Kit
+//   Aiding a goose              hearse        everyone (Nan presses)
+//   Madame Parsnip              can't drive   Gerald
+//   A solo in my band           ninth floor   Gerald (Gerald presses)
+//   She removed my goose        Leeds         Nan, Kit
 import json
 import test_tabs { BrowserTab, css, open_tab }
 import ./saving { Record }

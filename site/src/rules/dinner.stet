@@ -2,11 +2,13 @@
 import json { Json }
 import random
 import ../script/script
+import ./accusations
 import ./courses { Course }
 import ./guests { Guest }
 import ./hearsay { Hearsay }
 import ./lies { Lie }
 import ./neglect { asks_after, is_more_neglected }
+import ./pressing
 import ./questions { Question }
 import ./story { Story, is_supported }
 import ./things { Detail, Thing, news_of }
@@ -30,7 +32,7 @@ pub Move is Json
 // What the latest move did.
 pub type Event =
   | served
-  | told(Lie)
+  | told(lie: Lie, presser: Guest?)
   | compared(first_told: List<Lie>, second_told: List<Lie>)
   | confessed(lie: Lie, fallen: List<Lie>)
   | steered
@@ -453,16 +455,29 @@ fn Dinner.answer(edit self, position: Int) {
 
   question = @question() else return
   lie = @answers().get(position) else return
+  before = copy @hearsay
   @stage = :clearing
   @story.tell(lie)
   @hearsay.hear(lie, question.listeners)
-  @event = :told(lie)
+  @event = :told(lie, none)
   if not question.detail.is_news() { @answered += 1 }
   if exposer(@hearsay) is some(guest) {
     @stage = :over(:exposed(guest))
   } else if @answered < @course.questions {
-    @ask_next(turn_after(question))
+    if @pressing_question(before, question.listeners) is some(pressed) {
+      @stage = :asking(pressed)
+      @event = :told(lie, pressed.asker)
+    } else {
+      @ask_next(turn_after(question))
+    }
   }
+}
+
+// What the first guest to accuse you since `before` goes on to ask, if anything.
+fn Dinner.pressing_question(self, before: Hearsay, listeners: [Guest]) -> Question? {
+  accusation = try accusations.between(before, @hearsay).first()
+  detail = try pressing.follow_up(accusation.doubt, @open_gaps())
+  Question { detail, asker: accusation.accuser, listeners }
 }
 
 fn Dinner.confess(edit self, detail: Detail) {

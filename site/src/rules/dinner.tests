@@ -397,8 +397,8 @@ test "a send-off and a later mention clash once they're gossiped, and an earlier
 
 test "a doubt over an invention counts toward the three" {
   dinner = after_answers(1, [4, 1, 3, 2, 3, 2])
-  expect dinner.stage == :over(:exposed(:kit))
-  expect doubted_topics(dinner)[3] == [:driving, :nights, :ghost]
+  expect dinner.stage == :over(:exposed(:gerald))
+  expect doubted_topics(dinner)[2] == [:driving, :nights, :ghost]
 }
 
 test "once a send-off is confessed, the ghost is asked after again, with only news on offer" {
@@ -426,5 +426,101 @@ test "a send-off costs just what was foretold, and withdraws and cracks nothing"
     }
 
     dinner.play(move)
+  }
+}
+
+fn presser(dinner: Dinner) -> Guest? {
+  if dinner.event is :told(_, guest) { guest } else { none }
+}
+
+const why_unseen = Question { detail: :dog_unseen, asker: :gerald, listeners: [:gerald, :kit] }
+
+test "Gerald presses you about the dog, which uses up the soup's last question" {
+  var dinner = after_answers(1, [1, 2, 2])
+  expect presser(dinner) == :gerald and dinner.question() == why_unseen
+  answer_all(edit dinner, [1])
+  expect (dinner.course, dinner.stage) == (:soup, :clearing)
+}
+
+test "Gerald's question stays, though a confession takes his doubt away" {
+  var dinner = after_answers(1, [1, 2, 2])
+  expect doubted_topics(dinner) == [[], [], [:home], []]
+  dinner.play(:confess(:dog_name))
+  expect doubted_topics(dinner) == [[], [], [], []] and dinner.question() == why_unseen
+}
+
+test "the subject can be changed while you're being pressed" {
+  var dinner = after_answers(1, [1, 2, 2])
+  dinner.play(:steer(:vet_name))
+  expect dinner.question() == Question { ..why_unseen, detail: :vet_name }
+}
+
+test "Nan presses you over your news, and the fish still has just four usual questions" {
+  var dinner = after_answers(1, [1, 1, 1, 2, 1])
+  expect presser(dinner) == :nan
+  expect dinner.question()
+    == Question { detail: :rash_name, asker: :nan, listeners: [:nan, :gerald, :kit] }
+
+  answer_all(edit dinner, [1])
+  expect dinner.question()
+    == Question { detail: :rash_spread, asker: :gerald, listeners: [:gerald] }
+  answer_all(edit dinner, [1, 1])
+  expect dinner.stage is :asking(_)
+  answer_all(edit dinner, [1])
+  expect (dinner.course, dinner.stage) == (:fish, :clearing)
+}
+
+test "the question is about the first of the two lies' inventions that has a gap" {
+  (seed, numbers, detail, asker) = each(
+    (1, [1, 1, 1, 1, 1, 2], Detail.vet_meeting, Guest.gerald),
+    (6, [4, 2, 1, 1, 1, 3], Detail.goose_name, Guest.margaret),
+  )
+  dinner = after_answers(seed, numbers)
+  expect presser(dinner) == asker
+  expect dinner.question() == Question { detail, asker, listeners: [:margaret, :gerald] }
+}
+
+test "of two accusers, the first to speak presses you" {
+  dinner = after_answers(6, [2, 2, 1, 2, 2])
+  expect presser(dinner) == :margaret
+  expect dinner.question()
+    == Question { detail: :condition_cause, asker: :margaret, listeners: Guest.all }
+}
+
+test "nobody presses if the two lies lead to no gap" {
+  dinner = after_answers(1, [3, 3, 1, 1, 2])
+  expect presser(dinner) is none and doubted_topics(dinner)[0].size == 1
+  expect dinner.question()
+    == Question { detail: :medium_name, asker: :kit, listeners: [:margaret, :kit] }
+}
+
+test "nobody presses after a course's last answer, or over gossip" {
+  var dinner = after_answers(1, [1, 2, 3, 3])
+  expect presser(dinner) is none and dinner.stage == :clearing
+  [[], [], [], [topic]] = doubted_topics(dinner) else panic("only Kit has a doubt")
+  go_on(edit dinner)
+  expect doubted_topics(dinner) == [[topic], [], [], [topic]]
+  expect dinner.question() is some(asked) and (asked.detail, asked.asker) == (:cousin_news, :gerald)
+}
+
+test "a gap whose answers have all been confessed is passed over by a guest who presses" {
+  var dinner = after_answers(1, [1, 2])
+  dinner.admitted = script.answers(:dog_unseen) + script.answers(:cousin_name)
+  answer_all(edit dinner, [2])
+  expect dinner.question() == Question { ..why_unseen, detail: :cousin_job }
+}
+
+test "unless you're pressed, the question after an answer is drawn, whoever asked the last" (
+  seed: u16,
+) {
+  var dinner = Dinner(seed)
+  for move in random_moves(seed) {
+    before = copy dinner
+    dinner.play(move)
+    (some(last), some(_)) = (before.question(), dinner.question()) else continue
+    if dinner == before or move is not :answer(_) or presser(dinner) is not none { continue }
+    var drawn = copy dinner
+    drawn.ask_next(if last.detail.is_news() { :margaret } else { last.asker })
+    expect dinner == drawn
   }
 }

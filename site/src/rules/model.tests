@@ -39,6 +39,9 @@ data Model {
   standing: List<Lie> = [],
   barred: List<Lie> = [],
   notes: List<Note> = [],
+  // These two only show what the dinners have reached.
+  presses: Int = 0,
+  dropped_accusations: Int = 0,
 }
 
 fn Model.known_to(self, guest: Guest) -> List<Lie> {
@@ -159,12 +162,53 @@ fn Model.ask(edit self, next: Question?) {
 
 fn Model.answer(edit self, question: Question, position: Int, next: Question?) {
   lie = @answers_to(question.detail).get(position) else return
+  accusation = @first_accusation(lie, question.listeners)
   @standing.push(lie)
   for guest in question.listeners { @notes.push(Note { guest, lie, source: :heard }) }
-  @event = :told(lie)
+  @event = :told(lie, none)
   if not is_news(question.detail) { @answered += 1 }
   @stage = :clearing
-  if @answered < question_counts[@course] and @exposer() is none { @ask(next) }
+  if @answered == question_counts[@course] or @exposer() is not none { return }
+  if accusation is some((asker, earlier)) and @follow_up(earlier, lie) is some(detail) {
+    @stage = :asking(Question { detail, asker, listeners: question.listeners })
+    @event = :told(lie, asker)
+    @presses += 1
+  } else {
+    @ask(next)
+    if accusation is not none { @dropped_accusations += 1 }
+  }
+}
+
+// Who would speak up first if these guests heard this answer, and the earlier lie that they'd
+// quote.
+fn Model.first_accusation(self, answer: Lie, listeners: [Guest]) -> (Guest, Lie)? {
+  listening = seats.filter(guest => listeners.has(guest))
+  for (one, other) in opposites {
+    if not answer.facts.has(one) and not answer.facts.has(other) { continue }
+    denied = if answer.facts.has(one) { other } else { one }
+    for guest in listening.filter(it => not @doubts(it).has((one, other))) {
+      if @known_to(guest).first_where(lie => lie.facts.has(denied)) is some(earlier) {
+        return (guest, earlier)
+      }
+    }
+  }
+
+  mentioned = try answer.mentions
+  send_off = try @standing.first_where(lie => lie.is_send_off and lie.detail.thing == mentioned)
+  accuser = try listening.first_where(
+    guest => @known_to(guest).has(send_off) and not @doubted_things(guest).has(mentioned)
+  )
+  (accuser, send_off)
+}
+
+fn Model.follow_up(self, earlier: Lie, answer: Lie) -> Detail? {
+  leads: List<Thing?> = [
+    earlier.detail.thing,
+    earlier.mentions,
+    answer.detail.thing,
+    answer.mentions,
+  ]
+  leads.flat_map(thing => Detail.all.filter(it => it.thing == thing and @is_open_gap(it))).first()
 }
 
 fn Model.steer(edit self, question: Question, detail: Detail) {
@@ -283,9 +327,11 @@ fn play_both(seed: Int) -> Model {
   model
 }
 
-test "eighty dinners agree with the model, and reach every kind of ending and of clash" {
-  models = List.filled_by(80, seed => play_both(seed))
+test "a hundred and twenty dinners agree with the model, and reach every kind of ending and clash" {
+  models = List.filled_by(120, seed => play_both(seed))
   expect models.count(model => Guest.all.any(guest => model.revivals(guest).size > 0)) >= 10
+  expect models.count(model => model.presses > 0) >= 10
+  expect models.count(model => model.dropped_accusations > 0) >= 5
 
   endings = models.map(model => model.stage)
   expect endings.count(stage => stage == :over(:dessert)) >= 10

@@ -101,7 +101,7 @@ fn happenings(before: Dinner, after: Dinner) -> List<Remark> {
   match after.event {
     :served if after.stage is :over(_) => []
     :served => [:aside(arrival(after.course))]
-    :told(lie) => [:yours(lie.words)]
+    :told(lie, _) => [:yours(lie.words)]
     :steered => [:aside("You knock over the salt, and the conversation rolls another way.")]
     :confessed(_, _) if after.stage is :over(_) => [
       :yours("Stop. None of it is true. It was the chair."),

@@ -17,7 +17,7 @@ test "the table shows what each guest believes, and what they doubt" {
     "live on a houseboat doubts – doubts doubts",
     "live on the ninth floor doubts – doubts doubts",
     "are extremely rich – – – believes",
-    "spent last summer in Peru believes – – believes",
+    "spent last summer in Peru believes – believes believes",
     "are up all night believes believes believes believes",
   ]
 }

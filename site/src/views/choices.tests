@@ -36,8 +36,8 @@ test "a shorter story doesn't replace the record" {
 
 test "a guest's third doubt ends the dinner, and it's then too late to confess" {
   tab = blame_the_dog()
-  answer(tab, [2; 12])
-  expect tab.texts(css(".farewell h2")) == ["Kit has found you out."]
+  answer(tab, [2; 13])
+  expect tab.texts(css(".farewell h2")) == ["Nan has found you out."]
   expect tab.has_text(
     css(".farewell"),
     "two accounts of where you live, your money and last summer.",
@@ -93,7 +93,7 @@ test "Sam says who to keep a mention from, if no listener knows of the send-off"
 
 test "the ending names an invention among the topics that you were found out over" {
   tab = dine(1, [4, 1, 3, 2, 3, 2])
-  expect tab.texts(css(".farewell h2")) == ["Kit has found you out."]
+  expect tab.texts(css(".farewell h2")) == ["Gerald has found you out."]
   expect tab.has_text(css(".farewell"), "two accounts of your driving, your nights and the ghost.")
 }
 

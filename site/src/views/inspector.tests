@@ -42,11 +42,13 @@ test "confessing the cousin takes the medium and the trial too, and clears every
 
 test "the rash keeps its name when only one of the two lies that mention it is confessed" {
   tab = blame_the_dog()
-  answer(tab, [2; 10])
+
+  // The last of these is "Avoiding my rash".
+  answer(tab, [2, 2, 2, 2, 2, 2, 2, 1])
   tab.click("Faded by a rash")
   tab.click("Confess it")
   expect tab.texts(css(".talk .aside")) == ["No other lie falls."]
-  expect tab.count(css(".bay .plank")) == 10 and tab.count("Banker's Bloom (cracked)") == 1
+  expect tab.count(css(".bay .plank")) == 8 and tab.count("Banker's Bloom") == 1
 }
 
 test "a crack that the gossips have just found can be confessed before the next course" {

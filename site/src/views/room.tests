@@ -8,11 +8,13 @@ test "the place cards say who will hear your answer, and who has gone to gossip"
   expect tab.texts(css(".attention"))
     == ["listening", "in the kitchen", "listening", "in headphones"]
   answer(tab, [2, 2])
-  expect tab.texts(css(".attention"))
-    == ["listening", "in the kitchen", "at his crossword", "listening"]
+  expect tab.texts(css(".attention")) == ["asleep", "in the kitchen", "listening", "listening"]
   answer(tab, [2])
   expect tab.texts(css(".attention"))
     == ["whispering", "at the table", "at the table", "whispering"]
+  answer(tab, [2, 2])
+  expect tab.texts(css(".attention"))
+    == ["asleep", "in the kitchen", "at his crossword", "listening"]
 }
 
 test "each place card counts that guest's own doubts" {

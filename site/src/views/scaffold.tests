@@ -66,9 +66,9 @@ test "until the cheese is served, the invention that would be asked after next i
 
   answer(tab, [1; 10])
   tab.click("Let them talk")
-  expect_marked(tab, "Colin Flower")
+  expect_marked(tab, "Susan")
   tab.click("Bring on the cheese")
-  expect tab.texts(css(".talk .question span")) == ["And what news of your cousin?"]
+  expect tab.texts(css(".talk .question span")) == ["And is the goose behaving itself?"]
   expect tab.count(css(".marker")) == 0
 }
 

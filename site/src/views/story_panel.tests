@@ -95,7 +95,7 @@ test "zoomed in, each plank and gap comes into view as Tab reaches it" {
 }
 
 // With seed 183, these answers invent all twelve things, and the last one gets you found out.
-const tallest_answers = [2, 1, 2, 2, 1, 2, 2, 3, 3, 3, 1, 2, 1, 1, 1, 2, 2, 2]
+const tallest_answers = [2, 1, 2, 2, 1, 2, 2, 3, 2, 2, 1, 3, 1, 1, 3, 2, 1, 1]
 
 test "the bay with the focus shows at any zoom, in any window, going up or down" {
   set_time_limit(120s)
@@ -124,7 +124,7 @@ test "the bay with the focus stays in view as the scaffold grows, and after a co
   tab.set_frame_rate(4)
   for _ in 0..2 { tab.click("Zoom in") }
   tab.press_in("the goose: Name?", "tab")
-  for key in ["c", "c", "1", "2", "2", "3", "3", "c", "c", "3", "1"] {
+  for key in ["c", "c", "1", "2", "2", "3", "2", "c", "c", "2", "1"] {
     tab.press(key)
     wait(2s)
     expect_focus_in_view(tab)
@@ -142,8 +142,8 @@ test "on a phone, the top bay stays in view as the scaffold topples" {
   tab.set_frame_rate(4)
   tab.resize(360, 1600)
   for _ in 0..2 { tab.click("Zoom in") }
-  tab.press_in("the medium: Name?", "tab")
-  tab.press("2")
+  tab.press_in("your nemesis: Name?", "tab")
+  tab.press("1")
   wait(2s)
   expect tab.count(css(".toppled")) == 1
   expect_focus_in_view(tab, 360, 1600)
@@ -169,7 +169,7 @@ fn expect_all_in_frame(tab: BrowserTab) {
 
 test "the toppled scaffold isn't cut off" {
   set_time_limit(120s)
-  tab = dine(1, [3, 3, 3, 3, 1, 3, 3, 3, 3, 1])
+  tab = dine(1, [3, 3, 2, 3, 2, 3, 2, 3, 1, 2])
   expect tab.count(css(".toppled")) == 1
   expect_all_in_frame(tab)
 }

@@ -125,11 +125,11 @@ test "nobody hunts for a dog who only sings in your band" {
   expect tab.count("the dog: Why never seen?") == 1
 }
 
-test "Gerald goes back to his crossword between his accusation and the next question" {
-  tab = dine(1, [1, 2, 2])
+test "with nothing to press you on, Nan falls asleep between her accusation and the next question" {
+  tab = dine(1, [3, 3, 1, 1, 2])
   expect tab.texts(css(".talk .accusation b, .talk .aside, .talk .question b"))
-    == ["Gerald", "Gerald goes back to his crossword.", "Nan"]
-  expect tab.texts(css(".listening b")) == ["Nan", "Kit"]
+    == ["Nan", "Nan shakes her head, and is soon asleep.", "Kit"]
+  expect tab.texts(css(".listening b")) == ["Margaret", "Kit"]
 }
 
 test "when the fish comes, Gerald asks after the vet, and the subject can't be changed" {
