@@ -38,6 +38,13 @@ table turning_away(guest: Guest) -> Str {
   :kit      => "Kit grins, and disappears into her headphones."
 }
 
+table persisting(guest: Guest) -> Str {
+  :nan      => "Nan is suddenly wide awake. She hasn't finished with you, dear."
+  :margaret => "Margaret hasn't finished with you. The witness will remain seated."
+  :gerald   => "Gerald turns to a clean page in his notebook. He hasn't finished with you."
+  :kit      => "Kit slides her phone a little closer. She hasn't finished with you, listeners."
+}
+
 table rejoining(guest: Guest) -> Str {
   :nan      => "wakes with a start"
   :margaret => "comes in from the kitchen"
@@ -70,7 +77,15 @@ fn next_question(meal: Dinner) -> List<Remark> {
 fn remarks(before: Dinner, after: Dinner) -> List<Remark> {
   charges =
     accusations.between(before.hearsay, after.hearsay).map(it => put_into_words(it, after.hearsay))
-  happenings(before, after) + charges + departures(charges, after) + handover(before, after)
+  happenings(before, after)
+    + charges
+    + departures(charges, after)
+    + pressure(after)
+    + handover(before, after)
+}
+
+fn pressure(after: Dinner) -> List<Remark> {
+  if after.event is :told(_, some(presser)) { [:aside(persisting(presser))] } else { [] }
 }
 
 // The room already shows who'll hear the next answer, so an accuser who won't has to turn away.

@@ -166,3 +166,23 @@ fn is_turning_away(remark: Remark, guest: Guest) -> Bool {
   pastime = guest.distraction.cut_last(' ').1 else guest.distraction
   remark is :aside(words) and words.starts_with(guest.title) and words.ends_with("{pastime}.")
 }
+
+test "only the first to accuse you over an answer hasn't finished with you, and then they ask" (
+  seed: u16,
+) {
+  for_each_turn(seed, (before, after, said) => {
+    notes = said.filter(remark => remark is :aside(words) and words.contains("finished with you"))
+    :told(answer, some(presser)) = after.event else {
+      expect notes == []
+      return
+    }
+
+    expect notes == [said[said.size - 2]]
+    expect notes[0] is :aside(words) and words.starts_with(presser.title)
+    expect said.last() is some(:question(asker, _)) and asker == presser
+    expect said[1] is :accusation(accuser, _, evidence)
+      and accuser == presser
+      and evidence.contains(", and heard “{answer.label}”.")
+    expect after.question()?.listeners == before.question()?.listeners
+  })
+}

@@ -125,6 +125,52 @@ test "nobody hunts for a dog who only sings in your band" {
   expect tab.count("the dog: Why never seen?") == 1
 }
 
+// Who speaks, and each aside, with the words of the question.
+fn exchange(tab: BrowserTab) -> List<Text> {
+  tab.texts(css(".talk .accusation b, .talk .aside, .talk .question > *"))
+}
+
+test "Gerald presses you in place of going back to his crossword, even once his doubt has gone" {
+  tab = dine(1, [1, 2, 2])
+  expect exchange(tab) == [
+    "Gerald",
+    "Gerald turns to a clean page in his notebook. He hasn't finished with you.",
+    "Gerald",
+    "I've looked everywhere. Why can't I see Little Keith?",
+  ]
+  expect tab.texts(css(".listening b")) == ["Gerald", "Kit"] and tab.count(css(".raised")) == 1
+
+  tab.click("Little Keith (cracked)")
+  tab.click("Confess it")
+  expect exchange(tab)[1..] == ["Gerald", "I've looked everywhere. Why can't I see the dog?"]
+  expect tab.texts(css(".listening b")) == ["Gerald", "Kit"] and tab.count(css(".raised")) == 0
+}
+
+test "Margaret presses you after both accusations, and Nan stays awake for it" {
+  tab = dine(6, [2, 2, 1, 2, 2])
+  expect exchange(tab)[..4] == [
+    "Margaret",
+    "Nan",
+    "Margaret hasn't finished with you. The witness will remain seated.",
+    "Margaret",
+  ]
+  expect tab.texts(css(".asked text")) == ["Caught how?"]
+  expect tab.texts(css(".listening b")) == ["Nan", "Margaret", "Gerald", "Kit"]
+}
+
+test "Nan and Kit each press you in their own way, and an answer can get you pressed again" {
+  expect exchange(dine(1, [1, 1, 1, 2, 1]))[1]
+    == "Nan is suddenly wide awake. She hasn't finished with you, dear."
+
+  tab = dine(1, [1; 11])
+  still_here = "Kit slides her phone a little closer. She hasn't finished with you, listeners."
+  expect exchange(tab)[..3] == ["Kit", still_here, "Kit"]
+  expect tab.texts(css(".asked text")) == ["Name?"]
+  answer(tab, [1])
+  expect exchange(tab)[..3] == ["Kit", still_here, "Kit"]
+  expect tab.count("Susan (cracked)") == 1 and tab.texts(css(".listening b")) == ["Kit"]
+}
+
 test "with nothing to press you on, Nan falls asleep between her accusation and the next question" {
   tab = dine(1, [3, 3, 1, 1, 2])
   expect tab.texts(css(".talk .accusation b, .talk .aside, .talk .question b"))
