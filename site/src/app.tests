@@ -170,8 +170,9 @@ test "every dialog opens at its heading in a short window, and Enter there decid
   }
 }
 
-test "the house rules tell of asking after, and of send-offs" {
+test "the house rules tell of being pressed, of asking after, and of send-offs" {
   tab = blame_the_dog()
   tab.click("How to play")
-  expect tab.texts(css("dialog .house-rules b"))[4..] == ["Keep them alive.", "Or send them off."]
+  expect tab.texts(css("dialog .house-rules b"))[3..]
+    == ["Expect to be pressed.", "Wriggle.", "Keep them alive.", "Or send them off."]
 }

@@ -15,6 +15,10 @@ pub view HouseRules() {
       " Lies that a guest sees clash are cracked, and count for nothing. If anyone reaches {doubt_limit} doubts, dinner is over."
     </li>
     <li>
+      <b>"Expect to be pressed."</b>
+      " The first guest to accuse you over an answer takes the course's next question, with the same guests listening. They ask about a gap that the two lies lead to, if there is one. Nobody presses after a course's last answer, or over gossip."
+    </li>
+    <li>
       <b>"Wriggle."</b>
       " In each course you can change the subject once, and confess one lie. All that rested on it alone falls too."
     </li>
