@@ -226,3 +226,21 @@ test "there's no notice on a first visit, or if no dinner had begun" with test_t
   tab.store(:local, "dinner", `{"seed":0,"moves":[]}`)
   expect tab.is_visible("Sit down") and tab.count(css(".changed")) == 0
 }
+
+// The game saved both of these just after an accusation, before anyone pressed you.
+test "an older save is dropped if you'd now have been pressed, and kept if not" with test_tabs {
+  tab = open_tab("/")
+  tab.store(
+    :local,
+    "dinner",
+    `{"seed":1,"moves":["carry_on",{"answer":0},{"answer":1},{"answer":1}],"fingerprint":"a56fb88476389b5523f234f76e7a4f40222be6a26fcda857db0e2ebc4a70462e"}`,
+  )
+  expect tab.count(css(".welcome .changed")) == 1 and tab.count(css(".plank")) == 0
+
+  tab.store(
+    :local,
+    "dinner",
+    `{"seed":1,"moves":["carry_on",{"answer":2},{"answer":2},{"answer":0},{"answer":0},"carry_on","carry_on",{"answer":1}],"fingerprint":"657ff46636c0f63e30bed2f33cb25cecc27333ad60b72efb169efe75187fbdbc"}`,
+  )
+  expect tab.count(css(".changed")) == 0 and tab.texts(css(".talk .accusation b")) == ["Nan"]
+}
