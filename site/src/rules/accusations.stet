@@ -14,8 +14,8 @@ pub fn between(before: Hearsay, after: Hearsay) -> List<Accusation> {
 
 fn new_doubts(before: Hearsay, after: Hearsay) -> List<(Guest, Contradiction)> {
   Guest.all.flat_map(guest => {
-    doubted = before.doubts(guest).map(doubt => doubt.topic)
-    after.doubts(guest).filter(doubt => not doubted.has(doubt.topic)).map(doubt => (guest, doubt))
+    fresh = after.doubts(guest).filter(doubt => not before.has_doubt(guest, doubt.topic))
+    fresh.map(doubt => (guest, doubt))
   })
 }
 

@@ -464,7 +464,9 @@ fn Dinner.answer(edit self, position: Int) {
   if exposer(@hearsay) is some(guest) {
     @stage = :over(:exposed(guest))
   } else if @answered < @course.questions {
-    if @pressing_question(before, question.listeners) is some(pressed) {
+    // Each move replays the dinner, so accusations are only looked for if the answer has cracked.
+    if @hearsay.is_cracked(lie)
+        and @pressing_question(before, question.listeners) is some(pressed) {
       @stage = :asking(pressed)
       @event = :told(lie, pressed.asker)
     } else {

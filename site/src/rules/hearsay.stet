@@ -192,6 +192,10 @@ pub fn Hearsay.doubts(self, guest: Guest) -> List<Contradiction> {
   Topic.all.filter_map(topic => @contradiction_among(known, topic))
 }
 
+pub fn Hearsay.has_doubt(self, guest: Guest, topic: Topic) -> Bool {
+  @contradiction_among(@known_to(guest), topic) is not none
+}
+
 fn Hearsay.contradiction_among(self, lies: [Lie], topic: Topic) -> Contradiction? {
   claim (result is not none) == (any a in lies {
     any b in lies { @disagree(a, b, topic) }
