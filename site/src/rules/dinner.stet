@@ -2,7 +2,7 @@
 import json { Json }
 import random
 import ../script/script
-import ./accusations
+import ./accusations { is_new_doubt }
 import ./courses { Course }
 import ./guests { Guest }
 import ./hearsay { Hearsay }
@@ -12,6 +12,7 @@ import ./pressing
 import ./questions { Question }
 import ./story { Story, is_supported }
 import ./things { Detail, Thing, news_of }
+import ./facts { Topic }
 
 // A guest who doubts this many topics at once stops the meal.
 pub const doubt_limit = 3
@@ -71,7 +72,7 @@ pub type Dinner {
   // No course runs past its number of questions.
   claim if @stage is :arriving | :asking(_) { @answered < @course.questions }
   // Nothing is said before you sit down.
-  claim if @stage == :arriving { @story.lies == [] and @admitted == [] }
+  claim if @stage == :arriving { @story.lies == [] and @admitted == [] and @event == :served }
   // All that a guest can hold against you is a lie that's still standing.
   claim every guest: Guest {
     every lie: Lie {
@@ -336,6 +337,18 @@ pub fn Dinner.play(edit self, move: Move) {
     }
   }
 
+  // Only a guest who has just heard your answer, and gained a doubt by it, presses you. Theirs is
+  // one of the usual questions, so it counts toward the course's share.
+  claim if @event is :told(lie, some(presser)) and not identical(self, old self) {
+    (old self).lie_told_by(move) == lie
+      and old @stage is :asking(last)
+      and last.listeners.has(presser)
+      and (any topic: Topic { is_new_doubt(presser, topic, old @hearsay, @hearsay) })
+      and @stage is :asking(question)
+      and question.asker == presser
+      and not question.detail.is_news()
+  }
+
   // A change of subject goes just as you were told that it would.
   claim if move is :steer(detail) and (old self).question_if_steered_to(detail) is some(foretold) {
     @stage == :asking(foretold)
@@ -389,11 +402,12 @@ pub fn Dinner.play(edit self, move: Move) {
     == (old @stage == :over(:came_clean)
       or (move == :confess(:noise) and (old self).can_confess(:noise)))
 
+  // With `answer` any earlier, the search for these claims' proofs runs out before `confess`.
   match move {
-    :carry_on => @carry_on()
-    :answer(position) => @answer(position)
     :confess(detail) => @confess(detail)
     :steer(detail) => @steer_to(detail)
+    :carry_on => @carry_on()
+    :answer(position) => @answer(position)
   }
 }
 
@@ -453,6 +467,22 @@ fn Dinner.answer(edit self, position: Int) {
     @answered == @course.questions or @has_run_dry()
   }
 
+  claim if @is_asking_after() { identical(self, old self) }
+
+  // If the course has a usual question to come, the first guest to accuse you over your answer
+  // follows it up, to the same listeners. Otherwise, or if it leads to no gap, nobody presses.
+  claim if (old self).lie_told_by(:answer(position)) is some(lie) and old @stage is :asking(last) {
+    if @stage is not :over(_)
+        and @answered < @course.questions
+        and accusations.first(old @hearsay, @hearsay) is some(accusation)
+        and pressing.follow_up(accusation.doubt, @open_gaps()) is some(detail) {
+      @event == :told(lie, accusation.accuser)
+        and @stage == :asking(Question { ..last, detail, asker: accusation.accuser })
+    } else {
+      @event == :told(lie, none)
+    }
+  }
+
   question = @question() else return
   lie = @answers().get(position) else return
   before = copy @hearsay
@@ -477,13 +507,25 @@ fn Dinner.answer(edit self, position: Int) {
 
 // What the first guest to accuse you since `before` goes on to ask, if anything.
 fn Dinner.pressing_question(self, before: Hearsay, listeners: [Guest]) -> Question? {
-  accusation = try accusations.between(before, @hearsay).first()
+  claim if result is some(question) {
+    question.listeners == listeners
+      and @story.has_gap(question.detail)
+      and has_answer(question.detail, @admitted)
+      and @hearsay.could_ask(question.asker, question.detail)
+      and (any topic: Topic { is_new_doubt(question.asker, topic, before, @hearsay) })
+  }
+
+  accusation = try accusations.first(before, @hearsay)
   detail = try pressing.follow_up(accusation.doubt, @open_gaps())
   Question { detail, asker: accusation.accuser, listeners }
 }
 
 fn Dinner.confess(edit self, detail: Detail) {
   claim if @stage == :clearing and old @stage != :clearing { @has_run_dry() }
+  claim if @is_asking_after() {
+    (old self).is_asking_after()
+      and (old self).question_kept_by(:confess(detail), @story) is not none
+  }
 
   if not @can_confess(detail) { return }
   lie = @story.lie_about(detail) else return
@@ -525,6 +567,11 @@ fn Dinner.compare_notes(edit self) {
 fn Dinner.serve_next_course(edit self) {
   proved require @stage == :returning
   claim if @stage == :clearing { @has_run_dry() }
+  claim if (old self).next_asked_after() is some(thing) {
+    @stage is :asking(question) and asks_after(question, thing, @story.lies, @hearsay)
+  } else {
+    not @is_asking_after()
+  }
 
   @event = :served
   neglected = @next_asked_after()
@@ -554,7 +601,7 @@ fn Dinner.ask_next(edit self, last_asker: Guest) {
   proved require @stage is not :over(_) and @answered < @course.questions
   claim identical(self, Dinner { ..old self, stage: @stage })
   claim if @stage is :asking(question) {
-    @hearsay.could_ask(question.asker, question.detail)
+    @hearsay.could_ask(question.asker, question.detail) and not question.detail.is_news()
   } else {
     @stage == :clearing and @has_run_dry()
   }

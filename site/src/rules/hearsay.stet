@@ -86,6 +86,17 @@ pub fn Hearsay.hear(edit self, lie: Lie, listeners: [Guest]) {
     other == lie or old @told_at(other) == @told_at(other) < @told_at(lie)
   }
 
+  // A guest can only come by a doubt if they're listening, and then this lie has cracked.
+  claim every guest: Guest {
+    every topic: Topic {
+      if @sees_clash(guest, topic)
+          and not old @sees_clash(guest, topic)
+          and not old @knows(guest, lie) {
+        listeners.has(guest) and @is_cracked(lie)
+      }
+    }
+  }
+
   @tellings.push(lie)
   @memories.append(listeners.map(guest => Memory { guest, lie, source: :heard }))
 }
@@ -180,6 +191,10 @@ pub fn Hearsay.doubts(self, guest: Guest) -> List<Contradiction> {
   }
 
   // However many lies clash on a topic, it counts once.
+  claim every topic: Topic {
+    result.any(doubt => doubt.topic == topic) == @sees_clash(guest, topic)
+  }
+
   claim result.size == @clash_count(guest)
 
   known = @known_to(guest)
@@ -193,6 +208,8 @@ pub fn Hearsay.doubts(self, guest: Guest) -> List<Contradiction> {
 }
 
 pub fn Hearsay.has_doubt(self, guest: Guest, topic: Topic) -> Bool {
+  claim result == @sees_clash(guest, topic)
+
   @contradiction_among(@known_to(guest), topic) is not none
 }
 
