@@ -16,7 +16,7 @@ Only six topics about your own life can clash: your home, money, family, last su
 
 - **Answer each question** with a click, or with 1 to 4. C carries on between courses. Each lie is a plank in the scaffold, and whatever it invents gets a storey with three gaps, which shows its name once it has one.
 - **Keep your story straight.** Every follow-up but a send-off lets slip something about your own life, such as that you live on a houseboat. A guest who knows two lies that clash gains a doubt on that topic, and both planks crack. If one guest has three doubts, dinner is over.
-- **Mind who's listening.** The place cards say who will hear you, and which two guests will compare notes after the course. Sam warns you of a clash, unless you turn the kicks off. The conversation says when an accuser turns away before the next question.
+- **Mind who's listening.** The place cards say who will hear you, and which two guests will compare notes after the course. Sam warns you of a clash, unless you turn the kicks off. The conversation says when an accuser who doesn't press you turns away before the next question.
 - **Whoever catches you out presses you.** If your answer draws an accusation, and the course has a usual question to come, the accuser asks it, and the conversation says that they aren't finished with you. Of several accusations, only the first in the conversation counts. Those who heard your answer go on listening, and nobody else.
   - The question follows up the two lies that were quoted. It's the leftmost gap of the first of these inventions that has one: the one that the earlier lie is about, the one that it mentions, the one that your answer is about, and the one that it mentions. "Any news?" isn't a gap, and one that's closed, or whose answers have all been confessed, is passed over. If that leaves nothing, nobody presses, and the next question is drawn as usual.
   - It uses up one of the course's usual questions, and the next is drawn as after any other that this guest had asked. An answer to it can get you pressed again.
@@ -47,20 +47,29 @@ The proofs cover every seed and every run of moves.
 - Proved: each doubt is between two lies that the guest knows and that do disagree, and a guest misses no topic on which they know such a pair. Lies disagree only over the six topics, or over an invention that's been sent off.
 - Proved: a guest doubts you over an invention only if they know both its send-off and a lie told after it that mentions it, and then they always do. Each answer counts as later than all before it, and no gossip or confession changes that order.
 - Proved: everyone who's listening learns your answer, and after every course each gossip learns all that the other knows. Nobody learns a lie in any other way, forgets one that still stands, or remembers one that has been withdrawn.
-- Only tested: which two guests gossip after each course, and who is named as having told whom. Who overhears a usual question is drawn at random, and it's proved only that the asker listens, and that everyone hears the excuse.
+- Only tested: which two guests gossip after each course, and who is named as having told whom. Unless you're being pressed, who overhears a usual question is drawn at random, and it's proved only that the asker listens, and that everyone hears the excuse.
 
 **Follow-up questions come from real gaps in your story.**
 - Proved: the open question is about the noise or about something that a standing lie mentions, its subject isn't gone, no standing lie was given as the answer to it, and it has an answer to give. The answer that you choose joins the story, and nothing else does.
 - Proved: the plates are cleared only once a course has had all its usual questions, or no guest has one left to ask. Asking after an invention doesn't count as one of them.
 - Proved: at every moment, whoever is asking a follow-up is listening, and knows a standing lie that mentions its subject or is about it.
 - Proved: if a change of subject or a confession leaves the asker with no such lie, the question passes to a listener who has one, or failing that to another guest who has one, who starts listening. Ties go in the order Nan, Margaret, Gerald, Kit. Everyone who was listening still is, and nobody learns anything by it. Otherwise the asker and the listeners stay the same. A change of subject is never refused for want of an asker.
-- Only tested: which of the gaps is asked about, and which of the guests who could ask thinks of it, and that the lie which mentions a thing doesn't already answer a question about it.
+- Only tested: which of the gaps is asked about when you aren't being pressed, and which of the guests who could ask thinks of it, and that the lie which mentions a thing doesn't already answer a question about it.
 - Only tested, by keywords: no question or gap's label supposes that a thing is in the room or has been heard, unless it's the excuse.
 
 **The family asks after the most neglected invention.**
 - Proved: each course after the soup opens by asking after an invention, if there's one with no standing answer and an answer left to give, and none of the others is more neglected. Nobody starts to ask after one at any other time.
 - Proved: as that question is put, just those who have heard of the invention listen, and the first of them who knows the fewest lies asks. The subject can't be changed from it or to it. After a confession it's kept or passed on like any other, unless the invention falls.
 - Only tested: that the scaffold marks the invention that the rules have next, and that the usual questions are then drawn as if nothing had been asked.
+
+**Only a guest who has just accused you presses you, and it never adds a question to a course.**
+- Proved: whoever presses has just heard your answer and gained a doubt by it, so gossip never leads to it. Their question is a gap, and counts among the course's usual questions.
+- Proved: you're pressed just when dinner goes on, the course has a usual question to come, and the first new doubt leads to a gap that can be asked about. Doubts go by topic, and then in the order Nan, Margaret, Gerald, Kit. That guest asks, the listeners stay the same, and the gap is the first in line for the two lies that are quoted.
+- Only tested: that the earlier lie is quoted first and your answer second, that the conversation gives the accusations in that order and the scaffold its gaps, and how the next question is drawn.
+
+**A dinner in which no answer draws an accusation goes just as it did before anyone pressed you.**
+- Proved: nobody presses in such a dinner.
+- Only tested: that the rest of it is unchanged, by replaying dinners that the game saved before this rule.
 
 **Sending something off withdraws no lie. While it's gone, nobody asks about it, and no plank that's about it or mentions it scores.**
 - Proved: all three, and that a thing's gaps are closed only while its send-off stands.
@@ -78,13 +87,13 @@ The proofs cover every seed and every run of moves.
 - The score is the total height of the standing lies that aren't cracked, and that neither are about nor mention a gone thing. A lie is cracked just when one guest knows both it and a lie that it clashes with.
 - Sam warns of each fact that an answer denies and that a guest knows you've claimed, and of a mention of a thing whose send-off a guest knows, and of nothing else. A warning names just the guests who know it, and those of them who are listening.
 
-**The proofs stop at the script and at the page.** They take the script's word for what each lie gives away, mentions and answers, for which lies are send-offs, and for which facts clash. Tests of keywords check each lie against its words, but would miss a synonym such as "hound". That each piece of news fits all else that can be said of its invention was checked only by reading. Saving, the best score, and all that the page says and draws are only tested. The tests include random dinners, and compare them with a plain model, with the narration and with the page. They can't run another version of the game, so they stand in for one by changing a save's seed and moves, and each part of what's fingerprinted. The sounds are run in Chromium, but nobody has listened to them.
+**The proofs stop at the script and at the page.** They take the script's word for what each lie gives away, mentions and answers, for which lies are send-offs, and for which facts clash. Tests of keywords check each lie against its words, but would miss a synonym such as "hound". That each piece of news fits all else that can be said of its invention was checked only by reading. Saving, the best score, and all that the page says and draws are only tested. The tests include random dinners, and compare them with a plain model, with the narration and with the page. They can't run another version of the game, so they stand in for one with a few of its saves, and by changing a save's seed and moves, and each part of what's fingerprinted. The sounds are run in Chromium, but nobody has listened to them.
 
 ## The code
 
 | In site/src | |
 |-|-|
-| rules/ | The story, who knows what, who is asked after, and the dinner. The claims are here, and model.tests has the plain model. |
+| rules/ | The story, who knows what, who is asked after, who accuses and presses, and the dinner. The claims are here, and model.tests has the plain model. |
 | script/ | The 148 lies, the narration and the endings. |
 | evening.stet | The state, which is a seed and a list of moves. |
 | saving.stet | The saved dinner, and the fingerprint that shows whether it still replays as it was played. |
