@@ -41,53 +41,63 @@ The browser keeps the dinner, your best score and your settings. A saved dinner 
 
 ## The rules that it keeps
 
-The proofs cover every seed and every run of moves.
+What's proved holds for every dinner, whatever you play. The proofs stop at the script and at the page, as the end of this section says.
 
 **A guest spots a contradiction only between statements that guest has heard or been told.**
-- Proved: each doubt is between two lies that the guest knows and that do disagree, and a guest misses no topic on which they know such a pair. Lies disagree only over the six topics, or over an invention that's been sent off.
-- Proved: a guest doubts you over an invention only if they know both its send-off and a lie told after it that mentions it, and then they always do. Each answer counts as later than all before it, and no gossip or confession changes that order.
+- Proved: a guest doubts you on a topic just when they know two lies that clash on it. The topics are the six about your life, and each invention that's been sent off.
+- Proved: a guest doubts you over an invention just when they know its send-off, and a later lie that mentions it. "Later" goes by when you told it, and not by when they learned it.
 - Proved: everyone who's listening learns your answer, and after every course each gossip learns all that the other knows. Nobody learns a lie in any other way, forgets one that still stands, or remembers one that has been withdrawn.
-- Only tested: which two guests gossip after each course, and who is named as having told whom. Unless you're being pressed, who overhears a usual question is drawn at random, and it's proved only that the asker listens, and that everyone hears the excuse.
+- Proved: everyone hears the excuse.
+- Only tested: which two guests gossip, who is named as having told whom, and the random draw of who overhears an answer.
 
 **Follow-up questions come from real gaps in your story.**
-- Proved: the open question is about the noise or about something that a standing lie mentions, its subject isn't gone, no standing lie was given as the answer to it, and it has an answer to give. The answer that you choose joins the story, and nothing else does.
+- Proved: each follow-up is about an invention that a standing lie mentions, and that isn't gone. You have no standing answer to it, and at least one to choose from. The answer that you choose joins the story, and nothing else does.
+- Proved: whoever is asking is listening, and has heard of the invention.
+- Proved: after a change of subject or a confession, an asker who has heard of the invention keeps the question. Otherwise it passes to a listener who has, or failing that to another guest who has, who starts listening. Ties go in the order Nan, Margaret, Gerald, Kit. Nobody else starts or stops listening, and there's always a guest to take it.
 - Proved: the plates are cleared only once a course has had all its usual questions, or no guest has one left to ask. Asking after an invention doesn't count as one of them.
-- Proved: at every moment, whoever is asking a follow-up is listening, and knows a standing lie that mentions its subject or is about it.
-- Proved: if a change of subject or a confession leaves the asker with no such lie, the question passes to a listener who has one, or failing that to another guest who has one, who starts listening. Ties go in the order Nan, Margaret, Gerald, Kit. Everyone who was listening still is, and nobody learns anything by it. Otherwise the asker and the listeners stay the same. A change of subject is never refused for want of an asker.
-- Only tested: which of the gaps is asked about when you aren't being pressed, and which of the guests who could ask thinks of it, and that the lie which mentions a thing doesn't already answer a question about it.
-- Only tested, by keywords: no question or gap's label supposes that a thing is in the room or has been heard, unless it's the excuse.
+- Only tested: how many usual questions a course has, and the random draw of who asks about which gap.
+- Only tested, by keywords: no question supposes that an invention is in the room or has been heard, unless it's the excuse.
+- Only tested, by keywords: a lie that mentions an invention doesn't already answer a question about it. REVIEWS.md has two that slip through.
 
 **The family asks after the most neglected invention.**
-- Proved: each course after the soup opens by asking after an invention, if there's one with no standing answer and an answer left to give, and none of the others is more neglected. Nobody starts to ask after one at any other time.
-- Proved: as that question is put, just those who have heard of the invention listen, and the first of them who knows the fewest lies asks. The subject can't be changed from it or to it. After a confession it's kept or passed on like any other, unless the invention falls.
-- Only tested: that the scaffold marks the invention that the rules have next, and that the usual questions are then drawn as if nothing had been asked.
+- Proved: each course after the soup opens by asking after the most neglected invention, of those that have no standing news or send-off and have an answer left to give. Nobody starts to ask after one at any other time.
+- Proved: just those who have heard of the invention listen, and the one who knows the fewest lies asks. You can't change the subject from this question or to it. After a confession it's kept or passed on like any other, unless the invention falls.
+- Only tested: that the scaffold marks the right invention, and that asking after one doesn't change how the usual questions are drawn.
 
 **Only a guest who has just accused you presses you, and it never adds a question to a course.**
-- Proved: whoever presses has just heard your answer and gained a doubt by it, so gossip never leads to it. Their question is a gap, and counts among the course's usual questions.
-- Proved: you're pressed just when dinner goes on, the course has a usual question to come, and the first new doubt leads to a gap that can be asked about. Doubts go by topic, and then in the order Nan, Margaret, Gerald, Kit. That guest asks, the listeners stay the same, and the gap is the first in line for the two lies that are quoted.
-- Only tested: that the earlier lie is quoted first and your answer second, that the conversation gives the accusations in that order and the scaffold its gaps, and how the next question is drawn.
+- Proved: whoever presses has just heard your answer and gained a doubt by it, so gossip never leads to it. They ask about a gap, and it counts among the course's usual questions.
+- Proved: the first accuser presses you just when dinner goes on, the course has a usual question to come, and their two clashing lies lead to a gap. The listeners stay the same, and the gap is picked as "How to play" says. Accusers go in order of topic, and then Nan, Margaret, Gerald, Kit.
+- Only tested: that those two lies are the ones that the accusation quotes, with the earlier one first. So is the order of the accusations in the conversation, and of the gaps on the scaffold.
 
-**A dinner in which no answer draws an accusation goes just as it did before anyone pressed you.**
+**A dinner in which no answer draws an accusation goes just as it did before pressing was added.**
 - Proved: nobody presses in such a dinner.
 - Only tested: that the rest of it is unchanged, by replaying dinners that the game saved before this rule.
 
 **Sending something off withdraws no lie. While it's gone, nobody asks about it, and no plank that's about it or mentions it scores.**
-- Proved: all three, and that a thing's gaps are closed only while its send-off stands.
-- Only tested: that the cost on the send-off's card is what the height then loses, and that the ending leaves a gone thing out.
+- Proved: all three.
+- Only tested: that nothing but a standing send-off closes an invention's gaps. The proofs of when you're pressed and when the plates are cleared take that on trust.
+- Only tested: that the cost on the send-off's card is what the height then loses, and that the ending leaves a gone invention out.
 
-**Confessing a lie withdraws everything that depended solely on it, and leaves the rest standing.** A lie about a thing rests on every lie that mentions that thing.
+**Confessing a lie withdraws everything that depended solely on it, and leaves the rest standing.** A lie about an invention rests on every lie that mentions that invention.
 - Proved: the confessed lie goes, and each lie that's left still leads back to the noise, so two lies can't hold each other up. Any part of the story that could have been told without the confessed lie stays, and no other move takes a lie away.
 - Proved: the confessed lie is never offered again, and no other lie is barred.
 - Proved: until dinner is over, any standing lie can be confessed if this course's confession is unspent, and the excuse can be even if it's spent. A confession never adds to a guest's doubts.
+
+**Sam warns you before you contradict something that a guest knows.**
+- Proved: given who knows what you've said, Sam warns of each fact or send-off that an answer would contradict, and of nothing else. A warning names just the guests who know it, and those of them who are listening.
+- Only tested: that Sam looks up the right guests.
 
 **These are proved too.**
 - You're found out as soon as one guest has doubts on three topics, and not before.
 - The courses come in order, each followed by its gossip, and each allows one confession and one change of subject.
 - A refused move changes nothing, and no move crashes or hangs the rules.
-- The score is the total height of the standing lies that aren't cracked, and that neither are about nor mention a gone thing. A lie is cracked just when one guest knows both it and a lie that it clashes with.
-- Sam warns of each fact that an answer denies and that a guest knows you've claimed, and of a mention of a thing whose send-off a guest knows, and of nothing else. A warning names just the guests who know it, and those of them who are listening.
+- The score is the total height of the standing lies, leaving out those that are cracked, and those that are about or mention a gone invention. A lie is cracked just when one guest knows both it and a lie that it clashes with.
 
-**The proofs stop at the script and at the page.** They take the script's word for what each lie gives away, mentions and answers, for which lies are send-offs, and for which facts clash. Tests of keywords check each lie against its words, but would miss a synonym such as "hound". That each piece of news fits all else that can be said of its invention was checked only by reading. Saving, the best score, and all that the page says and draws are only tested. The tests include random dinners, and compare them with a plain model, with the narration and with the page. They can't run another version of the game, so they stand in for one with a few of its saves, and by changing a save's seed and moves, and each part of what's fingerprinted. The sounds are run in Chromium, but nobody has listened to them.
+**The proofs stop at the script and at the page.**
+- They take the script's word for what each lie gives away, mentions and answers, for which lies are send-offs, and for which facts clash. Tests check each lie against its words by keyword, so they'd miss a synonym such as "hound". That each piece of news fits all else that can be said of its invention was checked only by reading.
+- Saving, the best score, and all that the page says and draws are only tested. The tests play random dinners, and compare them with a plain model, with the narration and with the page.
+- The tests can't run another version of the game. To check that its saves are dropped, they use a few real old ones, and others that have been tampered with.
+- The sounds are run in Chromium, but nobody has listened to them.
 
 ## The code
 
