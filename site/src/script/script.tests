@@ -159,3 +159,20 @@ test "a lie that mentions a thing, or gives news of it, answers no other questio
 
   expect slips == []
 }
+
+// There are too many ways to say how you came by a thing for keywords to catch them.
+const beginnings: List<Detail> = [:condition_cause, :vet_meeting, :nemesis_feud, :goose_origin]
+
+// These ask who does a job for you now, so whoever is named is already in your life.
+const regular_jobs: List<Detail> = [:dog_vet, :condition_doctor, :goose_sitter, :trial_witness]
+
+test "if a guest can ask how you came by a thing, a lie that mentions it takes it as yours already" {
+  var slips = List<(Text, Detail)>()
+  for lie in all_lies.filter(lie => not regular_jobs.has(lie.detail)) {
+    thing = lie.mentions else continue
+    gap = beginnings.first_where(detail => detail.thing == thing) else continue
+    if not says(lie, "my {thing.name}") { slips.push((lie.label, gap)) }
+  }
+
+  expect slips == []
+}
