@@ -12,6 +12,8 @@ It's a web page of HTML and SVG, written in Stet. Stet's pages are experimental,
 
 Only six topics about your own life can clash: your home, money, family, last summer, driving and nights. The one contradiction that guests notice about an invention is a mention of it after its send-off, so the ghost can have come with your flat and with your hearse, and nobody minds.
 
+The ending at dessert doesn't keep to what each guest knew. The family has talked by the time that you leave, so a guest may take up an invention or a name that they missed at the table.
+
 ## How to play
 
 - **Answer each question** with a click, or with 1 to 4. C carries on between courses. Each lie is a plank in the scaffold, and whatever it invents gets a storey with three gaps, which shows its name once it has one.
@@ -57,7 +59,7 @@ What's proved holds for every dinner, whatever you play. The proofs stop at the 
 - Proved: the plates are cleared only once a course has had all its usual questions, or no guest has one left to ask. Asking after an invention doesn't count as one of them.
 - Only tested: how many usual questions a course has, and the random draw of who asks about which gap.
 - Only tested, by keywords: no question supposes that an invention is in the room or has been heard, unless it's the excuse.
-- Only tested, by keywords: a lie that mentions an invention doesn't already answer a question about it. REVIEWS.md has two that slip through.
+- Only tested, by keywords: a lie that mentions an invention doesn't already answer a question about it. Where a guest can ask how you came by it, the lie has to speak of it as yours already, as in "my goose", unless it says who does a job for you.
 
 **The family asks after the most neglected invention.**
 - Proved: each course after the soup opens by asking after the most neglected invention, of those that have no standing news or send-off and have an answer left to give. Nobody starts to ask after one at any other time.

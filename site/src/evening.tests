@@ -244,3 +244,24 @@ test "an older save is dropped if you'd now have been pressed, and kept if not" 
   )
   expect tab.count(css(".changed")) == 0 and tab.texts(css(".talk .accusation b")) == ["Nan"]
 }
+
+// The game saved these before two lies were reworded. In each pair, the second is a move later, and
+// has one of the two on offer.
+test "an older save is dropped once a reworded lie was on offer, and kept until then"
+    with test_tabs {
+  (earlier, later) = each(
+    (
+      `{"seed":7,"moves":["carry_on",{"answer":1},{"answer":0}],"fingerprint":"46f7d0951d689b95b57b85cf5aef7162831225cadf14e1dbe5ed92cb5959cf76"}`,
+      `{"seed":7,"moves":["carry_on",{"answer":1},{"answer":0},{"answer":0}],"fingerprint":"2284959185105722c5851eb4b542c054bd30f2438156a7de7a9c76d84445c979"}`,
+    ),
+    (
+      `{"seed":7,"moves":["carry_on",{"answer":2},{"answer":1}],"fingerprint":"4f4809d6c45ff8a4c384b580d1d6946d68556757f222ee98a41161c6504d3315"}`,
+      `{"seed":7,"moves":["carry_on",{"answer":2},{"answer":1},{"answer":0}],"fingerprint":"c9ad18a8585f9aaaf0c8fdecd1f36e403958083af77f137885dc3ced5d0a46d2"}`,
+    ),
+  )
+  tab = open_tab("/")
+  tab.store(:local, "dinner", earlier)
+  expect tab.count(css(".changed")) == 0 and tab.count(css(".plank")) == 2
+  tab.store(:local, "dinner", later)
+  expect tab.count(css(".welcome .changed")) == 1 and tab.count(css(".plank")) == 0
+}

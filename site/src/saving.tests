@@ -70,15 +70,16 @@ test "the history has each question, each lie on offer in full, and who knew wha
 test "a dinner in which no answer draws an accusation goes just as it always did" {
   kept = each(
     Record {
-      seed: 227,
+      seed: 425,
       moves: [
-        :carry_on, :answer(3), :answer(0), :answer(0), :answer(1), :carry_on, :carry_on, :answer(1),
-        :answer(0), :steer(:goose_name), :answer(0), :answer(1), :answer(0), :carry_on,
-        :confess(:goose_name), :carry_on, :answer(2), :answer(0), :confess(:band_gig), :answer(0),
-        :answer(0), :answer(0), :carry_on, :carry_on, :confess(:band_news), :answer(2), :answer(1),
-        :answer(0), :answer(0), :carry_on, :carry_on,
+        :carry_on, :answer(3), :answer(1), :confess(:band_name), :steer(:band_gig), :answer(0),
+        :answer(0), :carry_on, :carry_on, :answer(1), :steer(:nemesis_feud), :confess(:band_gig),
+        :answer(0), :answer(0), :answer(0), :answer(0), :carry_on, :carry_on, :confess(:cousin_job),
+        :answer(0), :answer(0), :steer(:medium_vision), :answer(0), :answer(0), :answer(0),
+        :carry_on, :carry_on, :answer(2), :steer(:rash_name), :answer(0), :answer(0),
+        :confess(:medium_name), :answer(0), :carry_on, :carry_on,
       ],
-      fingerprint: "8fe48da7d897ec27a575d6d9f8ea87487bd4c12f17a012739bee90dde9af2052",
+      fingerprint: "b50f93ed634a5785cb2a97c7f0cfb5963b7dfb8652518f1810f46171b2b51dda",
     },
     Record {
       seed: 398,

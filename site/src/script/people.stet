@@ -105,9 +105,9 @@ pub const answers: List<Lie> = [
   Lie(
     :specialist_cure,
     3,
-    "A therapy goose",
+    "Stairs, with my goose",
     [:ninth_floor],
-    "A therapy goose. I carry it up to my flat on the ninth floor, twice daily.",
+    "Stairs. I live on the ninth floor, and twice daily he has my goose chase me up them.",
     mentions: :goose,
   ),
   Lie(

@@ -135,7 +135,7 @@ table telltales(detail: Detail) -> List<Text> {
   :medium_fee        => ["fee", "charges", "pay", "paid"]
   :medium_vision     => ["future", "foresees", "foresaw", "predicts"]
   :goose_name        => []
-  :goose_origin      => ["bought", "paid", "won", "present", "gift", "inherited", "chose"]
+  :goose_origin      => ["bought", "paid", "won", "present", "gift", "inherited", "chose", "followed"]
   :goose_sitter      => ["tonight", "minding", "looking after"]
   :rash_name         => []
   :rash_spread       => ["caught", "catching", "contagious", "spreads"]

@@ -29,9 +29,9 @@ pub const answers: List<Lie> = [
   Lie(
     :goose_origin,
     3,
-    "Mix-up at the vet",
+    "It followed me home",
     [:no_driving],
-    "A mix-up at the vet. I'd only gone in to wait for the bus, as I can't drive.",
+    "It followed me home. I can't drive, so there was no getaway. Even my vet hides from it.",
     mentions: :vet,
   ),
   Lie(
