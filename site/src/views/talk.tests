@@ -217,3 +217,33 @@ test "Kit asks how you came by the goose, or across the vet, only when you haven
   expect tab.texts(css(".height b")) == ["4 ft"]
   expect words.contains(giveaway) and not words.contains(told)
 }
+
+fn expect_whole(tab: BrowserTab, selector: Str, window_height: Int) {
+  boxes = tab.bounding_boxes(css(selector))
+  expect boxes.filter(box => box.y < -1.0 or box.y + box.height > F64(window_height + 1)) == []
+}
+
+test "on a small laptop, the question and its cards show whole, with both warnings on Piracy" {
+  set_time_limit(120s)
+  (width, height, shown) = each(
+    (1366, 625, ".place-cards, .talk .accusation, .talk .question, .answer"),
+    (1024, 600, ".talk .question, .answer"),
+  )
+  tab = blame_the_dog()
+  tab.resize(width, height)
+  for key in ["2", "2"] { tab.press(key) }
+  wait(1s)
+  expect tab.texts(css(".talk .accusation b, .talk .question b")) == ["Gerald", "Gerald"]
+  expect_whole(tab, shown, height)
+
+  answer(tab, [2; 7])
+  wait(1s)
+  expect tab.texts(css(".talk .question b")) == ["Nan"]
+  expect tab.has_text(css(".answer:nth-child(3)"), "Piracy")
+  expect tab.count(css(".answer:nth-child(3) .kick")) == 2
+  expect_whole(tab, ".talk .question, .answer, .kick", height)
+
+  tab.reload()
+  wait(1s)
+  expect_whole(tab, ".talk .question, .answer, .kick", height)
+}
