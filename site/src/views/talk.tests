@@ -1,5 +1,8 @@
 import test_tabs { BrowserTab, css, open_tab, role, wait }
 import ../helpers { answer, blame_the_dog, carry_on, dine }
+import ../rules/dinner { Dinner, Move }
+import ../rules/player { random_moves }
+import ../script/names { wording_of }
 
 with test_tabs
 
@@ -246,4 +249,79 @@ test "on a small laptop, the question and its cards show whole, with both warnin
   tab.reload()
   wait(1s)
   expect_whole(tab, ".talk .question, .answer, .kick", height)
+}
+
+// Any room that's left over goes to what's above the question.
+fn expect_ready_to_answer(tab: BrowserTab, window_height: Int) {
+  wait(1s)
+  expect_whole(tab, ".talk .question, .answer, .story", window_height)
+  cards = tab.bounding_box(css(".answers"))
+  is_at_the_top = tab.bounding_box(css(".app")).y == 0.0
+  expect is_at_the_top or cards.y + cards.height > F64(window_height - 10)
+}
+
+fn scroll_the_page(tab: BrowserTab, pixels: F64) {
+  tab.scroll_by(css(".story > header"), 0.0, pixels)
+  wait(1s)
+}
+
+// Makes the move as a player would. It has to be one that's open.
+fn make(tab: BrowserTab, move: Move, meal: Dinner) {
+  match move {
+    :carry_on => tab.press("c")
+    :answer(position) => tab.press("{position + 1}")
+    :confess(detail) => {
+      label = meal.story.lie_about(detail)?.label else panic("the lie stands")
+      tab.click(css(".bay:is([aria-label=\"{label}\"], [aria-label^=\"{label} (\"])"))
+      tab.click(css("dialog .primary"))
+    }
+    :steer(detail) => {
+      thing = detail.thing else panic("a gap is about a thing")
+      tab.click("{thing.title}: {wording_of(detail, meal.story.lies).label}")
+      tab.click("Change the subject to this")
+    }
+  }
+}
+
+test "on a laptop, each question shows with its cards after any move, wherever you'd scrolled" {
+  set_time_limit(120s)
+  (seed, width, height) = each((2, 1024, 600), (3, 1024, 768), (4, 1366, 625), (5, 1920, 600))
+  tab = dine(seed, [])
+  tab.set_reduced_motion(true)
+  tab.set_frame_rate(4)
+  tab.resize(width, height)
+  var meal = Dinner(seed)
+  meal.play(:carry_on)
+  for turn, move in random_moves(seed).filter(move => move != :confess(:noise)) {
+    before = copy meal
+    meal.play(move)
+    if meal == before { continue }
+    scroll_the_page(tab, if turn % 2 == 0 { -2000.0 } else { 2000.0 })
+    make(tab, move, before)
+    expect tab.count(css(".answer")) == meal.answers().size
+    if meal.question() is not none { expect_ready_to_answer(tab, height) }
+  }
+}
+
+test "on a laptop you can scroll away, and the cards come back whenever they may have moved" {
+  set_time_limit(120s)
+  tab = dine(1, [1, 2, 2, 2, 2, 2, 2, 2, 2, 2])
+  tab.resize(1366, 625)
+  expect_ready_to_answer(tab, 625)
+
+  scroll_the_page(tab, -2000.0)
+  expect tab.bounding_box(css(".app")).y == 0.0
+  tab.reload()
+  expect_ready_to_answer(tab, 625)
+
+  for _ in 0..2 {
+    scroll_the_page(tab, -2000.0)
+    tab.click("warning kicks")
+  }
+
+  expect tab.count(css(".kick")) > 0
+  expect_ready_to_answer(tab, 625)
+
+  tab.resize(1024, 600)
+  expect_ready_to_answer(tab, 600)
 }
