@@ -6,7 +6,7 @@ It's a web page of HTML and SVG, written in Stet. Stet's pages are experimental,
 
     stet run                          # serves it at http://127.0.0.1:8080, with Node 22.15 or later
     stet prove --thorough
-    stet test --thorough --scripts    # some of the tests need Chromium
+    stet test --thorough --scripts    # some of the tests need Chromium, and the scripts Python 3.10
 
 ## Limits
 
@@ -35,6 +35,7 @@ The ending at dessert doesn't keep to what each guest knew. The family has talke
   - Each plank that's about it or mentions it counts for nothing, but still stands and holds up what it did. The send-off's card says what that would cost. A worthless plank that's also cracked is drawn as cracked.
   - An answer that mentions it is still offered, but adds nothing, and clashes with the send-off. Lies from before the send-off don't. Each invention is a topic of its own, which counts toward the three doubts.
   - The ending at dessert leaves it out.
+- **On a laptop,** the open question and all its answers show whole, with Sam's warnings, and the scaffold beside them. That holds from 1024 by 600 upward, at the usual text size. The page scrolls to them after each move, a reload, a resize or a change to the kicks, and any room above goes to the latest exchange and then the place cards. In between, you can scroll as you like.
 - **Zoom in** on a tall scaffold, and the plank or gap that Tab reaches comes into view. Zoomed out, all of it shows, however it leans.
 - **Look back** under "Talk", which has all that's been said, and "Who knows what".
 - **Your score** is the total height of the planks at dessert, leaving out the cracked and the worthless.
@@ -110,5 +111,7 @@ What's proved holds for every dinner, whatever you play. The proofs stop at the 
 | evening.stet | The state, which is a seed and a list of moves. |
 | saving.stet | The saved dinner, and the fingerprint that shows whether it still replays as it was played. |
 | views/ | The room, the conversation and the scaffold. |
+
+The scripts in test/ play the built site in Chromium, for what Stet's page tests can't set or measure.
 
 The page uses Stet's look, icons, dialog, tabs, tooltips, shortcuts, data_table and zoomable. It leaves out tree_view, since a lie can have several supports and so the scaffold isn't a tree. It leaves out toasts, since what happens should stay in the conversation.

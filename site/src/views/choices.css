@@ -1,4 +1,4 @@
-#choices { display: grid; outline: none; }
+#choices { display: grid; outline: none; scroll-margin-bottom: 0.5rem; }
 #choices:has(.welcome) { flex: 1000; margin-top: -1rem; }
 
 .welcome { display: grid; justify-items: start; align-content: space-evenly; gap: 0.8rem; padding: 1.2rem 1.6rem; }

@@ -1,8 +1,5 @@
 import test_tabs { BrowserTab, css, open_tab, role, wait }
 import ../helpers { answer, blame_the_dog, carry_on, dine }
-import ../rules/dinner { Dinner, Move }
-import ../rules/player { random_moves }
-import ../script/names { wording_of }
 
 with test_tabs
 
@@ -263,44 +260,6 @@ fn expect_ready_to_answer(tab: BrowserTab, window_height: Int) {
 fn scroll_the_page(tab: BrowserTab, pixels: F64) {
   tab.scroll_by(css(".story > header"), 0.0, pixels)
   wait(1s)
-}
-
-// Makes the move as a player would. It has to be one that's open.
-fn make(tab: BrowserTab, move: Move, meal: Dinner) {
-  match move {
-    :carry_on => tab.press("c")
-    :answer(position) => tab.press("{position + 1}")
-    :confess(detail) => {
-      label = meal.story.lie_about(detail)?.label else panic("the lie stands")
-      tab.click(css(".bay:is([aria-label=\"{label}\"], [aria-label^=\"{label} (\"])"))
-      tab.click(css("dialog .primary"))
-    }
-    :steer(detail) => {
-      thing = detail.thing else panic("a gap is about a thing")
-      tab.click("{thing.title}: {wording_of(detail, meal.story.lies).label}")
-      tab.click("Change the subject to this")
-    }
-  }
-}
-
-test "on a laptop, each question shows with its cards after any move, wherever you'd scrolled" {
-  set_time_limit(120s)
-  (seed, width, height) = each((2, 1024, 600), (3, 1024, 768), (4, 1366, 625), (5, 1920, 600))
-  tab = dine(seed, [])
-  tab.set_reduced_motion(true)
-  tab.set_frame_rate(4)
-  tab.resize(width, height)
-  var meal = Dinner(seed)
-  meal.play(:carry_on)
-  for turn, move in random_moves(seed).filter(move => move != :confess(:noise)) {
-    before = copy meal
-    meal.play(move)
-    if meal == before { continue }
-    scroll_the_page(tab, if turn % 2 == 0 { -2000.0 } else { 2000.0 })
-    make(tab, move, before)
-    expect tab.count(css(".answer")) == meal.answers().size
-    if meal.question() is not none { expect_ready_to_answer(tab, height) }
-  }
 }
 
 test "on a laptop you can scroll away, and the cards come back whenever they may have moved" {
