@@ -4,6 +4,10 @@ text { fill: var(--paper); font: italic 27px var(--font-heading); text-anchor: m
 .waves { fill: none; stroke: var(--gold); stroke-linecap: round; stroke-width: 6; }
 .sounding, .waves { animation: shudder 0.07s 21 alternate; }
 
+@media (forced-colors: active) {
+  text, .noise { fill: CanvasText; }
+}
+
 @keyframes swell {
   from { opacity: 0; scale: 0.1; }
 }

@@ -7,6 +7,11 @@ h1 { margin: 0; color: var(--gold); font: italic 700 1.7rem var(--font-heading);
 .courses li[aria-current="step"] { background: var(--paper); color: var(--ink); }
 .courses li:has(~ [aria-current="step"]) { text-decoration: line-through; }
 
+/* Left to itself, the browser would put a patch of the page's own color behind the word. */
+@media (forced-colors: active) {
+  .courses li[aria-current="step"] { background: CanvasText; color: Canvas; forced-color-adjust: none; }
+}
+
 @media (max-width: 760px) {
   header { padding: 0.3rem 0 0.6rem; }
   h1 { font-size: 1.4rem; }

@@ -44,6 +44,10 @@ svg {
 .doubts i { width: 0.6rem; height: 0.6rem; border: 1px solid; border-radius: 50%; }
 .doubts .raised { border-color: var(--alarm); background: var(--alarm); }
 
+@media (forced-colors: active) {
+  .doubts .raised { background: CanvasText; }
+}
+
 @media (max-width: 640px) {
   .place-cards li { font-size: 0.68rem; }
   .place-cards b { width: 100%; font-size: 0.85rem; }
