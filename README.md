@@ -14,6 +14,8 @@ Only six topics about your own life can clash: your home, money, family, last su
 
 The ending at dessert doesn't keep to what each guest knew. The family has talked by the time that you leave, so a guest may take up an invention or a name that they missed at the table.
 
+"Who knows what" shows all four guests in full at browser font sizes up to 20 from 360 wide upward, and up to 24 from 1024 wide upward. Past that, it may cut one off.
+
 ## How to play
 
 - **Answer each question** with a click, or with 1 to 4. C carries on between courses. Each lie is a plank in the scaffold, and whatever it invents gets a storey with three gaps, which shows its name once it has one.
@@ -37,7 +39,7 @@ The ending at dessert doesn't keep to what each guest knew. The family has talke
   - The ending at dessert leaves it out.
 - **On a laptop,** the open question and all its answers show whole, with Sam's warnings, and the scaffold beside them. That holds from 1024 by 600 upward, at the usual text size. The page scrolls to them after each move, a reload, a resize or a change to the kicks, and any room above goes to the latest exchange and then the place cards. In between, you can scroll as you like.
 - **Zoom in** on a tall scaffold, and the plank or gap that Tab reaches comes into view. Zoomed out, all of it shows, however it leans.
-- **Look back** under "Talk", which has all that's been said, and "Who knows what".
+- **Look back** under "Talk", which has all that's been said, and "Who knows what". Where larger text leaves no room for five columns, each thing that you've said gets a line of its own above the four guests.
 - **In a high-contrast theme,** dark or light, a guest's doubts are still filled circles, and the course that you're on is still marked.
 - **Your score** is the total height of the planks at dessert, leaving out the cracked and the worthless.
 

@@ -9,7 +9,8 @@ WIDTHS = [360, 375, 390, 412, 440, 480, 600, 900, 901, 960, 1024, 1100, 1101, 11
 # fits only because it hasn't grown with the font.
 FIND_FAULTS = """font_size => {
   const panel = document.querySelector(".sheet").getBoundingClientRect()
-  return [...document.querySelectorAll("html, .sheet, .sheet :is(div, th, td, td span)")]
+  const parts = "html, [role=tablist], .sheet, .sheet :is(div, th, td, td span)"
+  return [...document.querySelectorAll(parts)]
     .filter(part => {
       const { left, right } = part.getBoundingClientRect()
       const is_cut_off = part.closest("th, td") && (left < panel.left || right > panel.right)

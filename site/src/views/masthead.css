@@ -15,6 +15,6 @@ h1 { margin: 0; color: var(--gold); font: italic 700 1.7rem var(--font-heading);
 @media (max-width: 760px) {
   header { padding: 0.3rem 0 0.6rem; }
   h1 { font-size: 1.4rem; }
-  .courses { flex-basis: 100%; order: 1; justify-content: space-between; }
+  .courses { flex-basis: 100%; flex-wrap: wrap; order: 1; justify-content: space-between; }
   .courses li { padding-inline: 0.5rem; }
 }

@@ -11,6 +11,7 @@
 }
 
 header { display: flex; flex-wrap: wrap; align-items: center; justify-content: space-between; padding: 0.5rem 1rem 0; }
+header :global([role="tablist"]) { flex-wrap: wrap; row-gap: 0; }
 .height { margin: 0; color: var(--faded); font: italic 1rem var(--font-heading); }
 .height b { color: var(--gold); font: 700 1.8rem var(--font-heading); }
 
@@ -20,7 +21,7 @@ header { display: flex; flex-wrap: wrap; align-items: center; justify-content: s
 
 .sheet { flex: 1; min-height: 0; margin: 0; padding: 0; }
 .sheet-beliefs, .sheet-transcript { overflow: auto; padding: 0.8rem 1rem; }
-.sheet-beliefs { --border: #ffffff26; }
+.sheet-beliefs { --border: #ffffff26; container-type: inline-size; }
 .sheet-beliefs :global(:is(div, table, thead, tr, th, td)) { background: none; }
 .sheet-beliefs :global(:is(th, td)) { white-space: normal; }
 
@@ -37,6 +38,18 @@ header { display: flex; flex-wrap: wrap; align-items: center; justify-content: s
 /* Beside the room on a small laptop, the panel is hardly wider than on a phone. */
 @media (max-width: 1100px) {
   /* The table's frame reaches this far past each side. */
-  .sheet-beliefs { padding-inline: 10px; }
+  .sheet-beliefs { padding-inline: 0.625rem; }
   .sheet-beliefs :global(:is(th, td)) { padding-inline: 0.2rem; font-size: 0.75rem; }
+}
+
+/* Larger text leaves as little room in a wider window. */
+@container (max-width: 28em) {
+  .sheet-beliefs :global(:is(th, td)) { padding-inline: 0.2rem; font-size: 0.75rem; }
+}
+
+/* When five columns won't fit, what you said gets a line of its own above the four guests. */
+@container (max-width: 18rem) {
+  .sheet-beliefs :global(tr) { display: grid; grid-template-columns: repeat(4, 1fr); height: auto; }
+  .sheet-beliefs :global(:is(th, td)) { height: auto; padding: 0.2rem 0; }
+  .sheet-beliefs :global(:is(th, td):first-child) { grid-column: 1 / -1; border: 0; box-shadow: none; }
 }
