@@ -1,5 +1,5 @@
 import test_tabs { css }
-import ../helpers { answer, blame_the_dog, dine }
+import ../helpers { answer, blame_the_dog, carry_on, dine }
 
 with test_tabs
 
@@ -22,6 +22,13 @@ test "each place card counts that guest's own doubts" {
   answer(tab, [2; 10])
   expect Guest.all.map(guest => tab.count(css(".guest-{guest.name} .raised"))) == [2, 1, 1, 2]
   expect tab.name_of(css(".guest-kit .doubts")) == "2 of 3 doubts"
+}
+
+test "above three doubts, a screen reader is given just the count" {
+  tab = dine(430, [4, 2, 3, 1, 1, 3, 3])
+  carry_on(tab)
+  expect Guest.all.map(guest => tab.name_of(css(".guest-{guest.name} .doubts")))
+    == ["4 doubts", "1 of 3 doubts", "1 of 3 doubts", "4 doubts"]
 }
 
 test "each invention joins the party" {
