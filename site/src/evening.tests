@@ -6,6 +6,10 @@ import ./rules/player { random_moves }
 import ./rules/things { Detail }
 import ./script/names { wording_of }
 
+const spoken_doubts: List<Text> = [
+  "0 of 3 doubts", "1 of 3 doubts", "2 of 3 doubts", "3 of 3 doubts", "4 doubts",
+]
+
 fn expect_drawn(tab: BrowserTab, meal: Dinner) {
   expect tab.count(css(".bay .plank")) == meal.story.lies.size
   for lie in meal.story.lies {
@@ -40,7 +44,7 @@ fn expect_drawn(tab: BrowserTab, meal: Dinner) {
     // One answer can take a guest from two doubts to four, and a card has three dots.
     doubts = meal.hearsay.doubts(guest).size
     expect tab.count(css(".guest-{guest.name} .raised")) == min(doubts, 3)
-    expect tab.name_of(css(".guest-{guest.name} .doubts")) == "{doubts} of 3 doubts"
+    expect tab.name_of(css(".guest-{guest.name} .doubts")) == spoken_doubts[doubts]
   }
 
   // A hint is given just when it could be followed.
@@ -63,10 +67,11 @@ fn for_each_save(tab: BrowserTab, seed: Int, check: fn(Dinner)) {
   }
 }
 
+// The last two of these dinners end with a guest who has four doubts.
 test "the page draws a saved dinner as the rules have it, from start to end" with test_tabs {
   set_time_limit(120s)
   tab = open_tab("/")
-  for_each_save(tab, each(0..6), meal => expect_drawn(tab, meal))
+  for_each_save(tab, each(0, 1, 2, 3, 4, 5, 34, 361), meal => expect_drawn(tab, meal))
 }
 
 fn expect_inspected(tab: BrowserTab, detail: Detail, meal: Dinner) {
