@@ -40,7 +40,7 @@ The ending at dessert doesn't keep to what each guest knew. The family has talke
 - **On a laptop,** the open question and all its answers show whole, with Sam's warnings, and the scaffold beside them. That holds from 1024 by 600 upward, at the usual text size. The page scrolls to them after each move, a reload, a resize or a change to the kicks, and any room above goes to the latest exchange and then the place cards. In between, you can scroll as you like.
 - **Zoom in** on a tall scaffold, and the plank or gap that Tab reaches comes into view. Zoomed out, all of it shows, however it leans.
 - **Look back** under "Talk", which has all that's been said, and "Who knows what". Where larger text leaves no room for five columns, each thing that you've said gets a line of its own above the four guests.
-- **In a high-contrast theme,** dark or light, a guest's doubts are still filled circles, and the course that you're on is still marked.
+- **In a high-contrast theme,** dark or light, a guest's doubts are still filled circles, and the course that you're on is still marked. A screen reader is given "2 of 3 doubts", or above three just the count, as in "4 doubts".
 - **Your score** is the total height of the planks at dessert, leaving out the cracked and the worthless.
 
 The browser keeps the dinner, your best score and your settings. A saved dinner comes back only if the game still plays it just as it went: the same words, the same answers on offer, and the same guests asking, listening and knowing. Otherwise you get the opening screen, with a notice until you sit down, and the score and the settings stay. So even rewording a lie drops the dinners in which it was on offer, though no others. A dinner that was saved with no fingerprint to check is dropped too.

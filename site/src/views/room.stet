@@ -148,10 +148,11 @@ view Trifle() {
 view PlaceCard(guest: Guest) {
   live attention = attention_of(guest, evening.now)
   live doubts = evening.now.hearsay.doubts(guest).size
+  live count = if @doubts > doubt_limit { "{@doubts}" } else { "{@doubts} of {doubt_limit}" }
 
   <li class="guest-{guest.name} {@attention.name}">
     <b>{guest.title}</b>
-    <span class="doubts" role="img" aria-label="{@doubts} of {doubt_limit} doubts">
+    <span class="doubts" role="img" aria-label="{@count} doubts">
       for i in 0..doubt_limit { <i class.raised={i < @doubts}></i> }
     </span>
     <span class="attention">
