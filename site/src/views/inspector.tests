@@ -160,3 +160,21 @@ test "a closed gap says why it can't be picked" {
   ]
   expect tab.texts(css("dialog button")) == ["Leave it"]
 }
+
+test "a gap quotes Gerald, who never heard Biscuit's name, and he then asks just that" {
+  tab = dine(4, [1, 1])
+  tab.click("the dog: Why invisible?")
+  expect tab.texts(css("dialog p")) == ["“I've looked everywhere. Why can't I see the dog?”"]
+  expect tab.texts(css("dialog dl > *"))[..2] == ["Would ask", "Gerald"]
+  tab.click("Change the subject to this")
+  expect tab.texts(css(".talk .question > *"))
+    == ["Gerald", "I've looked everywhere. Why can't I see the dog?"]
+}
+
+test "the gap that's being asked about quotes the conversation" {
+  tab = dine(4, [1, 1])
+  expect tab.texts(css(".talk .question > *"))
+    == ["Gerald", "He sounds unwell. Does the dog see a vet?"]
+  tab.click("the dog: Sees a vet?")
+  expect tab.texts(css("dialog p")) == ["“He sounds unwell. Does the dog see a vet?”"]
+}
