@@ -4,7 +4,7 @@ import ./helpers { answer, blame_the_dog, dine }
 import ./rules/guests { Guest }
 import ./rules/player { random_moves }
 import ./rules/things { Detail }
-import ./script/names { wording_of }
+import ./script/names { question_about, wording_of }
 
 const spoken_doubts: List<Text> = [
   "0 of 3 doubts", "1 of 3 doubts", "2 of 3 doubts", "3 of 3 doubts", "4 doubts",
@@ -98,6 +98,38 @@ test "a closer look stays true to the story, whatever another tab plays" with te
   answer(tab, [2, 2])
   tab.click("the vet: Name?")
   for_each_save(tab, each(9, 12, 20), meal => expect_inspected(tab, :vet_name, meal))
+}
+
+// Picks the gap, changes the subject to it if that's allowed, and then puts the dinner back.
+fn expect_quoted_truly(tab: BrowserTab, gap: Detail, meal: Dinner) {
+  thing = gap.thing else return
+  kept = tab.stored(:local, "dinner")
+  tab.press_in("{thing.title}: {wording_of(gap, meal.story.lies).label}", "enter")
+  quote = tab.texts(css("dialog p"))
+  tab.press_in(
+    if meal.can_steer_to(gap) { "Change the subject to this" } else { "Leave it" },
+    "enter",
+  )
+  asked = if meal.can_steer_to(gap) or meal.question()?.detail == gap {
+    tab.texts(css(".talk .question span"))
+  } else {
+    [question_about(gap, meal.story.lies)]
+  }
+
+  expect quote == asked.map(words => "“{words}”")
+  tab.store(:local, "dinner", kept)
+}
+
+test "a closer look at any gap quotes just what is asked, or then would be" with test_tabs {
+  set_time_limit(120s)
+  tab = dine(1, [])
+  for_each_save(tab, each(1, 2, 3), meal => {
+    for gap in Detail.all {
+      if meal.story.has_gap(gap) or meal.question()?.detail == gap {
+        expect_quoted_truly(tab, gap, meal)
+      }
+    }
+  })
 }
 
 test "two tabs that are both about to confess get one confession between them" with test_tabs {
