@@ -26,7 +26,7 @@ The ending at dessert doesn't keep to what each guest knew. The family has talke
   - It uses up one of the course's usual questions, and the next is drawn as after any other that this guest had asked. An answer to it can get you pressed again.
   - You can confess or change the subject as usual. The question stays even if the doubt goes, though like any other it may pass to another guest, or go if its invention falls.
   - Nobody presses after a course's last answer, or over a doubt that came from gossip.
-- **Pick a plank to confess it, or a gap to change the subject to it.** You can do each once in a course, and can still confess while the gossips are away or once they're back. Either may pass the question to another guest, so a gap says who would ask and who would hear. Everyone hears a confession, so it clears any doubt that depended on what fell. A confessed lie can't be told again, though one that only fell with it can, and nobody asks about a gap whose answers have all been confessed. Confessing the first excuse is allowed at any time, and ends the dinner.
+- **Pick a plank to confess it, or a gap to change the subject to it.** You can do each once in a course, and can still confess while the gossips are away or once they're back. Either may pass the question to another guest, so a gap says who would ask and who would hear. It quotes the very words of that guest, or of the one who's asking it now, who uses a name only if they know it. Everyone hears a confession, so it clears any doubt that depended on what fell. A confessed lie can't be told again, though one that only fell with it can, and nobody asks about a gap whose answers have all been confessed. Confessing the first excuse is allowed at any time, and ends the dinner.
 - **Keep your inventions alive.** The fish, the roast and the cheese each open with an extra question, which asks after the most neglected invention. That's the one whose latest standing lie, about it or mentioning it, was told longest ago, or of two that share that lie, the one that it's about. An invention with a standing answer to this question is skipped, and if none is left, nobody asks.
   - Just those who have heard of it listen, and the one who knows the fewest lies asks. Ties go in the order Nan, Margaret, Gerald, Kit.
   - You can't change the subject from this question or to it. If you confess, it passes on as any question does, or is dropped for this course if the invention falls. The course's usual questions follow.

@@ -7,6 +7,7 @@ import ../rules/facts { Topic }
 import ../rules/guests { Guest }
 import ../rules/hearsay { Hearsay }
 import ../rules/lies { Lie }
+import ../rules/questions { Question }
 import ./names { guest_list, in_a_list, lingering, name_of, parting, question_about, quoted }
 
 pub type Remark =
@@ -66,12 +67,11 @@ pub fn transcript(seed: Int, moves: [Move]) -> List<List<Remark>> {
 
 fn next_question(meal: Dinner) -> List<Remark> {
   question = meal.question() else return []
-  [
-    :question(
-      question.asker,
-      question_about(question.detail, meal.hearsay.known_to(question.asker)),
-    ),
-  ]
+  [:question(question.asker, words_of(question, meal.hearsay))]
+}
+
+pub fn words_of(question: Question, hearsay: Hearsay) -> Text {
+  question_about(question.detail, hearsay.known_to(question.asker))
 }
 
 fn remarks(before: Dinner, after: Dinner) -> List<Remark> {

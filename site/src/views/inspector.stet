@@ -6,6 +6,7 @@ import ../rules/guests { Guest }
 import ../rules/lies { Lie }
 import ../rules/things { Detail }
 import ../script/names { guest_list, in_a_list, question_about, quoted }
+import ../script/narration { words_of }
 
 pub view Inspector(detail: Detail, on.decide: Move?) {
   <dialog.Dialog class="light paper" aria-label="A closer look" on.close={on.decide(none)}>
@@ -88,9 +89,23 @@ fn knower(guest: Guest, lie: Lie) -> Text? {
   }
 }
 
+// The very words of the guest who is asking about this gap, or who would if you changed the
+// subject.
+fn quote(detail: Detail) -> Text {
+  now = evening.now
+  asked = if now.question()?.detail == detail {
+    now.question()
+  } else {
+    now.question_if_steered_to(detail)
+  }
+
+  question = asked else return question_about(detail, now.story.lies)
+  words_of(question, now.hearsay)
+}
+
 view AboutGap(detail: Detail, on.decide: Move?) {
   <h2 tabindex="-1" autofocus>"A gap in your story"</h2>
-  <p>"“{question_about(detail, evening.now.story.lies)}”"</p>
+  <p>"“{quote(detail)}”"</p>
   if evening.now.question_if_steered_to(detail) is some(question) {
     <dl>
       <dt>"Would ask"</dt>
