@@ -61,6 +61,7 @@ What's proved holds for every dinner, whatever you play. The proofs stop at the 
 - Proved: whoever is asking is listening, and has heard of the invention.
 - Proved: after a change of subject or a confession, an asker who has heard of the invention keeps the question. Otherwise it passes to a listener who has, or failing that to another guest who has, who starts listening. Ties go in the order Nan, Margaret, Gerald, Kit. Nobody else starts or stops listening, and there's always a guest to take it.
 - Proved: the plates are cleared only once a course has had all its usual questions, or no guest has one left to ask. Asking after an invention doesn't count as one of them.
+- Only tested: that the words which a gap quotes are the ones that the guest then says.
 - Only tested: how many usual questions a course has, and the random draw of who asks about which gap.
 - Only tested, by keywords: no question supposes that an invention is in the room or has been heard, unless it's the excuse.
 - Only tested, by keywords: a lie that mentions an invention doesn't already answer a question about it. Where a guest can ask how you came by it, the lie has to speak of it as yours already, as in "my goose", unless it says who does a job for you.
@@ -91,7 +92,7 @@ What's proved holds for every dinner, whatever you play. The proofs stop at the 
 
 **Sam warns you before you contradict something that a guest knows.**
 - Proved: given who knows what you've said, Sam warns of each fact or send-off that an answer would contradict, and of nothing else. A warning names just the guests who know it, and those of them who are listening.
-- Only tested: that Sam looks up the right guests.
+- Only tested: that Sam looks up the right guests, and that on a laptop the warnings show without scrolling.
 
 **These are proved too.**
 - You're found out as soon as one guest has doubts on three topics, and not before.
@@ -103,6 +104,7 @@ What's proved holds for every dinner, whatever you play. The proofs stop at the 
 - They take the script's word for what each lie gives away, mentions and answers, for which lies are send-offs, and for which facts clash. Tests check each lie against its words by keyword, so they'd miss a synonym such as "hound". That each piece of news fits all else that can be said of its invention was checked only by reading.
 - Saving, the best score, and all that the page says and draws are only tested. The tests play random dinners, and compare them with a plain model, with the narration and with the page.
 - The tests can't run another version of the game. To check that its saves are dropped, they use a few real old ones, and others that have been tampered with.
+- High contrast and larger text are tested by Chromium's emulation of them. Nobody has tried a real theme or a screen reader.
 - The sounds are run in Chromium, but nobody has listened to them.
 
 ## The code
