@@ -2,7 +2,7 @@ import json
 import test_tabs { BrowserTab, css, open_tab }
 import ./helpers { answer, blame_the_dog, dine }
 import ./rules/guests { Guest }
-import ./rules/player { random_moves }
+import ./rules/player { random_moves, random_turns }
 import ./rules/things { Detail }
 import ./script/names { question_about, wording_of }
 
@@ -54,24 +54,15 @@ fn expect_drawn(tab: BrowserTab, meal: Dinner) {
     == (meal.can_confess(:noise) and not meal.has_confessed)
 }
 
-// Saves a random dinner a move at a time, as another tab would, and calls `check` after each.
-fn for_each_save(tab: BrowserTab, seed: Int, check: fn(Dinner)) {
-  var meal = Dinner(seed), moves = List<Move>()
-  for move in random_moves(seed) {
-    earlier = copy meal
-    meal.play(move)
-    if meal == earlier { continue }
-    moves.push(move)
-    tab.store(:local, "dinner", json.encode(Record(seed, moves)))
-    check(meal)
-  }
-}
-
 // The last two of these dinners end with a guest who has four doubts.
 test "the page draws a saved dinner as the rules have it, from start to end" with test_tabs {
   set_time_limit(120s)
   tab = open_tab("/")
-  for_each_save(tab, each(0, 1, 2, 3, 4, 5, 34, 361), meal => expect_drawn(tab, meal))
+  seed = each(0, 1, 2, 3, 4, 5, 34, 361)
+  for turn in random_turns(seed) {
+    tab.store(:local, "dinner", json.encode(Record(seed, turn.moves)))
+    expect_drawn(tab, turn.after)
+  }
 }
 
 fn expect_inspected(tab: BrowserTab, detail: Detail, meal: Dinner) {
@@ -97,7 +88,11 @@ test "a closer look stays true to the story, whatever another tab plays" with te
   tab = blame_the_dog()
   answer(tab, [2, 2])
   tab.click("the vet: Name?")
-  for_each_save(tab, each(9, 12, 20), meal => expect_inspected(tab, :vet_name, meal))
+  seed = each(9, 12, 20)
+  for turn in random_turns(seed) {
+    tab.store(:local, "dinner", json.encode(Record(seed, turn.moves)))
+    expect_inspected(tab, :vet_name, turn.after)
+  }
 }
 
 // Picks the gap, changes the subject to it if that's allowed, and then puts the dinner back.
@@ -123,13 +118,16 @@ fn expect_quoted_truly(tab: BrowserTab, gap: Detail, meal: Dinner) {
 test "a closer look at any gap quotes just what is asked, or then would be" with test_tabs {
   set_time_limit(120s)
   tab = dine(1, [])
-  for_each_save(tab, each(1, 2, 3), meal => {
+  seed = each(1, 2, 3)
+  for turn in random_turns(seed) {
+    tab.store(:local, "dinner", json.encode(Record(seed, turn.moves)))
+    meal = turn.after
     for gap in Detail.all {
       if meal.story.has_gap(gap) or meal.question()?.detail == gap {
         expect_quoted_truly(tab, gap, meal)
       }
     }
-  })
+  }
 }
 
 test "two tabs that are both about to confess get one confession between them" with test_tabs {

@@ -1,5 +1,5 @@
 import ./facts { Topic }
-import ./player { random_moves }
+import ./player { after_answers, answer_all, go_on, random_turns }
 
 type Style = careless | greedy | careful
 
@@ -38,9 +38,7 @@ test "care usually reaches dessert, and luck or greed seldom does" {
 }
 
 test "the whole table hears the excuse, and then asks about what it invented" (seed: u16) {
-  var dinner = Dinner(seed)
-  dinner.play(:carry_on)
-  dinner.play(:answer(0))
+  dinner = after_answers(seed, [1])
   expect Guest.all.all(guest => dinner.hearsay.known_to(guest) == dinner.story.lies)
   expect dinner.question()?.detail.thing == :dog
   expect dinner.height() == 2
@@ -97,8 +95,7 @@ test "after every course, each of its gossips tells the other something new" {
 }
 
 test "a confession makes nobody forget a lie that still stands, even a cracked one" {
-  var dinner = Dinner(1)
-  for move in [Move.carry_on, :answer(0), :answer(1), :answer(1), :answer(1)] { dinner.play(move) }
+  var dinner = after_answers(1, [1, 2, 2, 2])
   dinner.play(:confess(:dog_unseen))
   expect dinner.hearsay.known_to(:gerald).map(lie => lie.label)
     == ["It was my dog", "Little Keith", "The vet makes house calls"]
@@ -107,15 +104,14 @@ test "a confession makes nobody forget a lie that still stands, even a cracked o
 
 // The dog has been blamed, and has been given a vet.
 fn with_a_vet(seed: Int) -> Dinner {
-  var dinner = Dinner(seed)
-  for move in [Move.carry_on, :answer(0), :steer(:dog_vet), :answer(0)] { dinner.play(move) }
+  var dinner = after_answers(seed, [1])
+  dinner.play(:steer(:dog_vet))
+  answer_all(edit dinner, [1])
   dinner
 }
 
 test "changing the subject keeps the audience, and works once in a course" (seed: u16) {
-  var dinner = Dinner(seed)
-  dinner.play(:carry_on)
-  dinner.play(:answer(0))
+  var dinner = after_answers(seed, [1])
   asked = dinner.question() else panic("the dog has gaps")
   others = dinner.open_gaps().filter(gap => gap != asked.detail)
   for gap in [Detail.goose_name, :noise, asked.detail, others[0], others[1]] {
@@ -123,24 +119,6 @@ test "changing the subject keeps the audience, and works once in a course" (seed
   }
 
   expect dinner.question() == Question { ..asked, detail: others[0] }
-}
-
-// Gives the answers that have these numbers on the keys, and carries on before each as needed.
-fn answer_all(edit dinner: Dinner, numbers: [Int]) {
-  for number in numbers {
-    go_on(edit dinner)
-    dinner.play(:answer(number - 1))
-  }
-}
-
-fn go_on(edit dinner: Dinner) {
-  while dinner.stage is :arriving | :clearing | :returning { dinner.play(:carry_on) }
-}
-
-fn after_answers(seed: Int, numbers: [Int]) -> Dinner {
-  var dinner = Dinner(seed)
-  answer_all(edit dinner, numbers)
-  dinner
 }
 
 test "a subject that the asker hasn't heard of passes to a guest who has, and teaches nobody" {
@@ -412,20 +390,16 @@ test "once a send-off is confessed, the ghost is asked after again, with only ne
 }
 
 test "a send-off costs just what was foretold, and withdraws and cracks nothing" (seed: u16) {
-  var dinner = Dinner(seed)
-  for move in random_moves(seed) {
-    if dinner.answers().find_where(lie => lie.is_send_off) is some(position) {
-      thing = dinner.question()?.detail.thing else panic("it's about an invention")
-      var after = copy dinner
-      after.play(:answer(position))
-      expect after.height() == dinner.height() - dinner.cost_of_sending_off(thing)
-      for lie in dinner.story.lies {
-        expect after.story.lies.has(lie)
-        expect after.hearsay.is_cracked(lie) == dinner.hearsay.is_cracked(lie)
-      }
+  for dinner in random_turns(seed).map(turn => turn.before) {
+    position = dinner.answers().find_where(lie => lie.is_send_off) else continue
+    thing = dinner.question()?.detail.thing else panic("it's about an invention")
+    var after = copy dinner
+    after.play(:answer(position))
+    expect after.height() == dinner.height() - dinner.cost_of_sending_off(thing)
+    for lie in dinner.story.lies {
+      expect after.story.lies.has(lie)
+      expect after.hearsay.is_cracked(lie) == dinner.hearsay.is_cracked(lie)
     }
-
-    dinner.play(move)
   }
 }
 
@@ -513,14 +487,11 @@ test "a gap whose answers have all been confessed is passed over by a guest who 
 test "unless you're pressed, the question after an answer is drawn, whoever asked the last" (
   seed: u16,
 ) {
-  var dinner = Dinner(seed)
-  for move in random_moves(seed) {
-    before = copy dinner
-    dinner.play(move)
-    (some(last), some(_)) = (before.question(), dinner.question()) else continue
-    if dinner == before or move is not :answer(_) or presser(dinner) is not none { continue }
-    var drawn = copy dinner
+  for turn in random_turns(seed) {
+    (some(last), some(_)) = (turn.before.question(), turn.after.question()) else continue
+    if turn.move is not :answer(_) or presser(turn.after) is not none { continue }
+    var drawn = copy turn.after
     drawn.ask_next(if last.detail.is_news() { :margaret } else { last.asker })
-    expect dinner == drawn
+    expect turn.after == drawn
   }
 }

@@ -1,7 +1,44 @@
-// A scripted player, for the tests that need many different dinners.
+// Plays dinners for the tests, by the rules alone. helpers.tests does the same on the page.
 import random
 import ./dinner { Dinner, Move }
 import ./things { Detail }
+
+// The dinner that has this seed, just after these answers. They're numbered from 1, as on the keys.
+pub fn after_answers(seed: Int, numbers: [Int]) -> Dinner {
+  var dinner = Dinner(seed)
+  answer_all(edit dinner, numbers)
+  dinner
+}
+
+// Gives the answers that have these numbers, and carries on through any pause that comes first.
+pub fn answer_all(edit dinner: Dinner, numbers: [Int]) {
+  for number in numbers {
+    go_on(edit dinner)
+    dinner.play(:answer(number - 1))
+  }
+}
+
+// Carries on until there's a question to answer, or dinner is over.
+pub fn go_on(edit dinner: Dinner) {
+  while dinner.stage is :arriving | :clearing | :returning { dinner.play(:carry_on) }
+}
+
+// A move that did something. `moves` has all such moves so far, as a save would.
+pub data Turn { before: Dinner, move: Move, after: Dinner, moves: List<Move> }
+
+// The dinner that `random_moves` plays, a turn at a time.
+pub fn random_turns(seed: Int) -> List<Turn> {
+  var dinner = Dinner(seed), moves = List<Move>(), turns = List<Turn>()
+  for move in random_moves(seed) {
+    before = copy dinner
+    dinner.play(move)
+    if dinner == before { continue }
+    moves.push(move)
+    turns.push(Turn { before, move, after: dinner, moves })
+  }
+
+  turns
+}
 
 // The moves of one whole dinner. Any kind of move is tried at any stage, so many are refused. Most
 // answers are careful ones, or few dinners would reach the cheese.

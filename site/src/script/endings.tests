@@ -1,5 +1,4 @@
-import ../rules/dinner { Move }
-import ../rules/player { random_moves }
+import ../rules/player { after_answers, answer_all, go_on, random_turns }
 
 test rank {
   0  => "a small heap of fibs"
@@ -13,14 +12,8 @@ test rank {
   58 => "a hazard to aircraft"
 }
 
-fn after(seed: Int, moves: [Move]) -> Dinner {
-  var meal = Dinner(seed)
-  for move in moves { meal.play(move) }
-  meal
-}
-
 test "dessert speaks of the first four things that aren't gone, and of no other" (seed: u16) {
-  meal = after(seed, random_moves(seed))
+  meal = random_turns(seed).last()?.after else panic("a dinner has turns")
   words = epilogue(:dessert, meal).paragraphs.join(" ")
   var spoken_of = 0
   for thing in meal.story.things() {
@@ -32,9 +25,10 @@ test "dessert speaks of the first four things that aren't gone, and of no other"
 }
 
 test "if the only invention is sent off, dessert comes with no word of it" {
-  soup: List<Move> = [:carry_on, :answer(2), :answer(0), :answer(0), :answer(0)]
-  rest: List<Move> = [:confess(:ghost_wish), :carry_on, :carry_on, :answer(2)]
-  meal = after(1, soup + rest + List.filled(6, Move.carry_on))
+  var meal = after_answers(1, [3, 1, 1, 1])
+  meal.play(:confess(:ghost_wish))
+  answer_all(edit meal, [3])
+  go_on(edit meal)
   expect meal.stage == :over(:dessert) and meal.height() == 0
   expect epilogue(:dessert, meal).paragraphs is [last] and last.starts_with("As you leave")
 }

@@ -1,6 +1,14 @@
 import ../rules/facts { Fact }
-import ../rules/player { random_moves }
+import ../rules/player { after_answers, go_on, random_moves, random_turns }
 import ./names { wording_of }
+
+// The dinner before and after each turn of a random one, and what was said. The transcript is given
+// the refused moves too, and has to say nothing of them.
+fn narrated(seed: Int) -> List<(Dinner, Dinner, List<Remark>)> {
+  (turns, said) = (random_turns(seed), transcript(seed, random_moves(seed)))
+  expect said.size == turns.size
+  List.filled_by(turns.size, at => (turns[at].before, turns[at].after, said[at]))
+}
 
 // Whether the guest has been given both versions of this topic.
 fn is_muddled(guest: Guest, topic: Topic, meal: Dinner) -> Bool {
@@ -15,24 +23,8 @@ fn is_muddled(guest: Guest, topic: Topic, meal: Dinner) -> Bool {
   Fact.all.all(fact => fact.topic != topic or facts.has(fact))
 }
 
-// Calls `check` with the dinner before and after each move that did something, and what was said.
-fn for_each_turn(seed: Int, check: fn(Dinner, Dinner, List<Remark>)) {
-  moves = random_moves(seed)
-  turns = transcript(seed, moves)
-  var meal = Dinner(seed), turn = 0
-  for move in moves {
-    before = copy meal
-    meal.play(move)
-    if meal == before { continue }
-    check(before, meal, turns[turn])
-    turn += 1
-  }
-
-  expect turn == turns.size
-}
-
 test "a guest who speaks up quotes two lies that they know, and that clash" (seed: u16) {
-  for_each_turn(seed, (_, after, said) => {
+  for (_, after, said) in narrated(seed) {
     for remark in said {
       :accusation(guest, words, evidence) = remark else continue
       cited = after.hearsay.known_to(guest).filter(lie => evidence.contains("“{lie.label}”"))
@@ -52,11 +44,11 @@ test "a guest who speaks up quotes two lies that they know, and that clash" (see
         )
       )
     }
-  })
+  }
 }
 
 test "each new doubt is spoken once, for just the guests who have newly come by it" (seed: u16) {
-  for_each_turn(seed, (before, after, said) => {
+  for (before, after, said) in narrated(seed) {
     for topic in Topic.all {
       spotters = Guest.all.filter(
         guest => is_muddled(guest, topic, after) and not is_muddled(guest, topic, before)
@@ -72,11 +64,11 @@ test "each new doubt is spoken once, for just the guests who have newly come by 
         }
       }
     }
-  })
+  }
 }
 
 test "the question that's spoken is the one that's open" (seed: u16) {
-  for_each_turn(seed, (_, after, said) => {
+  for (_, after, said) in narrated(seed) {
     if after.question() is some(open) {
       expect said.last() is some(:question(asker, words))
         and asker == open.asker
@@ -88,48 +80,38 @@ test "the question that's spoken is the one that's open" (seed: u16) {
     } else {
       expect not said.any(remark => remark is :question(_, _))
     }
-  })
+  }
 }
 
 test "a confession names just the lies that fell with it" (seed: u16) {
-  for_each_turn(seed, (before, after, said) => {
+  for (before, after, said) in narrated(seed) {
     if after.event is :confessed(confessed, _) and after.stage is not :over(_) {
       others = before.story.lies.filter(lie => lie != confessed)
       expect said[1] is :aside(words)
         and others.all(lie => words.contains("“{lie.label}”") != after.story.lies.has(lie))
     }
-  })
-}
-
-// Gives the answers at these positions, and carries on through any pause that follows.
-fn after_answering(seed: Int, positions: [Int]) -> Dinner {
-  var meal = Dinner(seed)
-  meal.play(:carry_on)
-  for position in positions {
-    meal.play(:answer(position))
-    while meal.stage is :clearing | :returning { meal.play(:carry_on) }
   }
-
-  meal
 }
 
 test "a guest doesn't ask what you've already told them" {
-  (meal, asked, told) = each(
-    (after_answering(161, [3, 2]), "How did you come to own the goose?", "were paid in goose"),
-    (after_answering(416, [2, 0, 0, 2, 0, 2]), "How did you come to own the goose?", "it chose me"),
-    (after_answering(1201, [3, 1, 0, 0, 0]), "Is the rash catching?", "He's caught my rash"),
+  (seed, numbers, asked, told) = each(
+    (161, [4, 3], "How did you come to own the goose?", "were paid in goose"),
+    (416, [3, 1, 1, 3, 1, 3], "How did you come to own the goose?", "it chose me"),
+    (1201, [4, 2, 1, 1, 1], "Is the rash catching?", "He's caught my rash"),
   )
+  var meal = after_answers(seed, numbers)
+  go_on(edit meal)
   [:question(asker, words)] = next_question(meal) else panic("this dinner has a question open")
   expect words.ends_with(asked)
   expect meal.hearsay.known_to(asker).filter(lie => lie.words.contains(told)) == []
 }
 
 test "the conversation says who took a question over, just when somebody did" (seed: u16) {
-  for_each_turn(seed, (before, after, said) => {
+  for (before, after, said) in narrated(seed) {
     notes = said.filter(remark => remark is :aside(words) and words.contains("takes over"))
     (some(earlier), some(open)) = (before.question(), after.question()) else {
       expect notes == []
-      return
+      continue
     }
 
     is_passed_on = after.story.has_gap(earlier.detail) and open.asker != earlier.asker
@@ -138,16 +120,16 @@ test "the conversation says who took a question over, just when somebody did" (s
       expect words.starts_with("{earlier.asker.title} looks blank. {open.asker.title} ")
       expect words.contains("leans in") == earlier.listeners.has(open.asker)
     }
-  })
+  }
 }
 
 test "an accuser turns away, in their own way, just when they won't hear the open question" (
   seed: u16,
 ) {
-  for_each_turn(seed, (_, after, said) => {
+  for (_, after, said) in narrated(seed) {
     last_accusation = said.find_last_where(remark => remark is :accusation(_, _, _)) else {
       expect not said.any(remark => Guest.all.any(guest => is_turning_away(remark, guest)))
-      return
+      continue
     }
 
     for guest in Guest.all {
@@ -158,7 +140,7 @@ test "an accuser turns away, in their own way, just when they won't hear the ope
       expect said[last_accusation..said.size - 1].count(remark => is_turning_away(remark, guest))
         == times
     }
-  })
+  }
 }
 
 // The line ends on what the guest's place card will say that they're doing.
@@ -170,11 +152,11 @@ fn is_turning_away(remark: Remark, guest: Guest) -> Bool {
 test "only the first to accuse you over an answer hasn't finished with you, and then they ask" (
   seed: u16,
 ) {
-  for_each_turn(seed, (before, after, said) => {
+  for (before, after, said) in narrated(seed) {
     notes = said.filter(remark => remark is :aside(words) and words.contains("finished with you"))
     :told(answer, some(presser)) = after.event else {
       expect notes == []
-      return
+      continue
     }
 
     expect notes == [said[said.size - 2]]
@@ -184,5 +166,5 @@ test "only the first to accuse you over an answer hasn't finished with you, and 
       and accuser == presser
       and evidence.contains(", and heard “{answer.label}”.")
     expect after.question()?.listeners == before.question()?.listeners
-  })
+  }
 }
