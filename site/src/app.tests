@@ -1,5 +1,5 @@
 import test_tabs { css, open_tab, wait }
-import ./helpers { answer, blame_the_dog }
+import ./helpers { answer, blame_the_dog, save_text, store_save_text }
 
 with test_tabs
 
@@ -70,11 +70,7 @@ test "a reload, or a second tab, picks the dinner up where it was" {
 
 test "a saved dinner that makes no sense leaves you at the door" {
   tab = open_tab("/")
-  tab.store(
-    :local,
-    "dinner",
-    each("soup", `{"seed":-5,"moves":[{"answer":99},{"confess":"noise"}]}`),
-  )
+  store_save_text(tab, each("soup", `{"seed":-5,"moves":[{"answer":99},{"confess":"noise"}]}`))
   expect tab.texts(css(".talk p")) == []
   tab.click("Sit down")
   expect tab.is_visible("Good heavens. What was that?")
@@ -159,14 +155,14 @@ test "every dialog opens at its heading in a short window, and Enter there decid
   tab = blame_the_dog()
   answer(tab, [2, 2])
   tab.resize(568, 260)
-  kept = tab.stored(:local, "dinner")
+  kept = save_text(tab)
   for opener in ["Little Keith (cracked)", "the vet: Name?", "Start again", "How to play"] {
     tab.press_in(opener, "enter")
     wait(1s)
     expect tab.bounding_box(css("dialog h2")).y > tab.bounding_box(css("dialog")).y
     tab.press("enter")
     tab.press("escape")
-    expect tab.count(css("dialog")) == 0 and tab.stored(:local, "dinner") == kept
+    expect tab.count(css("dialog")) == 0 and save_text(tab) == kept
   }
 }
 

@@ -1,6 +1,5 @@
-import json
 import test_tabs { BrowserTab, css, open_tab }
-import ./helpers { answer, blame_the_dog, dine }
+import ./helpers { answer, blame_the_dog, dine, save_text, store_save, store_save_text }
 import ./rules/guests { Guest }
 import ./rules/player { random_moves, random_turns }
 import ./rules/things { Detail }
@@ -60,7 +59,7 @@ test "the page draws a saved dinner as the rules have it, from start to end" wit
   tab = open_tab("/")
   seed = each(0, 1, 2, 3, 4, 5, 34, 361)
   for turn in random_turns(seed) {
-    tab.store(:local, "dinner", json.encode(Record(seed, turn.moves)))
+    store_save(tab, Record(seed, turn.moves))
     expect_drawn(tab, turn.after)
   }
 }
@@ -90,7 +89,7 @@ test "a closer look stays true to the story, whatever another tab plays" with te
   tab.click("the vet: Name?")
   seed = each(9, 12, 20)
   for turn in random_turns(seed) {
-    tab.store(:local, "dinner", json.encode(Record(seed, turn.moves)))
+    store_save(tab, Record(seed, turn.moves))
     expect_inspected(tab, :vet_name, turn.after)
   }
 }
@@ -98,7 +97,7 @@ test "a closer look stays true to the story, whatever another tab plays" with te
 // Picks the gap, changes the subject to it if that's allowed, and then puts the dinner back.
 fn expect_quoted_truly(tab: BrowserTab, gap: Detail, meal: Dinner) {
   thing = gap.thing else return
-  kept = tab.stored(:local, "dinner")
+  kept = save_text(tab)
   tab.press_in("{thing.title}: {wording_of(gap, meal.story.lies).label}", "enter")
   quote = tab.texts(css("dialog p"))
   tab.press_in(
@@ -112,7 +111,7 @@ fn expect_quoted_truly(tab: BrowserTab, gap: Detail, meal: Dinner) {
   }
 
   expect quote == asked.map(words => "“{words}”")
-  tab.store(:local, "dinner", kept)
+  store_save_text(tab, kept)
 }
 
 test "a closer look at any gap quotes just what is asked, or then would be" with test_tabs {
@@ -120,7 +119,7 @@ test "a closer look at any gap quotes just what is asked, or then would be" with
   tab = dine(1, [])
   seed = each(1, 2, 3)
   for turn in random_turns(seed) {
-    tab.store(:local, "dinner", json.encode(Record(seed, turn.moves)))
+    store_save(tab, Record(seed, turn.moves))
     meal = turn.after
     for gap in Detail.all {
       if meal.story.has_gap(gap) or meal.question()?.detail == gap {
@@ -147,20 +146,20 @@ test "two tabs that are both about to confess get one confession between them" w
 
 test "a move that's refused isn't saved" with test_tabs {
   tab = blame_the_dog()
-  kept = tab.stored(:local, "dinner")
+  kept = save_text(tab)
   tab.press(each("c", "4"))
-  expect tab.stored(:local, "dinner") == kept
+  expect save_text(tab) == kept
   tab.press("1")
-  expect tab.stored(:local, "dinner") != kept
+  expect save_text(tab) != kept
 }
 
 test "each dinner draws a seed of its own" with test_tabs {
   tab = open_tab("/")
   tab.store(:local, "sound", "false")
   tab.click("Sit down")
-  first = tab.stored(:local, "dinner")
+  first = save_text(tab)
   for button in ["Start again", "Climb out", "Sit down"] { tab.click(button) }
-  expect tab.is_visible("Good heavens. What was that?") and tab.stored(:local, "dinner") != first
+  expect tab.is_visible("Good heavens. What was that?") and save_text(tab) != first
 }
 
 // The dog is Biscuit, the best score is 30 and the kicks are off.
@@ -183,8 +182,8 @@ test "a dinner that was saved with the dog's names in another order is dropped" 
   tab = name_him_biscuit()
 
   // With the first two names swapped, Biscuit would have been saved as the second answer.
-  kept = tab.stored(:local, "dinner") else panic("the dinner is saved")
-  tab.store(:local, "dinner", kept.replace(`{"answer":0}]`, `{"answer":1}]`))
+  kept = save_text(tab) else panic("the dinner is saved")
+  store_save_text(tab, kept.replace(`{"answer":0}]`, `{"answer":1}]`))
   tab.reload()
   expect tab.texts(css(".plank text")) == []
   expect tab.texts(css(".changed"))
@@ -225,11 +224,11 @@ test "however a save is misread, it shows as the same dinner or as none" with te
   moves = random_moves(seed)
   kept = Record(seed, moves[..min(length, moves.size)])
   tab = open_tab("/")
-  tab.store(:local, "dinner", json.encode(kept))
+  store_save(tab, kept)
   played = tab.screen()
   expect tab.count(css(".plank")) > 0
   for misread in misreadings(kept) {
-    tab.store(:local, "dinner", json.encode(misread))
+    store_save(tab, misread)
     is_dropped = tab.count(css(".welcome .changed")) == 1 and tab.count(css(".plank")) == 0
     expect is_dropped or tab.screen() == played
   }
@@ -239,9 +238,8 @@ test "a save with no fingerprint, or that can't be read, gets the notice until y
     with test_tabs {
   tab = open_tab("/")
   tab.store(:local, "sound", "false")
-  tab.store(
-    :local,
-    "dinner",
+  store_save_text(
+    tab,
     each(
       `{"seed":1,"moves":["carry_on",{"answer":0},{"answer":0}]}`,
       `{"seed":1,"moves":["carry_on",{"answer":0},{"steer":"dog_breed"}],"fingerprint":"00"}`,
@@ -258,23 +256,21 @@ test "a save with no fingerprint, or that can't be read, gets the notice until y
 test "there's no notice on a first visit, or if no dinner had begun" with test_tabs {
   tab = open_tab("/")
   expect tab.is_visible("Sit down") and tab.count(css(".changed")) == 0
-  tab.store(:local, "dinner", `{"seed":0,"moves":[]}`)
+  store_save_text(tab, `{"seed":0,"moves":[]}`)
   expect tab.is_visible("Sit down") and tab.count(css(".changed")) == 0
 }
 
 // The game saved both of these just after an accusation, before anyone pressed you.
 test "an older save is dropped if you'd now have been pressed, and kept if not" with test_tabs {
   tab = open_tab("/")
-  tab.store(
-    :local,
-    "dinner",
+  store_save_text(
+    tab,
     `{"seed":1,"moves":["carry_on",{"answer":0},{"answer":1},{"answer":1}],"fingerprint":"a56fb88476389b5523f234f76e7a4f40222be6a26fcda857db0e2ebc4a70462e"}`,
   )
   expect tab.count(css(".welcome .changed")) == 1 and tab.count(css(".plank")) == 0
 
-  tab.store(
-    :local,
-    "dinner",
+  store_save_text(
+    tab,
     `{"seed":1,"moves":["carry_on",{"answer":2},{"answer":2},{"answer":0},{"answer":0},"carry_on","carry_on",{"answer":1}],"fingerprint":"657ff46636c0f63e30bed2f33cb25cecc27333ad60b72efb169efe75187fbdbc"}`,
   )
   expect tab.count(css(".changed")) == 0 and tab.texts(css(".talk .accusation b")) == ["Nan"]
@@ -295,8 +291,8 @@ test "an older save is dropped once a reworded lie was on offer, and kept until 
     ),
   )
   tab = open_tab("/")
-  tab.store(:local, "dinner", earlier)
+  store_save_text(tab, earlier)
   expect tab.count(css(".changed")) == 0 and tab.count(css(".plank")) == 2
-  tab.store(:local, "dinner", later)
+  store_save_text(tab, later)
   expect tab.count(css(".welcome .changed")) == 1 and tab.count(css(".plank")) == 0
 }

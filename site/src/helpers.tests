@@ -30,7 +30,7 @@ pub fn blame_the_dog() -> BrowserTab { dine(1, [1]) }
 pub fn dine(seed: Int, numbers: [Int]) -> BrowserTab {
   tab = open_tab("/")
   tab.store(:local, "sound", "false")
-  tab.store(:local, "dinner", json.encode(Record(seed, [:carry_on])))
+  store_save(tab, Record(seed, [:carry_on]))
   answer(tab, numbers)
   tab
 }
@@ -46,3 +46,10 @@ pub fn answer(tab: BrowserTab, numbers: [Int]) {
 pub fn carry_on(tab: BrowserTab) {
   while tab.count(css(".pause")) > 0 { tab.click(css(".pause button")) }
 }
+
+// The page hears of this as it would of a move in another tab.
+pub fn store_save(tab: BrowserTab, save: Record) { store_save_text(tab, json.encode(save)) }
+
+pub fn store_save_text(tab: BrowserTab, text: Str?) { tab.store(:local, "dinner", text) }
+
+pub fn save_text(tab: BrowserTab) -> Text? { tab.stored(:local, "dinner") }

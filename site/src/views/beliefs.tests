@@ -1,6 +1,5 @@
-import json
 import test_tabs { BrowserTab, css }
-import ../helpers { answer, blame_the_dog, dine }
+import ../helpers { answer, blame_the_dog, dine, store_save }
 import ../rules/player { random_moves }
 import ../saving { Record }
 
@@ -70,7 +69,7 @@ test "all four guests show at the end of a dinner, when the table is at its full
   tab = blame_the_dog()
   tab.click("Who knows what")
   for seed in 1..=4 {
-    tab.store(:local, "dinner", json.encode(Record(seed, random_moves(seed))))
+    store_save(tab, Record(seed, random_moves(seed)))
     expect tab.count(css(".doubted")) > 0
     expect_every_guest_in_full(tab)
   }

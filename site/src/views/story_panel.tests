@@ -1,6 +1,5 @@
-import json
 import test_tabs { BoundingBox, BrowserTab, css, wait }
-import ../helpers { answer, blame_the_dog, dine }
+import ../helpers { answer, blame_the_dog, dine, store_save }
 import ../rules/player { random_moves }
 import ../saving { Record }
 
@@ -190,7 +189,7 @@ test "zoomed out, all of the scaffold shows at any height, standing or toppled, 
   expect_all_in_any_window(tab)
 
   for seed in 0..12 {
-    tab.store(:local, "dinner", json.encode(Record(seed, random_moves(seed))))
+    store_save(tab, Record(seed, random_moves(seed)))
     if tab.count(css(".tower")) > 0 { expect_all_in_any_window(tab) }
   }
 }
