@@ -20,7 +20,7 @@
 //   A solo in my band           ninth floor   Gerald (Gerald presses)
 //   She removed my goose        Leeds         Nan, Kit
 import json
-import test_tabs { BrowserTab, css, open_tab }
+import test_tabs { BoundingBox, BrowserTab, css, open_tab }
 import ./saving { Record }
 
 pub fn blame_the_dog() -> BrowserTab { dine(1, [1]) }
@@ -53,3 +53,20 @@ pub fn store_save(tab: BrowserTab, save: Record) { store_save_text(tab, json.enc
 pub fn store_save_text(tab: BrowserTab, text: Str?) { tab.store(:local, "dinner", text) }
 
 pub fn save_text(tab: BrowserTab) -> Text? { tab.stored(:local, "dinner") }
+
+pub fn window_of(width: Int, height: Int) -> BoundingBox {
+  BoundingBox { x: 0.0, y: 0.0, width: F64(width), height: F64(height) }
+}
+
+// The matches that don't show whole in the frame. A pixel is allowed, since scrolling goes by whole
+// pixels and layout doesn't.
+pub fn out_of_view(tab: BrowserTab, selector: Str, frame: BoundingBox) -> List<BoundingBox> {
+  boxes = tab.bounding_boxes(css(selector))
+  expect not boxes.is_empty()
+  boxes.filter(
+    box => box.x <= frame.x - 1.0
+      or box.y <= frame.y - 1.0
+      or box.x + box.width >= frame.x + frame.width + 1.0
+      or box.y + box.height >= frame.y + frame.height + 1.0
+  )
+}

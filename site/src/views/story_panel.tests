@@ -1,5 +1,5 @@
-import test_tabs { BoundingBox, BrowserTab, css, wait }
-import ../helpers { answer, blame_the_dog, dine, store_save }
+import test_tabs { BrowserTab, css, wait }
+import ../helpers { answer, blame_the_dog, dine, out_of_view, store_save, window_of }
 import ../rules/player { random_moves }
 import ../saving { Record }
 
@@ -63,19 +63,11 @@ test "once the plates are cleared, you aren't told to change the subject" {
   expect tab.texts(css(".lifelines li:not(.spent)")) == ["Pick a plank to confess it"]
 }
 
-// Scrolling goes by whole pixels, and layout doesn't.
-fn is_within(inner: BoundingBox, outer: BoundingBox) -> Bool {
-  inner.x > outer.x - 1.0
-    and inner.y > outer.y - 1.0
-    and inner.x + inner.width < outer.x + outer.width + 1.0
-    and inner.y + inner.height < outer.y + outer.height + 1.0
-}
-
 // The bay with the focus is inside the frame and the window, and isn't under a button.
 fn expect_focus_in_view(tab: BrowserTab, width: Int = 1280, height: Int = 800) {
+  expect out_of_view(tab, ".bay:focus", tab.bounding_box(css(".zoomable-frame"))) == []
+  expect out_of_view(tab, ".bay:focus", window_of(width, height)) == []
   bay = tab.bounding_box(css(".bay:focus"))
-  expect is_within(bay, tab.bounding_box(css(".zoomable-frame")))
-  expect is_within(bay, BoundingBox { x: 0.0, y: 0.0, width: F64(width), height: F64(height) })
   expect not tab.bounding_boxes(css(".sheet button")).any(button => button.overlaps(bay))
 }
 
@@ -162,8 +154,7 @@ test "pressing a plank with the pointer doesn't move the zoomed picture" {
 
 fn expect_all_in_frame(tab: BrowserTab) {
   frame = tab.bounding_box(css(".zoomable-frame"))
-  parts = tab.bounding_boxes(css(".storey > *, .bay, .clamp"))
-  expect parts.filter(part => not is_within(part, frame)) == []
+  expect out_of_view(tab, ".storey > *, .bay, .clamp", frame) == []
 }
 
 test "the toppled scaffold isn't cut off" {

@@ -1,14 +1,7 @@
 import test_tabs { BrowserTab, css, open_tab, role, wait }
-import ../helpers { answer, blame_the_dog, carry_on, dine }
+import ../helpers { answer, blame_the_dog, carry_on, dine, out_of_view, window_of }
 
 with test_tabs
-
-// Scrolling goes by whole pixels, and layout doesn't.
-fn expect_latest_in_view(tab: BrowserTab, window_height: Int) {
-  wait(1s)
-  latest = tab.bounding_box(css(".talk"))
-  expect latest.y > -1.0 and latest.y + latest.height < F64(window_height + 1)
-}
 
 // A confession is left out, since the page then stays on the scaffold to show the planks falling.
 test "on a phone, all that's said shows after each answer, pause and change of subject" {
@@ -25,7 +18,8 @@ test "on a phone, all that's said shows after each answer, pause and change of s
       tab.tap(css("#choices button:last-child"))
     }
 
-    expect_latest_in_view(tab, height)
+    wait(1s)
+    expect out_of_view(tab, ".talk", window_of(width, height)) == []
   }
 }
 
@@ -36,7 +30,8 @@ test "on a phone, your last words show when you come clean" {
   tab.resize(width, height)
   tab.tap("It was my dog")
   tab.tap("Admit that it was the chair")
-  expect_latest_in_view(tab, height)
+  wait(1s)
+  expect out_of_view(tab, ".talk", window_of(width, height)) == []
   expect 0.0 <= tab.bounding_box(css(".farewell h2")).y < F64(height)
 }
 
@@ -218,11 +213,6 @@ test "Kit asks how you came by the goose, or across the vet, only when you haven
   expect words.contains(giveaway) and not words.contains(told)
 }
 
-fn expect_whole(tab: BrowserTab, selector: Str, window_height: Int) {
-  boxes = tab.bounding_boxes(css(selector))
-  expect boxes.filter(box => box.y < -1.0 or box.y + box.height > F64(window_height + 1)) == []
-}
-
 test "on a small laptop, the question and its cards show whole, with both warnings on Piracy" {
   set_time_limit(120s)
   (width, height, shown) = each(
@@ -234,27 +224,27 @@ test "on a small laptop, the question and its cards show whole, with both warnin
   for key in ["2", "2"] { tab.press(key) }
   wait(1s)
   expect tab.texts(css(".talk .accusation b, .talk .question b")) == ["Gerald", "Gerald"]
-  expect_whole(tab, shown, height)
+  expect out_of_view(tab, shown, window_of(width, height)) == []
 
   answer(tab, [2; 7])
   wait(1s)
   expect tab.texts(css(".talk .question b")) == ["Nan"]
   expect tab.has_text(css(".answer:nth-child(3)"), "Piracy")
   expect tab.count(css(".answer:nth-child(3) .kick")) == 2
-  expect_whole(tab, ".talk .question, .answer, .kick", height)
+  expect out_of_view(tab, ".talk .question, .answer, .kick", window_of(width, height)) == []
 
   tab.reload()
   wait(1s)
-  expect_whole(tab, ".talk .question, .answer, .kick", height)
+  expect out_of_view(tab, ".talk .question, .answer, .kick", window_of(width, height)) == []
 }
 
 // Any room that's left over goes to what's above the question.
-fn expect_ready_to_answer(tab: BrowserTab, window_height: Int) {
+fn expect_ready_to_answer(tab: BrowserTab, width: Int, height: Int) {
   wait(1s)
-  expect_whole(tab, ".talk .question, .answer, .story", window_height)
+  expect out_of_view(tab, ".talk .question, .answer, .story", window_of(width, height)) == []
   cards = tab.bounding_box(css(".answers"))
   is_at_the_top = tab.bounding_box(css(".app")).y == 0.0
-  expect is_at_the_top or cards.y + cards.height > F64(window_height - 10)
+  expect is_at_the_top or cards.y + cards.height > F64(height - 10)
 }
 
 fn scroll_the_page(tab: BrowserTab, pixels: F64) {
@@ -266,12 +256,12 @@ test "on a laptop you can scroll away, and the cards come back whenever they may
   set_time_limit(120s)
   tab = dine(1, [1, 2, 2, 2, 2, 2, 2, 2, 2, 2])
   tab.resize(1366, 625)
-  expect_ready_to_answer(tab, 625)
+  expect_ready_to_answer(tab, 1366, 625)
 
   scroll_the_page(tab, -2000.0)
   expect tab.bounding_box(css(".app")).y == 0.0
   tab.reload()
-  expect_ready_to_answer(tab, 625)
+  expect_ready_to_answer(tab, 1366, 625)
 
   for _ in 0..2 {
     scroll_the_page(tab, -2000.0)
@@ -279,8 +269,8 @@ test "on a laptop you can scroll away, and the cards come back whenever they may
   }
 
   expect tab.count(css(".kick")) > 0
-  expect_ready_to_answer(tab, 625)
+  expect_ready_to_answer(tab, 1366, 625)
 
   tab.resize(1024, 600)
-  expect_ready_to_answer(tab, 600)
+  expect_ready_to_answer(tab, 1024, 600)
 }
