@@ -1,3 +1,6 @@
+import ./player { after_answers, answer_all, go_on }
+import ./things { Detail }
+
 const excuse = Lie(:noise, 2, "Dog", [], "", mentions: :dog)
 const name = Lie(:dog_name, 1, "Bosun", [], "")
 const vet = Lie(:dog_vet, 1, "Vet", [], "", mentions: :vet)
@@ -43,4 +46,54 @@ test "those who have heard of a thing listen, and the first who knows the fewest
     == Question { detail: :vet_news, asker: :gerald, listeners: [:nan, :gerald, :kit] }
   expect ask_after(:dog, told, known)?.asker == :margaret
   expect ask_after(:goose, told, known) is none
+}
+
+test "the fish opens by asking after the vet, and then has its four usual questions" {
+  var dinner = after_answers(1, [1, 1, 1, 1])
+  expect dinner.next_asked_after() == :vet
+  go_on(edit dinner)
+  expect dinner.question()
+    == Question { detail: :vet_news, asker: :gerald, listeners: [:nan, :gerald, :kit] }
+  expect not Detail.all.any(detail => dinner.can_steer_to(detail))
+
+  news = dinner.answers()[0]
+  dinner.play(:answer(0))
+  expect Guest.all.filter(guest => dinner.hearsay.knows(guest, news)) == [:nan, :gerald, :kit]
+  expect dinner.question()
+    == Question { detail: :vet_name, asker: :gerald, listeners: [:margaret, :gerald] }
+  expect dinner.can_steer_to(:goose_name) and not dinner.can_steer_to(:goose_news)
+
+  answer_all(edit dinner, [1, 1, 1])
+  expect dinner.course == :fish and dinner.stage is :asking(_)
+  answer_all(edit dinner, [1])
+  expect dinner.stage == :clearing
+}
+
+test "if the vet falls as she's being asked after, nothing else is in that course" {
+  var dinner = after_answers(1, [1, 1, 1, 1])
+  go_on(edit dinner)
+  dinner.play(:confess(:dog_vet))
+  expect dinner.story.things() == [:dog, :goose]
+  expect dinner.question()
+    == Question { detail: :dog_vet, asker: :gerald, listeners: [:margaret, :gerald] }
+
+  answer_all(edit dinner, [1, 1, 1, 1])
+  expect dinner.stage == :clearing and not dinner.story.lies.any(lie => lie.detail.is_news())
+}
+
+test "asking after passes on, as any question does, if its asker's only mention is confessed" {
+  var dinner = after_answers(4, [4, 2, 1, 2])
+  go_on(edit dinner)
+  asked = Question { detail: :cousin_news, asker: :gerald, listeners: [:nan, :gerald, :kit] }
+  expect dinner.question() == asked
+  dinner.play(:confess(:band_singer))
+  expect dinner.question() == Question { ..asked, asker: :nan }
+}
+
+test "the ghost is asked after ahead of the medium, when their latest lie is about her" {
+  var dinner = after_answers(1, [3, 1, 1, 1])
+  expect dinner.story.lies.last()?.label == "A medium is asking"
+  go_on(edit dinner)
+  expect dinner.question()
+    == Question { detail: :ghost_news, asker: :margaret, listeners: Guest.all }
 }

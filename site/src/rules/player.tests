@@ -1,6 +1,9 @@
 // Plays dinners for the tests, by the rules alone. helpers.tests does the same on the page.
 import random
+import ./courses { Course }
 import ./dinner { Dinner, Move }
+import ./facts { Topic }
+import ./guests { Guest }
 import ./things { Detail }
 
 // The dinner that has this seed, just after these answers. They're numbered from 1, as on the keys.
@@ -21,6 +24,14 @@ pub fn answer_all(edit dinner: Dinner, numbers: [Int]) {
 // Carries on until there's a question to answer, or dinner is over.
 pub fn go_on(edit dinner: Dinner) {
   while dinner.stage is :arriving | :clearing | :returning { dinner.play(:carry_on) }
+}
+
+// Gives the modest answer to each question, and stops when this course's plates are cleared.
+pub fn fib_through(edit dinner: Dinner, course: Course) {
+  while (dinner.course, dinner.stage) != (course, :clearing) {
+    if dinner.stage is :over(_) { panic("this dinner was meant to last") }
+    dinner.play(if dinner.question() is none { :carry_on } else { :answer(0) })
+  }
 }
 
 // A move that did something. `moves` has all such moves so far, as a save would.
@@ -68,4 +79,13 @@ pub fn random_moves(seed: Int) -> List<Move> {
 fn safest_answer(meal: Dinner) -> Int {
   clashes = meal.answers().map(lie => meal.story.lies.count(told => told.clashes(lie)))
   clashes.find_where(count => count == clashes.min()) else 0
+}
+
+// What Nan, Margaret, Gerald and Kit each doubt you over.
+pub fn doubted_topics(dinner: Dinner) -> List<List<Topic>> {
+  Guest.all.map(guest => dinner.hearsay.doubts(guest).map(doubt => doubt.topic))
+}
+
+pub fn presser(dinner: Dinner) -> Guest? {
+  if dinner.event is :told(_, guest) { guest } else { none }
 }
