@@ -1,5 +1,5 @@
 import test_tabs { css, open_tab, wait }
-import ./helpers { answer, blame_the_dog, save_text, store_save_text }
+import ./helpers { answer, blame_the_dog, save_text }
 
 with test_tabs
 
@@ -57,30 +57,6 @@ test "a double click gives one answer, and not two" {
   tab = blame_the_dog()
   tab.double_click(css(".answer:nth-child(1)"))
   expect tab.texts(css(".plank text")) == ["It was my dog", "Biscuit"]
-}
-
-test "a reload, or a second tab, picks the dinner up where it was" {
-  tab = blame_the_dog()
-  answer(tab, [2, 2])
-  before = tab.screen()
-  tab.reload()
-  expect tab.screen() == before
-  expect open_tab("/").screen() == before
-}
-
-test "a saved dinner that makes no sense leaves you at the door" {
-  tab = open_tab("/")
-  store_save_text(tab, each("soup", `{"seed":-5,"moves":[{"answer":99},{"confess":"noise"}]}`))
-  expect tab.texts(css(".talk p")) == []
-  tab.click("Sit down")
-  expect tab.is_visible("Good heavens. What was that?")
-}
-
-test "dinner goes on when the browser can't save it" {
-  tab = blame_the_dog()
-  tab.set_storage_full(true)
-  answer(tab, [1, 1])
-  expect tab.is_visible("I've looked everywhere. Why can't I see Biscuit?")
 }
 
 test "what was said earlier can be read back" {

@@ -1,13 +1,9 @@
+import test_tabs { BrowserTab, css, open_tab }
+import ./helpers { answer, blame_the_dog, dine, save_text, store_save, store_save_text }
 import ./rules/facts { Fact }
 import ./rules/player { random_moves }
 import ./rules/questions { Question }
 import ./script/script
-
-test "any dinner replays truly once it's been saved and read back" (seed: u16, length: u8) {
-  moves = random_moves(seed)
-  kept = json.encode(Record(seed, moves[..Int(length) % (moves.size + 1)]))
-  expect json.decode<Record>(kept).replays_truly()
-}
 
 type Edit = order | facts | mention | feet | words | asker | listeners | gossip
 
@@ -30,6 +26,38 @@ fn edited(take scene: Scene, question: Question, change: Edit) -> Scene {
   }
 
   scene
+}
+
+// A test can't swap the game for another. But to the page, a game in which a save means something
+// else is just like a save whose seed or moves have been changed.
+fn misreadings(kept: Record) -> List<Record> {
+  var found = List.filled_by(3, i => Record { ..kept, seed: kept.seed + i + 1 })
+  for at, move in kept.moves {
+    var other = copy kept
+    other.moves[at] = match move {
+      :answer(position) => :answer(if position == 0 { 1 } else { position - 1 })
+      :carry_on => :answer(0)
+      else => :carry_on
+    }
+
+    found.push(other)
+  }
+
+  found
+}
+
+// The dog is Biscuit, the best score is 30 and the kicks are off.
+fn name_him_biscuit() -> BrowserTab {
+  tab = dine(1, [1, 1])
+  tab.store(:local, "tallest", "30")
+  tab.click("warning kicks")
+  tab
+}
+
+test "any dinner replays truly once it's been saved and read back" (seed: u16, length: u8) {
+  moves = random_moves(seed)
+  kept = json.encode(Record(seed, moves[..Int(length) % (moves.size + 1)]))
+  expect json.decode<Record>(kept).replays_truly()
 }
 
 test "an edit to any question of a dinner, or to its answers, changes the fingerprint" (
@@ -65,32 +93,107 @@ test "the history has each question, each lie on offer in full, and who knew wha
   expect played.scenes.size == 3 and played.said.size == 3
 }
 
-// The game saved these before anyone pressed you. Each reaches dessert by way of confessions and
-// changes of subject, and its only accusations come from gossip.
-test "a dinner in which no answer draws an accusation goes just as it always did" {
-  kept = each(
-    Record {
-      seed: 425,
-      moves: [
-        :carry_on, :answer(3), :answer(1), :confess(:band_name), :steer(:band_gig), :answer(0),
-        :answer(0), :carry_on, :carry_on, :answer(1), :steer(:nemesis_feud), :confess(:band_gig),
-        :answer(0), :answer(0), :answer(0), :answer(0), :carry_on, :carry_on, :confess(:cousin_job),
-        :answer(0), :answer(0), :steer(:medium_vision), :answer(0), :answer(0), :answer(0),
-        :carry_on, :carry_on, :answer(2), :steer(:rash_name), :answer(0), :answer(0),
-        :confess(:medium_name), :answer(0), :carry_on, :carry_on,
-      ],
-      fingerprint: "b50f93ed634a5785cb2a97c7f0cfb5963b7dfb8652518f1810f46171b2b51dda",
-    },
-    Record {
-      seed: 398,
-      moves: [
-        :carry_on, :answer(2), :answer(2), :answer(1), :steer(:medium_vision), :answer(0),
-        :confess(:medium_vision), :carry_on, :carry_on, :answer(0), :steer(:medium_fee),
-        :confess(:ghost_death), :answer(0), :answer(0), :answer(0), :answer(0), :carry_on,
-        :carry_on, :answer(2), :answer(1), :carry_on, :carry_on, :answer(0), :carry_on, :carry_on,
-      ],
-      fingerprint: "3b25dd1c37ec85dfc79ea2c7e4e3311f165b816e86876700782c3259600919ca",
-    },
+test "a reload, or a second tab, picks the dinner up where it was" with test_tabs {
+  tab = blame_the_dog()
+  answer(tab, [2, 2])
+  before = tab.screen()
+  tab.reload()
+  expect tab.screen() == before
+  expect open_tab("/").screen() == before
+}
+
+test "a move that's refused isn't saved" with test_tabs {
+  tab = blame_the_dog()
+  kept = save_text(tab)
+  tab.press(each("c", "4"))
+  expect save_text(tab) == kept
+  tab.press("1")
+  expect save_text(tab) != kept
+}
+
+test "a saved dinner comes back with no notice while the game is the same" with test_tabs {
+  tab = name_him_biscuit()
+  tab.reload()
+  expect tab.texts(css(".plank text")) == ["It was my dog", "Biscuit"]
+  expect tab.texts(css(".talk .question span")) == ["He sounds unwell. Does Biscuit see a vet?"]
+  expect tab.count(css(".changed")) == 0
+}
+
+test "a dinner that was saved with the dog's names in another order is dropped" with test_tabs {
+  tab = name_him_biscuit()
+
+  // With the first two names swapped, Biscuit would have been saved as the second answer.
+  kept = save_text(tab) else panic("the dinner is saved")
+  store_save_text(tab, kept.replace(`{"answer":0}]`, `{"answer":1}]`))
+  tab.reload()
+  expect tab.texts(css(".plank text")) == []
+  expect tab.texts(css(".changed"))
+    == ["The game has changed since your last dinner, so that one has been cleared away."]
+  expect not tab.is_checked("warning kicks") and tab.attribute("Sound", "aria-pressed") == "false"
+
+  tab.click("Sit down")
+  expect tab.count(css(".changed")) == 0
+  answer(tab, [1])
+  tab.click("It was my dog")
+  tab.click("Admit that it was the chair")
+  expect tab.is_visible("Your tallest tale to reach dessert: 30 ft")
+  tab.click("Come to dinner again")
+  expect tab.is_visible("Sit down") and tab.count(css(".changed")) == 0
+}
+
+test "however a save is misread, it shows as the same dinner or as none" with test_tabs {
+  set_time_limit(120s)
+  (seed, length) = each((1, 8), (2, 16), (3, 24), (4, 40))
+  moves = random_moves(seed)
+  kept = Record(seed, moves[..min(length, moves.size)])
+  tab = open_tab("/")
+  store_save(tab, kept)
+  played = tab.screen()
+  expect tab.count(css(".plank")) > 0
+  for misread in misreadings(kept) {
+    store_save(tab, misread)
+    is_dropped = tab.count(css(".welcome .changed")) == 1 and tab.count(css(".plank")) == 0
+    expect is_dropped or tab.screen() == played
+  }
+}
+
+test "a save with no fingerprint, or that can't be read, gets the notice until you sit down"
+    with test_tabs {
+  tab = open_tab("/")
+  tab.store(:local, "sound", "false")
+  store_save_text(
+    tab,
+    each(
+      `{"seed":1,"moves":["carry_on",{"answer":0},{"answer":0}]}`,
+      `{"seed":1,"moves":["carry_on",{"answer":0},{"steer":"dog_breed"}],"fingerprint":"00"}`,
+    ),
   )
-  expect kept.replays_truly()
+  tab.reload()
+  expect tab.count(css(".welcome .changed")) == 1 and tab.count(css(".plank")) == 0
+  tab.click("Sit down")
+  expect tab.count(css(".changed")) == 0 and tab.is_visible("Good heavens. What was that?")
+  tab.reload()
+  expect tab.count(css(".changed")) == 0 and tab.is_visible("Good heavens. What was that?")
+}
+
+test "a saved dinner that makes no sense leaves you at the door" with test_tabs {
+  tab = open_tab("/")
+  store_save_text(tab, each("soup", `{"seed":-5,"moves":[{"answer":99},{"confess":"noise"}]}`))
+  expect tab.texts(css(".talk p")) == []
+  tab.click("Sit down")
+  expect tab.is_visible("Good heavens. What was that?")
+}
+
+test "there's no notice on a first visit, or if no dinner had begun" with test_tabs {
+  tab = open_tab("/")
+  expect tab.is_visible("Sit down") and tab.count(css(".changed")) == 0
+  store_save_text(tab, `{"seed":0,"moves":[]}`)
+  expect tab.is_visible("Sit down") and tab.count(css(".changed")) == 0
+}
+
+test "dinner goes on when the browser can't save it" with test_tabs {
+  tab = blame_the_dog()
+  tab.set_storage_full(true)
+  answer(tab, [1, 1])
+  expect tab.is_visible("I've looked everywhere. Why can't I see Biscuit?")
 }
