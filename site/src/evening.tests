@@ -1,9 +1,9 @@
 import test_tabs { BrowserTab, css, open_tab }
-import ./helpers { answer, blame_the_dog, dine, save_text, store_save, store_save_text }
+import ./helpers { answer, blame_the_dog, save_text, store_save }
 import ./rules/guests { Guest }
 import ./rules/player { random_turns }
 import ./rules/things { Detail }
-import ./script/names { question_about, wording_of }
+import ./script/names { wording_of }
 
 const spoken_doubts: List<Text> = [
   "0 of 3 doubts", "1 of 3 doubts", "2 of 3 doubts", "3 of 3 doubts", "4 doubts",
@@ -61,71 +61,6 @@ test "the page draws a saved dinner as the rules have it, from start to end" wit
   for turn in random_turns(seed) {
     store_save(tab, Record(seed, turn.moves))
     expect_drawn(tab, turn.after)
-  }
-}
-
-fn expect_inspected(tab: BrowserTab, detail: Detail, meal: Dinner) {
-  lie = meal.story.lie_about(detail)
-  vacancy = if meal.story.has_gap(detail) {
-    "A gap in your story"
-  } else if meal.story.is_closed(detail) {
-    "A closed gap"
-  } else {
-    "No longer in your story"
-  }
-
-  expect tab.texts(css("dialog h2")) == [lie?.label else vacancy]
-  expect (tab.count(css("dialog .primary:enabled")) == 1)
-    == (meal.can_confess(detail) or meal.can_steer_to(detail))
-  expect tab.has_text(css("dialog"), "you can answer this") == meal.can_steer_to(detail)
-  expect tab.has_text(css("dialog"), "Would ask") == meal.can_steer_to(detail)
-}
-
-// In these dinners the vet's name comes and goes, both as a gap and as a lie.
-test "a closer look stays true to the story, whatever another tab plays" with test_tabs {
-  set_time_limit(120s)
-  tab = blame_the_dog()
-  answer(tab, [2, 2])
-  tab.click("the vet: Name?")
-  seed = each(9, 12, 20)
-  for turn in random_turns(seed) {
-    store_save(tab, Record(seed, turn.moves))
-    expect_inspected(tab, :vet_name, turn.after)
-  }
-}
-
-// Picks the gap, changes the subject to it if that's allowed, and then puts the dinner back.
-fn expect_quoted_truly(tab: BrowserTab, gap: Detail, meal: Dinner) {
-  thing = gap.thing else return
-  kept = save_text(tab)
-  tab.press_in("{thing.title}: {wording_of(gap, meal.story.lies).label}", "enter")
-  quote = tab.texts(css("dialog p"))
-  tab.press_in(
-    if meal.can_steer_to(gap) { "Change the subject to this" } else { "Leave it" },
-    "enter",
-  )
-  asked = if meal.can_steer_to(gap) or meal.question()?.detail == gap {
-    tab.texts(css(".talk .question span"))
-  } else {
-    [question_about(gap, meal.story.lies)]
-  }
-
-  expect quote == asked.map(words => "“{words}”")
-  store_save_text(tab, kept)
-}
-
-test "a closer look at any gap quotes just what is asked, or then would be" with test_tabs {
-  set_time_limit(120s)
-  tab = dine(1, [])
-  seed = each(1, 2, 3)
-  for turn in random_turns(seed) {
-    store_save(tab, Record(seed, turn.moves))
-    meal = turn.after
-    for gap in Detail.all {
-      if meal.story.has_gap(gap) or meal.question()?.detail == gap {
-        expect_quoted_truly(tab, gap, meal)
-      }
-    }
   }
 }
 

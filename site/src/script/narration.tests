@@ -23,6 +23,12 @@ fn is_muddled(guest: Guest, topic: Topic, meal: Dinner) -> Bool {
   Fact.all.all(fact => fact.topic != topic or facts.has(fact))
 }
 
+// The line ends on what the guest's place card will say that they're doing.
+fn is_turning_away(remark: Remark, guest: Guest) -> Bool {
+  pastime = guest.distraction.cut_last(' ').1 else guest.distraction
+  remark is :aside(words) and words.starts_with(guest.title) and words.ends_with("{pastime}.")
+}
+
 test "a guest who speaks up quotes two lies that they know, and that clash" (seed: u16) {
   for (_, after, said) in narrated(seed) {
     for remark in said {
@@ -141,12 +147,6 @@ test "an accuser turns away, in their own way, just when they won't hear the ope
         == times
     }
   }
-}
-
-// The line ends on what the guest's place card will say that they're doing.
-fn is_turning_away(remark: Remark, guest: Guest) -> Bool {
-  pastime = guest.distraction.cut_last(' ').1 else guest.distraction
-  remark is :aside(words) and words.starts_with(guest.title) and words.ends_with("{pastime}.")
 }
 
 test "only the first to accuse you over an answer hasn't finished with you, and then they ask" (

@@ -1,7 +1,63 @@
 import test_tabs { BrowserTab, css, open_tab }
-import ../helpers { answer, blame_the_dog, carry_on, dine }
+import ../helpers { answer, blame_the_dog, carry_on, dine, save_text, store_save, store_save_text }
+import ../rules/dinner { Dinner }
+import ../rules/player { random_turns }
+import ../saving { Record }
+import ../script/names { wording_of }
 
 with test_tabs
+
+fn expect_foretold(tab: BrowserTab, gap: Str, asker: Str, listeners: Str) {
+  tab.click(gap)
+  expect tab.texts(css("dialog dl > *")) == ["Would ask", asker, "Would hear", listeners]
+  tab.click("Change the subject to this")
+  expect tab.texts(css(".talk .question b")) == [asker]
+  expect in_a_list(tab.texts(css(".listening b"))) == listeners
+}
+
+fn worth_and_clashes(tab: BrowserTab, plank: Str) -> (Text, Text) {
+  tab.click(plank)
+  shown = tab.texts(css("dd"))
+  tab.click("Leave it")
+  (shown[0], shown[2])
+}
+
+fn expect_inspected(tab: BrowserTab, detail: Detail, meal: Dinner) {
+  lie = meal.story.lie_about(detail)
+  vacancy = if meal.story.has_gap(detail) {
+    "A gap in your story"
+  } else if meal.story.is_closed(detail) {
+    "A closed gap"
+  } else {
+    "No longer in your story"
+  }
+
+  expect tab.texts(css("dialog h2")) == [lie?.label else vacancy]
+  expect (tab.count(css("dialog .primary:enabled")) == 1)
+    == (meal.can_confess(detail) or meal.can_steer_to(detail))
+  expect tab.has_text(css("dialog"), "you can answer this") == meal.can_steer_to(detail)
+  expect tab.has_text(css("dialog"), "Would ask") == meal.can_steer_to(detail)
+}
+
+// Picks the gap, changes the subject to it if that's allowed, and then puts the dinner back.
+fn expect_quoted_truly(tab: BrowserTab, gap: Detail, meal: Dinner) {
+  thing = gap.thing else return
+  kept = save_text(tab)
+  tab.press_in("{thing.title}: {wording_of(gap, meal.story.lies).label}", "enter")
+  quote = tab.texts(css("dialog p"))
+  tab.press_in(
+    if meal.can_steer_to(gap) { "Change the subject to this" } else { "Leave it" },
+    "enter",
+  )
+  asked = if meal.can_steer_to(gap) or meal.question()?.detail == gap {
+    tab.texts(css(".talk .question span"))
+  } else {
+    [question_about(gap, meal.story.lies)]
+  }
+
+  expect quote == asked.map(words => "“{words}”")
+  store_save_text(tab, kept)
+}
 
 test "a plank says who knows it, what it clashes with and what rests on it alone" {
   tab = blame_the_dog()
@@ -84,14 +140,6 @@ test "a gap can be answered in place of the question, once in a course" {
   expect tab.is_disabled("Change the subject to this")
 }
 
-fn expect_foretold(tab: BrowserTab, gap: Str, asker: Str, listeners: Str) {
-  tab.click(gap)
-  expect tab.texts(css("dialog dl > *")) == ["Would ask", asker, "Would hear", listeners]
-  tab.click("Change the subject to this")
-  expect tab.texts(css(".talk .question b")) == [asker]
-  expect in_a_list(tab.texts(css(".listening b"))) == listeners
-}
-
 test "a gap says who would ask and who would hear, and that's what happens" {
   expect_foretold(dine(5, [1, 2]), "your cousin: Can we meet?", "Nan", "Nan and Margaret")
   expect_foretold(dine(21, [1, 2]), "the vet: Her verdict?", "Gerald", "Gerald and Kit")
@@ -128,13 +176,6 @@ test "a gap that's confessed away in another tab is no longer offered" {
   first.click("Confess it")
   expect second.texts(css("dialog h2")) == ["No longer in your story"]
   expect second.texts(css("dialog button")) == ["Leave it"]
-}
-
-fn worth_and_clashes(tab: BrowserTab, plank: Str) -> (Text, Text) {
-  tab.click(plank)
-  shown = tab.texts(css("dd"))
-  tab.click("Leave it")
-  (shown[0], shown[2])
 }
 
 test "a closer look shows what a send-off has made worthless, and what clashes with it" {
@@ -177,4 +218,32 @@ test "the gap that's being asked about quotes the conversation" {
     == ["Gerald", "He sounds unwell. Does the dog see a vet?"]
   tab.click("the dog: Sees a vet?")
   expect tab.texts(css("dialog p")) == ["“He sounds unwell. Does the dog see a vet?”"]
+}
+
+// In these dinners the vet's name comes and goes, both as a gap and as a lie.
+test "a closer look stays true to the story, whatever another tab plays" {
+  set_time_limit(120s)
+  tab = blame_the_dog()
+  answer(tab, [2, 2])
+  tab.click("the vet: Name?")
+  seed = each(9, 12, 20)
+  for turn in random_turns(seed) {
+    store_save(tab, Record(seed, turn.moves))
+    expect_inspected(tab, :vet_name, turn.after)
+  }
+}
+
+test "a closer look at any gap quotes just what is asked, or then would be" {
+  set_time_limit(120s)
+  tab = dine(1, [])
+  seed = each(1, 2, 3)
+  for turn in random_turns(seed) {
+    store_save(tab, Record(seed, turn.moves))
+    meal = turn.after
+    for gap in Detail.all {
+      if meal.story.has_gap(gap) or meal.question()?.detail == gap {
+        expect_quoted_truly(tab, gap, meal)
+      }
+    }
+  }
 }
