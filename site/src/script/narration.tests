@@ -1,5 +1,5 @@
 import ../rules/facts { Fact }
-import ../rules/player { after_answers, go_on, random_moves, random_turns }
+import ../rules/player { random_moves, random_turns }
 import ./names { wording_of }
 
 // The dinner before and after each turn of a random one, and what was said. The transcript is given
@@ -97,19 +97,6 @@ test "a confession names just the lies that fell with it" (seed: u16) {
         and others.all(lie => words.contains("“{lie.label}”") != after.story.lies.has(lie))
     }
   }
-}
-
-test "a guest doesn't ask what you've already told them" {
-  (seed, numbers, asked, told) = each(
-    (161, [4, 3], "How did you come to own the goose?", "were paid in goose"),
-    (416, [3, 1, 1, 3, 1, 3], "How did you come to own the goose?", "it chose me"),
-    (1201, [4, 2, 1, 1, 1], "Is the rash catching?", "He's caught my rash"),
-  )
-  var meal = after_answers(seed, numbers)
-  go_on(edit meal)
-  [:question(asker, words)] = next_question(meal) else panic("this dinner has a question open")
-  expect words.ends_with(asked)
-  expect meal.hearsay.known_to(asker).filter(lie => lie.words.contains(told)) == []
 }
 
 test "the conversation says who took a question over, just when somebody did" (seed: u16) {

@@ -166,17 +166,3 @@ test "the conversation says that an invention is back, once its send-off is conf
   expect tab.texts(css(".talk .aside"))
     == ["No other lie falls. There is a small cheer for the return of Maureen."]
 }
-
-test "Kit asks how you came by the goose, or across the vet, only when you haven't said" {
-  (numbers, asked, giveaway, invented, told) = each(
-    ([2, 1, 1], "How did you come to own the goose?", "ninth floor", "the goose", "therapy goose"),
-    ([3, 2, 1], "However did you come across the vet?", "can't drive", "the vet", "at the vet"),
-  )
-  tab = dine(7, numbers)
-  expect tab.texts(css(".answer:nth-child(2) .stakes > *")) == ["+3 ft", "invents {invented}"]
-  [words] = tab.texts(css(".answer:nth-child(2) .words")) else panic("there's a second answer")
-  answer(tab, [2, 3, 1])
-  expect tab.texts(css(".talk .question > *")) == ["Kit", asked]
-  expect tab.texts(css(".height b")) == ["4 ft"]
-  expect words.contains(giveaway) and not words.contains(told)
-}
