@@ -1,5 +1,5 @@
 import test_tabs { css, open_tab, wait }
-import ./helpers { answer, blame_the_dog, save_text }
+import ./helpers { answer, blame_the_dog, dine, save_text }
 
 with test_tabs
 
@@ -107,6 +107,18 @@ test "starting again asks first" {
   tab.click("Start again")
   tab.click("Climb out")
   expect tab.count(css(".plank")) == 0 and tab.is_visible("Sit down")
+}
+
+test "once you're found out, starting again doesn't ask" {
+  tab = dine(1, [3, 3, 2, 3, 3, 3])
+  expect tab.texts(css(".farewell h2, .farewell p")) == [
+    "Kit has found you out.",
+    "Kit takes a microphone out of the flowers. “And that's our season finale.”",
+    "You've given two accounts of your money, last summer and your driving. There will be no trifle.",
+  ]
+
+  tab.click("Start again")
+  expect tab.is_visible("Sit down") and tab.count(css("dialog, .plank")) == 0
 }
 
 test "no run of clicks and reloads breaks the page" {

@@ -70,3 +70,17 @@ test "an older save is dropped once a reworded lie was on offer, and kept until 
   store_save_text(tab, later)
   expect tab.count(css(".welcome .changed")) == 1 and tab.count(css(".plank")) == 0
 }
+
+test "a save with a pressing, a change of subject, a confession and a send-off comes back"
+    with test_tabs {
+  tab = open_tab("/")
+  store_save_text(
+    tab,
+    `{"seed":1,"moves":["carry_on",{"answer":0},{"answer":1},{"answer":1},{"steer":"vet_name"},{"answer":0},"carry_on",{"confess":"dog_name"},"carry_on",{"answer":2}],"fingerprint":"24989a387ab819ea6c78ec6396fdd38b25a3d00e8f833832beeb1ac730479306"}`,
+  )
+  tab.reload()
+  expect tab.count(css(".changed")) == 0 and tab.texts(css(".height b")) == ["1 ft"]
+  expect tab.texts(css(".storey.gone text")) == ["the dog"]
+  expect tab.texts(css(".talk .question > *"))
+    == ["Gerald", "However did you come across Dr. Spoon?"]
+}

@@ -1,5 +1,6 @@
 import test_tabs { BrowserTab, css }
 import ../helpers { answer, blame_the_dog, carry_on, dine }
+import ../rules/guests { Guest }
 
 with test_tabs
 
@@ -7,6 +8,10 @@ with test_tabs
 fn scrape_through_to_dessert(tab: BrowserTab) {
   answer(tab, [1; 17])
   carry_on(tab)
+}
+
+fn doubt_counts(tab: BrowserTab) -> List<Int> {
+  Guest.all.map(guest => tab.count(css(".guest-{guest.name} .raised")))
 }
 
 test "at dessert the story is measured, and the record outlasts the next dinner" {
@@ -46,6 +51,28 @@ test "a guest's third doubt ends the dinner, and it's then too late to confess" 
 
   tab.click("Little Keith (cracked)")
   expect tab.texts(css("dialog button")) == ["Leave it"]
+}
+
+test "if one answer takes Margaret and Kit to three doubts, it's Margaret who finds you out" {
+  tab = dine(1, [3, 3, 1, 2, 3, 1, 3, 2])
+  expect doubt_counts(tab) is [_, 3, _, 3]
+  expect tab.texts(css(".farewell h2, .farewell p"))[..2] == [
+    "Margaret has found you out.",
+    "Margaret brings down the pepper mill like a gavel, and asks you to rise.",
+  ]
+}
+
+test "if gossip takes Gerald and Kit to three doubts, it's Gerald, though Kit spoke first" {
+  tab = dine(10, [3, 1, 3, 1, 3, 2, 1, 3])
+  expect tab.texts(css("[aria-current=step]")) == ["Roast"] and doubt_counts(tab) == [1, 2, 2, 1]
+
+  tab.click("Let them talk")
+  expect tab.texts(css(".talk .accusation b")) == ["Kit", "Gerald", "Kit"]
+  expect doubt_counts(tab) == [1, 2, 3, 3]
+  expect tab.texts(css(".farewell h2, .farewell p"))[..2] == [
+    "Gerald has found you out.",
+    "Gerald turns his crossword round. It has been a diagram all along.",
+  ]
 }
 
 test "Sam warns of a clash, and says whether anyone listening would notice" {

@@ -15,6 +15,12 @@ fn expect_foretold(tab: BrowserTab, gap: Str, asker: Str, listeners: Str) {
   expect in_a_list(tab.texts(css(".listening b"))) == listeners
 }
 
+fn expect_refused(tab: BrowserTab, bay: Str, button: Str, reason: Str) {
+  tab.click(bay)
+  expect tab.texts(css("dialog small")) == [reason] and tab.is_disabled(button)
+  tab.click("Leave it")
+}
+
 fn worth_and_clashes(tab: BrowserTab, plank: Str) -> (Text, Text) {
   tab.click(plank)
   shown = tab.texts(css("dd"))
@@ -118,6 +124,41 @@ test "a crack that the gossips have just found can be confessed before the next 
   expect tab.count(css(".raised")) == 0 and tab.is_visible("Bring on the fish")
 }
 
+test "between courses you can confess once, and can still admit that it was the chair" {
+  tab = dine(1, [1, 1, 1, 1])
+  expect_refused(
+    tab,
+    "the vet: Name?",
+    "Change the subject to this",
+    "Nobody is asking you anything just now.",
+  )
+
+  tab.click("Biscuit")
+  tab.click("Confess it")
+  expect tab.texts(css(".height b")) == ["4 ft"]
+  expect tab.texts(css(".lifelines li"))[0] == "No confession left in this course"
+  expect_refused(
+    tab,
+    "Takes the bus to the vet",
+    "Confess it",
+    "You've already confessed during this course.",
+  )
+
+  tab.click("Let them talk")
+  expect tab.texts(css(".talk .aside"))
+    == ["Nan has nothing new for Kit.", "Kit tells Nan about “Takes the bus to the vet”."]
+
+  tab.click("It was my dog")
+  expect tab.texts(css("dialog small"))
+    == ["Everything rests on this one, so confessing it ends the dinner."]
+  tab.click("Admit that it was the chair")
+  expect tab.texts(css(".talk .yours span")) == ["Stop. None of it is true. It was the chair."]
+  expect tab.texts(css(".height b")) == ["0 ft"]
+  expect tab.texts(css(".culprit text")) == ["The chair has no comment."]
+  expect tab.texts(css(".farewell p"))[0]
+    .starts_with("Gerald sits on it eleven times, from a range of heights.")
+}
+
 test "thinking better of a confession costs nothing" {
   tab = blame_the_dog()
   answer(tab, [1])
@@ -138,6 +179,28 @@ test "a gap can be answered in place of the question, once in a course" {
   expect tab.texts(css(".spent")) == ["No change of subject left in this course"]
   tab.click("the dog: Name?")
   expect tab.is_disabled("Change the subject to this")
+}
+
+test "once the subject has been changed, each gap says why it can't be picked" {
+  change = "Change the subject to this"
+  tab = dine(5, [1, 2])
+  tab.click("your cousin: Can we meet?")
+  tab.click(change)
+  expect tab.texts(css(".talk .aside")).last()
+    == "Margaret looks blank. Nan wakes with a start, and takes over the question."
+
+  expect_refused(
+    tab,
+    "your cousin: Can we meet?",
+    change,
+    "This is what you're being asked right now.",
+  )
+  expect_refused(
+    tab,
+    "your cousin: His job?",
+    change,
+    "You've already changed the subject during this course.",
+  )
 }
 
 test "a gap says who would ask and who would hear, and that's what happens" {

@@ -77,6 +77,18 @@ test "on a phone, the question shows once you've changed the subject to it" {
   expect 0.0 <= tab.bounding_box(css(".talk .question")).y < 560.0
 }
 
+test "at 1023 wide the page scrolls as on a phone, and at 1024 as on a laptop" {
+  set_time_limit(120s)
+  (width, cards_cut_off) = each((1023, 3), (1024, 0))
+  tab = dine(1, [])
+  tab.resize(width, 600)
+  for key in ["1", "2", "2"] { tab.press(key) }
+  wait(1s)
+  expect out_of_view(tab, ".talk", window_of(width, 600)) == []
+  cut_off = out_of_view(tab, ".answer", window_of(width, 600))
+  expect cut_off.size == cards_cut_off and cut_off.all(card => card.y + card.height > 600.0)
+}
+
 test "on a small laptop, the question and its cards show whole, with both warnings on Piracy" {
   set_time_limit(120s)
   (width, height, shown) = each(
