@@ -42,7 +42,7 @@ pub spec fn is_new_doubt(guest: Guest, topic: Topic, before: Hearsay, after: Hea
 spec fn is_founded(guest: Guest, doubt: Contradiction, known: Hearsay) -> Bool {
   known.knows(guest, doubt.first)
     and known.knows(guest, doubt.second)
-    and known.disagree(doubt.first, doubt.second, doubt.topic)
+    and known.clash_on(doubt.first, doubt.second, doubt.topic)
 }
 
 fn new_doubts(before: Hearsay, after: Hearsay) -> List<(Guest, Contradiction)> {

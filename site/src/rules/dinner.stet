@@ -67,7 +67,7 @@ pub type Dinner {
   }
   // Whoever is asking a follow-up has heard of its subject.
   claim if @stage is :asking(question) and question.detail != :noise {
-    @hearsay.could_ask(question.asker, question.detail)
+    @hearsay.has_heard_of(question.asker, question.detail.thing)
   }
   // No course runs past its number of questions.
   claim if @stage is :arriving | :asking(_) { @answered < @course.questions }
@@ -97,13 +97,13 @@ spec fn has_answer(detail: Detail, admitted: [Lie]) -> Bool {
 }
 
 // A gap is there because a standing lie mentions its subject, and somebody heard that lie.
-proof fn someone_could_ask(detail: Detail, told: Story, known: Hearsay) {
+proof fn someone_has_heard_of(detail: Detail, told: Story, known: Hearsay) {
   require told.is_open(detail) and detail != :noise
   require every lie in told.lies {
     any guest: Guest { known.knows(guest, lie) }
   }
 
-  claim any guest: Guest { known.could_ask(guest, detail) }
+  claim any guest: Guest { known.has_heard_of(guest, detail.thing) }
 }
 
 pub fn Dinner.new(seed: Int) -> Dinner { Dinner { seed } }
@@ -238,7 +238,7 @@ pub fn Dinner.question_if_steered_to(self, detail: Detail) -> Question? {
   question = try @question()
 
   // No change of subject has to be refused for want of an asker.
-  proof someone_could_ask(detail, @story, @hearsay)
+  proof someone_has_heard_of(detail, @story, @hearsay)
   questions.hand_over(Question { ..question, detail }, @hearsay)
 }
 
@@ -247,8 +247,8 @@ pub fn Dinner.play(edit self, move: Move) {
   claim never panics
   claim terminates
 
-  // A move that isn't open does nothing, and none is open once dinner is over.
-  claim if not (old self).is_open(move) { identical(self, old self) }
+  // A move that isn't allowed does nothing, and none is allowed once dinner is over.
+  claim if not (old self).allows(move) { identical(self, old self) }
   claim if old @stage is :over(_) { identical(self, old self) }
 
   // A guest learns a lie only by listening as it's told, or from the other gossip between courses.
@@ -333,7 +333,7 @@ pub fn Dinner.play(edit self, move: Move) {
     if old @stage == :arriving {
       question.detail == :noise and question.listeners == Guest.all
     } else {
-      @hearsay.could_ask(question.asker, question.detail)
+      @hearsay.has_heard_of(question.asker, question.detail.thing)
     }
   }
 
@@ -411,7 +411,7 @@ pub fn Dinner.play(edit self, move: Move) {
   }
 }
 
-spec fn Dinner.is_open(self, move: Move) -> Bool {
+spec fn Dinner.allows(self, move: Move) -> Bool {
   match move {
     :carry_on => @stage is :arriving | :clearing | :returning
     :answer(position) => 0 <= position < @answers().size
@@ -440,7 +440,7 @@ spec fn Dinner.has_run_dry(self) -> Bool {
     every guest: Guest {
       not (@story.has_gap(detail)
         and has_answer(detail, @admitted)
-        and @hearsay.could_ask(guest, detail))
+        and @hearsay.has_heard_of(guest, detail.thing))
     }
   }
 }
@@ -511,7 +511,7 @@ fn Dinner.pressing_question(self, before: Hearsay, listeners: [Guest]) -> Questi
     question.listeners == listeners
       and @story.has_gap(question.detail)
       and has_answer(question.detail, @admitted)
-      and @hearsay.could_ask(question.asker, question.detail)
+      and @hearsay.has_heard_of(question.asker, question.detail.thing)
       and (any topic: Topic { is_new_doubt(question.asker, topic, before, @hearsay) })
   }
 
@@ -538,7 +538,7 @@ fn Dinner.confess(edit self, detail: Detail) {
     @stage = :over(:came_clean)
   } else if @stage is :asking(question) {
     if @story.is_open(question.detail) {
-      proof someone_could_ask(question.detail, @story, @hearsay)
+      proof someone_has_heard_of(question.detail, @story, @hearsay)
       @stage = :asking(questions.hand_over(question, @hearsay))
     } else {
       // The question was about something that has just ceased to exist.
@@ -601,7 +601,7 @@ fn Dinner.ask_next(edit self, last_asker: Guest) {
   proved require @stage is not :over(_) and @answered < @course.questions
   claim identical(self, Dinner { ..old self, stage: @stage })
   claim if @stage is :asking(question) {
-    @hearsay.could_ask(question.asker, question.detail) and not question.detail.is_news()
+    @hearsay.has_heard_of(question.asker, question.detail.thing) and not question.detail.is_news()
   } else {
     @stage == :clearing and @has_run_dry()
   }

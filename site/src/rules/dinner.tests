@@ -12,7 +12,7 @@ fn play_through(seed: Int, style: Style) -> Dinner {
   while dinner.stage is not :over(_) {
     answers = dinner.answers()
     safest = answers.min_by(
-      lie => (dinner.story.lies.count(told => told.clashes(lie)), -Int(lie.feet))
+      lie => (dinner.story.lies.count(told => told.facts_clash(lie)), -Int(lie.feet))
     ) else {
       dinner.play(:carry_on)
       continue

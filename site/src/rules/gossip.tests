@@ -32,8 +32,8 @@ test "after every course, each of its gossips tells the other something new" {
   before = copy dinner.hearsay
   dinner.play(:carry_on)
   for (teller, listener) in [(first, second), (second, first)] {
-    news = before.known_to(teller).filter(lie => not before.knows(listener, lie))
-    expect not news.is_empty()
-    expect dinner.hearsay.known_to(listener) == before.known_to(listener) + news
+    gossip = before.known_to(teller).filter(lie => not before.knows(listener, lie))
+    expect not gossip.is_empty()
+    expect dinner.hearsay.known_to(listener) == before.known_to(listener) + gossip
   }
 }

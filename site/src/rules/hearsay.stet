@@ -2,7 +2,7 @@
 import ./facts { Fact, Topic }
 import ./guests { Guest }
 import ./lies { Lie }
-import ./things { Detail, Thing }
+import ./things { Thing }
 
 pub type Source = heard | told_by(Guest)
 
@@ -41,26 +41,27 @@ pub fn Hearsay.revives(self, lie: Lie, send_off: Lie) -> Bool {
   lie.mentions is some(thing) and send_off.sends_off(thing) and @told_at(send_off) < @told_at(lie)
 }
 
-pub fn Hearsay.disagree(self, a: Lie, b: Lie, topic: Topic) -> Bool {
-  thing = topic.thing else return a.disagrees(b, topic)
+// Two lies clash over your life by their facts, and over an invention if one revives it.
+pub fn Hearsay.clash_on(self, a: Lie, b: Lie, topic: Topic) -> Bool {
+  thing = topic.thing else return a.facts_clash_on(b, topic)
   (a.sends_off(thing) and @revives(b, a)) or (b.sends_off(thing) and @revives(a, b))
 }
 
 pub fn Hearsay.clash(self, a: Lie, b: Lie) -> Bool {
-  claim result == (any topic: Topic { @disagree(a, b, topic) })
+  claim result == (any topic: Topic { @clash_on(a, b, topic) })
 
-  a.clashes(b) or @revives(a, b) or @revives(b, a)
+  a.facts_clash(b) or @revives(a, b) or @revives(b, a)
 }
 
-// Whether the guest knows a lie that mentions this detail's thing, or says something about it.
-pub fn Hearsay.could_ask(self, guest: Guest, detail: Detail) -> Bool {
-  claim if detail.thing is some(thing) {
+// Whether the guest knows a lie that mentions this thing, or says something about it.
+pub fn Hearsay.has_heard_of(self, guest: Guest, subject: Thing?) -> Bool {
+  claim if subject is some(thing) {
     result == (any lie: Lie {
       @knows(guest, lie) and (lie.mentions == thing or lie.detail.thing == thing)
     })
   }
 
-  @known_to(guest).any(lie => lie.mentions == detail.thing or lie.detail.thing == detail.thing)
+  @known_to(guest).any(lie => lie.mentions == subject or lie.detail.thing == subject)
 }
 
 pub fn Hearsay.source(self, guest: Guest, lie: Lie) -> Source? {
@@ -101,7 +102,7 @@ pub fn Hearsay.hear(edit self, lie: Lie, listeners: [Guest]) {
   @memories.append(listeners.map(guest => Memory { guest, lie, source: :heard }))
 }
 
-// The teller passes on all that they know. Returns the lies that were news to the listener.
+// The teller passes on all that they know. Returns the lies that were new to the listener.
 pub fn Hearsay.pass_on(edit self, teller: Guest, listener: Guest) -> List<Lie> {
   claim every guest: Guest {
     every lie: Lie {
@@ -112,9 +113,9 @@ pub fn Hearsay.pass_on(edit self, teller: Guest, listener: Guest) -> List<Lie> {
 
   claim every lie: Lie { @told_at(lie) == old @told_at(lie) }
 
-  news = @known_to(teller).filter(lie => not @knows(listener, lie))
-  @memories.append(news.map(lie => Memory { guest: listener, lie, source: :told_by(teller) }))
-  news
+  gossip = @known_to(teller).filter(lie => not @knows(listener, lie))
+  @memories.append(gossip.map(lie => Memory { guest: listener, lie, source: :told_by(teller) }))
+  gossip
 }
 
 // A confession is made to the whole house, so nobody holds a withdrawn lie against you.
@@ -148,7 +149,7 @@ pub spec fn Hearsay.sees_clash(self, guest: Guest, topic: Topic) -> Bool {
 
   any a: Lie {
     any b: Lie {
-      @knows(guest, a) and @knows(guest, b) and @disagree(a, b, topic)
+      @knows(guest, a) and @knows(guest, b) and @clash_on(a, b, topic)
     }
   }
 }
@@ -164,14 +165,14 @@ pub fn Hearsay.doubts(self, guest: Guest) -> List<Contradiction> {
   claim every doubt in result {
     @knows(guest, doubt.first)
       and @knows(guest, doubt.second)
-      and @disagree(doubt.first, doubt.second, doubt.topic)
+      and @clash_on(doubt.first, doubt.second, doubt.topic)
   }
 
   // No guest misses a contradiction between two lies that they do know.
   claim every a in @known_to(guest) {
     every b in @known_to(guest) {
       every topic: Topic {
-        if @disagree(a, b, topic) { result.any(doubt => doubt.topic == topic) }
+        if @clash_on(a, b, topic) { result.any(doubt => doubt.topic == topic) }
       }
     }
   }
@@ -215,11 +216,11 @@ pub fn Hearsay.has_doubt(self, guest: Guest, topic: Topic) -> Bool {
 
 fn Hearsay.contradiction_among(self, lies: [Lie], topic: Topic) -> Contradiction? {
   claim (result is not none) == (any a in lies {
-    any b in lies { @disagree(a, b, topic) }
+    any b in lies { @clash_on(a, b, topic) }
   })
 
-  first = try lies.first_where(lie => lies.any(other => @disagree(lie, other, topic)))
-  second = try lies.first_where(other => @disagree(first, other, topic))
+  first = try lies.first_where(lie => lies.any(other => @clash_on(lie, other, topic)))
+  second = try lies.first_where(other => @clash_on(first, other, topic))
   Contradiction { topic, first, second }
 }
 

@@ -24,7 +24,7 @@ test "lies told to different guests hold until those two compare notes" {
   expect hearsay.is_cracked(boat) and hearsay.is_cracked(flat)
 }
 
-test "what a guest already heard isn't news" {
+test "what a guest already heard isn't passed on to them" {
   var hearsay = Hearsay()
   hearsay.hear(boat, [:nan, :kit])
   expect hearsay.pass_on(:nan, :kit) == []

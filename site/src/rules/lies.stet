@@ -36,7 +36,7 @@ pub fn Lie.sends_off(self, thing: Thing) -> Bool { @is_send_off and @detail.thin
 // Whether the lie is about this thing, or mentions it.
 pub fn Lie.involves(self, thing: Thing) -> Bool { @detail.thing == thing or @mentions == thing }
 
-pub fn Lie.disagrees(self, other: Lie, topic: Topic) -> Bool {
+pub fn Lie.facts_clash_on(self, other: Lie, topic: Topic) -> Bool {
   claim result == (any mine in @facts {
     any theirs in other.facts {
       mine != theirs and mine.topic == topic and theirs.topic == topic
@@ -46,8 +46,9 @@ pub fn Lie.disagrees(self, other: Lie, topic: Topic) -> Bool {
   @facts.any(fact => fact.topic == topic and other.denies(fact))
 }
 
-pub fn Lie.clashes(self, other: Lie) -> Bool {
-  claim result == (any topic: Topic { @disagrees(other, topic) })
+// A send-off can clash too, but that depends on when it was told, so it takes `Hearsay.clash`.
+pub fn Lie.facts_clash(self, other: Lie) -> Bool {
+  claim result == (any topic: Topic { @facts_clash_on(other, topic) })
 
   @facts.any(fact => other.denies(fact))
 }

@@ -51,13 +51,12 @@ pub spec fn is_more_neglected(thing: Thing, other: Thing, standing: [Lie], known
 
 // The question that asks after this thing, or none if nobody has heard of it.
 pub fn ask_after(thing: Thing, standing: [Lie], known: Hearsay) -> Question? {
-  claim (result is none) == (every guest: Guest { not known.could_ask(guest, news_of(thing)) })
+  claim (result is none) == (every guest: Guest { not known.has_heard_of(guest, thing) })
   claim if result is some(question) { asks_after(question, thing, standing, known) }
 
-  detail = news_of(thing)
-  listeners = Guest.all.filter(guest => known.could_ask(guest, detail))
+  listeners = Guest.all.filter(guest => known.has_heard_of(guest, thing))
   asker = try listeners.min_by(guest => standing.count(lie => known.knows(guest, lie)))
-  Question { detail, asker, listeners }
+  Question { detail: news_of(thing), asker, listeners }
 }
 
 // Just those who have heard of the thing listen. The one who knows the fewest lies asks, and ties
@@ -67,7 +66,7 @@ pub spec fn asks_after(question: Question, thing: Thing, standing: [Lie], known:
   question.detail == news_of(thing)
     and question.listeners.has(question.asker)
     and (every guest: Guest {
-      question.listeners.has(guest) == known.could_ask(guest, question.detail)
+      question.listeners.has(guest) == known.has_heard_of(guest, question.detail.thing)
     })
     and (every guest in question.listeners {
       theirs = standing.count(lie => known.knows(guest, lie))

@@ -77,7 +77,7 @@ pub fn random_moves(seed: Int) -> List<Move> {
 }
 
 fn safest_answer(meal: Dinner) -> Int {
-  clashes = meal.answers().map(lie => meal.story.lies.count(told => told.clashes(lie)))
+  clashes = meal.answers().map(lie => meal.story.lies.count(told => told.facts_clash(lie)))
   clashes.find_where(count => count == clashes.min()) else 0
 }
 

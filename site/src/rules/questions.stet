@@ -13,9 +13,9 @@ const chance_of_overhearing = 0.25
 // `gaps` runs from the oldest invention to the newest.
 pub fn choose(gaps: [Detail], known: Hearsay, last_asker: Guest, edit rng: Rng) -> Question? {
   claim (result is none)
-    == (every guest: Guest { not gaps.any(gap => known.could_ask(guest, gap)) })
+    == (every guest: Guest { not gaps.any(gap => known.has_heard_of(guest, gap.thing)) })
   claim if result is some(question) {
-    gaps.has(question.detail) and known.could_ask(question.asker, question.detail)
+    gaps.has(question.detail) and known.has_heard_of(question.asker, question.detail.thing)
   }
 
   claim if result is some(question) { question.listeners.has(question.asker) }
@@ -26,21 +26,21 @@ pub fn choose(gaps: [Detail], known: Hearsay, last_asker: Guest, edit rng: Rng) 
   // The turn goes to someone new, or failing that to the next guest along who has a question.
   seats = Guest.all.size
   first_seat = Int(last_asker) + rng.between(1, seats - 1)
-  curious = Guest.all.filter(guest => gaps.any(gap => known.could_ask(guest, gap)))
+  curious = Guest.all.filter(guest => gaps.any(gap => known.has_heard_of(guest, gap.thing)))
   asker = try curious.min_by(guest => (Int(guest) - first_seat).floor_mod(seats))
 
-  puzzles = gaps.filter(gap => known.could_ask(asker, gap))
+  puzzles = gaps.filter(gap => known.has_heard_of(asker, gap.thing))
   detail = puzzles[puzzles.size * recency / 100]
   Question { detail, asker, listeners: audience(asker, edit rng) }
 }
 
 // Gives the question to a guest who has heard of its subject, if its asker hasn't.
 pub fn hand_over(question: Question, known: Hearsay) -> Question {
-  proved require any guest: Guest { known.could_ask(guest, question.detail) }
+  proved require any guest: Guest { known.has_heard_of(guest, question.detail.thing) }
   claim result.continues(question, known)
 
-  if known.could_ask(question.asker, question.detail) { return question }
-  informed = Guest.all.filter(guest => known.could_ask(guest, question.detail))
+  if known.has_heard_of(question.asker, question.detail.thing) { return question }
+  informed = Guest.all.filter(guest => known.has_heard_of(guest, question.detail.thing))
   asker = informed.first_where(guest => question.listeners.has(guest)) else informed[0]
   listeners = Guest.all.filter(guest => guest == asker or question.listeners.has(guest))
   Question { ..question, asker, listeners }
@@ -49,12 +49,13 @@ pub fn hand_over(question: Question, known: Hearsay) -> Question {
 // An asker who has heard of the subject keeps the question as it was. Otherwise it goes to the
 // guest with the best right to it, who joins those that were listening.
 pub spec fn Question.continues(self, earlier: Question, known: Hearsay) -> Bool {
-  if known.could_ask(earlier.asker, earlier.detail) { return self == earlier }
+  if known.has_heard_of(earlier.asker, earlier.detail.thing) { return self == earlier }
   @detail == earlier.detail
-    and known.could_ask(@asker, @detail)
+    and known.has_heard_of(@asker, @detail.thing)
     and (every guest: Guest {
       @listeners.has(guest) == (earlier.listeners.has(guest) or guest == @asker)
-        and not (known.could_ask(guest, @detail) and outranks(guest, @asker, earlier.listeners))
+        and not (known.has_heard_of(guest, @detail.thing)
+          and outranks(guest, @asker, earlier.listeners))
     })
 }
 

@@ -45,7 +45,7 @@ test "a subject that the asker hasn't heard of passes to a guest who has, and te
 test "a listener takes a question over ahead of a guest who isn't listening" {
   var dinner = after_answers(21, [1, 2])
   expect dinner.question()?.asker == :kit
-  expect Guest.all.filter(guest => dinner.hearsay.could_ask(guest, :vet_verdict)) == [:nan, :gerald]
+  expect Guest.all.filter(guest => dinner.hearsay.has_heard_of(guest, :vet)) == [:nan, :gerald]
   dinner.play(:steer(:vet_verdict))
   expect dinner.question()
     == Question { detail: :vet_verdict, asker: :gerald, listeners: [:gerald, :kit] }
@@ -54,7 +54,7 @@ test "a listener takes a question over ahead of a guest who isn't listening" {
 test "of two guests who could take a question over, only the first starts listening" {
   var dinner = after_answers(5, [1, 2])
   expect dinner.question()?.listeners == [:margaret]
-  expect Guest.all.filter(guest => dinner.hearsay.could_ask(guest, :cousin_absence)) == [:nan, :kit]
+  expect Guest.all.filter(guest => dinner.hearsay.has_heard_of(guest, :cousin)) == [:nan, :kit]
   dinner.play(:steer(:cousin_absence))
   expect dinner.question()
     == Question { detail: :cousin_absence, asker: :nan, listeners: [:nan, :margaret] }

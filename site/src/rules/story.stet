@@ -51,14 +51,14 @@ pub fn Story.is_worthless(self, lie: Lie) -> Bool {
   not @gone_from(lie).is_empty()
 }
 
-pub fn Story.is_closed(self, detail: Detail) -> Bool {
+pub fn Story.is_subject_gone(self, detail: Detail) -> Bool {
   detail.thing is some(thing) and @is_gone(thing)
 }
 
 // A detail is open if its thing is in the story and isn't gone, and no standing lie has settled it.
 pub fn Story.is_open(self, detail: Detail) -> Bool {
   claim result
-    == (is_supported(detail, @lies) and @lie_about(detail) is none and not @is_closed(detail))
+    == (is_supported(detail, @lies) and @lie_about(detail) is none and not @is_subject_gone(detail))
 
   // Only the noise is open until the first lie is told, and it never is after that.
   claim if result { (detail == :noise) == @lies.is_empty() }
@@ -66,7 +66,7 @@ pub fn Story.is_open(self, detail: Detail) -> Bool {
   prove if @lies.size > 0 { @lies[0].detail == :noise }
   is_supported(detail, @lies)
     and not @lies.any(lie => lie.detail == detail)
-    and not @is_closed(detail)
+    and not @is_subject_gone(detail)
 }
 
 // A thing's news is no gap, since it only comes up when a guest asks after the thing.

@@ -132,12 +132,12 @@ fn happenings(before: Dinner, after: Dinner) -> List<Remark> {
   }
 }
 
-fn whisper(teller: Guest, listener: Guest, news: [Lie]) -> Text {
-  if news.is_empty() {
+fn whisper(teller: Guest, listener: Guest, gossip: [Lie]) -> Text {
+  if gossip.is_empty() {
     return "{teller.title} has nothing new for {listener.title}."
   }
 
-  "{teller.title} tells {listener.title} about {quoted(news)}."
+  "{teller.title} tells {listener.title} about {quoted(gossip)}."
 }
 
 fn collapse(fallen: [Lie], before: Dinner, after: Dinner) -> Text {

@@ -7,7 +7,7 @@ test "each excuse invents something different" {
 
 test "no lie contradicts itself, or holds itself up" {
   for lie in all_lies {
-    expect not lie.clashes(lie)
+    expect not lie.facts_clash(lie)
     expect lie.mentions != lie.detail.thing
   }
 }

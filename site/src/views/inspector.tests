@@ -32,7 +32,7 @@ fn expect_inspected(tab: BrowserTab, detail: Detail, meal: Dinner) {
   lie = meal.story.lie_about(detail)
   vacancy = if meal.story.has_gap(detail) {
     "A gap in your story"
-  } else if meal.story.is_closed(detail) {
+  } else if meal.story.is_subject_gone(detail) {
     "A closed gap"
   } else {
     "No longer in your story"

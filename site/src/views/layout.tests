@@ -15,7 +15,7 @@ fn story_from(picks: [u8]) -> Story {
 test "every lie and every gap gets a bay of its own, inside the picture" (picks: [u8; 24]) {
   story = story_from(picks)
   plan = Layout(story)
-  closed = Detail.all.filter(it => story.is_closed(it) and story.lie_about(it) is none)
+  closed = Detail.all.filter(it => story.is_subject_gone(it) and story.lie_about(it) is none)
   expect plan.bays.size == story.lies.size + story.gaps().size + closed.size
   for i, bay in plan.bays {
     expect (bay.lie is none) == (story.has_gap(bay.detail) or closed.has(bay.detail))

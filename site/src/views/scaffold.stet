@@ -119,7 +119,7 @@ table Status | remark: Str {
 }
 
 fn status_of(bay: Bay, now: Dinner) -> Status {
-  lie = bay.lie else return if now.story.is_closed(bay.detail) { :closed } else { :sound }
+  lie = bay.lie else return if now.story.is_subject_gone(bay.detail) { :closed } else { :sound }
   if now.hearsay.is_cracked(lie) { return :cracked }
   if now.story.is_worthless(lie) { :worthless } else { :sound }
 }
