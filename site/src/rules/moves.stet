@@ -5,7 +5,14 @@ part of dinner
 // She serves each course, so its first usual question goes to somebody else if it can.
 const hostess = Guest.margaret
 
+// Each usual question is drawn from a random stream of its own, which its course and the count of
+// answers pick. That count is a u8, so no two courses share a stream. Another number here would
+// draw other questions, and so drop the dinners that have been saved.
+const streams_per_course = 256
+
 fn Dinner.carry_on(edit self) {
+  claim if @stage == :clearing and old @stage != :clearing { @has_run_dry() }
+
   match @stage {
     :arriving if @story.has_gap(:noise) => {
       @stage = :asking(Question { detail: :noise, asker: :margaret, listeners: Guest.all })
@@ -21,7 +28,8 @@ fn Dinner.answer(edit self, position: Int) {
     @answered == @course.questions or @has_run_dry()
   }
 
-  claim if @is_asking_after() { identical(self, old self) }
+  // No answer leads on to asking after. If that's still going on, the answer was refused.
+  claim identical(self, old self) or not @is_asking_after()
 
   // If the course has a usual question to come, the first guest to accuse you over your answer
   // follows it up, to the same listeners. Otherwise, or if it leads to no gap, nobody presses.
@@ -40,6 +48,9 @@ fn Dinner.answer(edit self, position: Int) {
   question = @question() else return
   lie = @answers().get(position) else return
   before = copy @hearsay
+
+  // A Dinner can't be asking what it has had answered, even between these steps. So the plates are
+  // cleared now, and stay so unless an ending or another question follows.
   @stage = :clearing
   @story.tell(lie)
   @hearsay.hear(lie, question.listeners)
@@ -95,7 +106,8 @@ fn Dinner.confess(edit self, detail: Detail) {
       proof someone_has_heard_of(question.detail, @story, @hearsay)
       @stage = :asking(questions.hand_over(question, @hearsay))
     } else {
-      // The question was about something that has just ceased to exist.
+      // The question's subject has just fallen. A Dinner can't be asking about such a thing, so the
+      // question is dropped before the next is drawn.
       asker = turn_after(question)
       @stage = :clearing
       @ask_next(asker)
@@ -160,7 +172,7 @@ fn Dinner.ask_next(edit self, last_asker: Guest) {
     @stage == :clearing and @has_run_dry()
   }
 
-  var rng = random.stream(@seed, 256 * Int(@course) + @answered)
+  var rng = random.stream(@seed, streams_per_course * Int(@course) + @answered)
   question = questions.choose(@open_gaps(), @hearsay, last_asker, edit rng)
   @stage = if question is some(asked) { :asking(asked) } else { :clearing }
 }
