@@ -168,15 +168,6 @@ pub fn Hearsay.doubts(self, guest: Guest) -> List<Contradiction> {
       and @clash_on(doubt.first, doubt.second, doubt.topic)
   }
 
-  // No guest misses a contradiction between two lies that they do know.
-  claim every a in @known_to(guest) {
-    every b in @known_to(guest) {
-      every topic: Topic {
-        if @clash_on(a, b, topic) { result.any(doubt => doubt.topic == topic) }
-      }
-    }
-  }
-
   // A guest doubts you over an invention just if they know its send-off, and a lie that mentions it
   // and was told later.
   claim every topic: Topic {
@@ -191,11 +182,12 @@ pub fn Hearsay.doubts(self, guest: Guest) -> List<Contradiction> {
     }
   }
 
-  // However many lies clash on a topic, it counts once.
+  // No guest misses a contradiction between two lies that they do know.
   claim every topic: Topic {
     result.any(doubt => doubt.topic == topic) == @sees_clash(guest, topic)
   }
 
+  // However many lies clash on a topic, it counts once.
   claim result.size == @clash_count(guest)
 
   known = @known_to(guest)
