@@ -13,7 +13,7 @@ import ./neglect { asks_after, is_more_neglected }
 import ./pressing
 import ./questions { Question }
 import ./story { Story, is_supported }
-import ./things { Detail, Thing, news_of }
+import ./things { Detail, Thing }
 
 part play, moves
 
@@ -134,7 +134,7 @@ fn Dinner.could_ask_after(self, thing: Thing) -> Bool {
   claim result == @is_due(thing)
 
   if @course == :cheese or @stage is :over(_) { return false }
-  news = news_of(thing)
+  news = thing.news
   @story.is_open(news) and @question()?.detail != news and not @answers_to(news).is_empty()
 }
 
@@ -143,9 +143,9 @@ spec fn Dinner.is_due(self, thing: Thing) -> Bool {
   @course != :cheese
     and @stage is not :over(_)
     and (any lie in @story.lies { lie.mentions == thing })
-    and (every lie in @story.lies { lie.detail != news_of(thing) and not lie.sends_off(thing) })
-    and has_answer(news_of(thing), @admitted)
-    and not (@stage is :asking(question) and question.detail == news_of(thing))
+    and (every lie in @story.lies { lie.detail != thing.news and not lie.sends_off(thing) })
+    and has_answer(thing.news, @admitted)
+    and not (@stage is :asking(question) and question.detail == thing.news)
 }
 
 pub fn Dinner.answers(self) -> List<Lie> {

@@ -3,28 +3,36 @@
 import json { Json }
 import ./things { Thing }
 
-pub table Topic | thing: Thing? | title: Str       | retort: Str {
-  home          | none          | "where you live" | "That must have been quite a tide."
-  money         | none          | "your money"     | "I should like a word with your accountant."
-  family        | none          | "your family"    | "Do your sisters know?"
-  summer        | none          | "last summer"    | "Remind me which part of Peru Leeds is in."
-  driving       | none          | "your driving"   | "Then who has been driving the hearse?"
-  nights        | none          | "your nights"    | "Eight in the morning, is it?"
-  dog           | :dog          | "the dog"        | "Does he commute?"
-  condition     | :condition    | "your condition" | "That was a brisk relapse."
-  ghost         | :ghost        | "the ghost"      | "Did she forget her handbag?"
-  band          | :band         | "your band"      | "Even the Eagles waited longer."
-  vet           | :vet          | "the vet"        | "And how were the penguins?"
-  specialist    | :specialist   | "the specialist" | "They can't have been very big hills."
-  cousin        | :cousin       | "your cousin"    | "Who put him back?"
-  nemesis       | :nemesis      | "your nemesis"   | "You mustn't keep taking him back."
-  medium        | :medium       | "the medium"     | "Who do you go through to reach her?"
-  goose         | :goose        | "the goose"      | "Was it a return ticket?"
-  rash          | :rash         | "the rash"       | "And you've been handling the napkins."
-  trial         | :trial        | "the trial"      | "Has anyone woken the judge?"
+// An invention's title and retort are with its other words, in things.stet.
+pub table Topic | thing: Thing? | own_title: Str = "" | own_retort: Str = "" {
+  home          | none          | "where you live"    | "That must have been quite a tide."
+  money         | none          | "your money"        | "I should like a word with your accountant."
+  family        | none          | "your family"       | "Do your sisters know?"
+  summer        | none          | "last summer"       | "Remind me which part of Peru Leeds is in."
+  driving       | none          | "your driving"      | "Then who has been driving the hearse?"
+  nights        | none          | "your nights"       | "Eight in the morning, is it?"
+  dog           | :dog
+  condition     | :condition
+  ghost         | :ghost
+  band          | :band
+  vet           | :vet
+  specialist    | :specialist
+  cousin        | :cousin
+  nemesis       | :nemesis
+  medium        | :medium
+  goose         | :goose
+  rash          | :rash
+  trial         | :trial
 }
 
 claim every thing: Thing { Topic.all.count(topic => topic.thing == thing) == 1 }
+
+pub fn Topic.title(self) -> Str { @thing?.title else @own_title }
+
+// What a guest adds to an accusation over this topic.
+pub fn Topic.retort(self) -> Str {
+  if @thing is some(thing) { thing.words().retort } else { @own_retort }
+}
 
 // A phrase follows the word "you".
 pub table Fact | topic: Topic | phrase: Str {
@@ -52,7 +60,8 @@ claim every fact: Fact {
 
 claim every fact: Fact { fact.topic.thing is none }
 
-expect Topic.all.all(topic => topic.thing is none or topic.title == topic.thing?.title)
+expect Topic.all.all(topic => topic.thing is none or topic.title() == topic.thing?.title)
+expect Topic.all.all(topic => topic.title() != "" and topic.retort() != "")
 expect Fact.houseboat.contradicts(:ninth_floor)
 expect not Fact.houseboat.contradicts(:houseboat)
 expect not Fact.houseboat.contradicts(:broke)

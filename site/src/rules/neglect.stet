@@ -3,7 +3,7 @@ import ./guests { Guest }
 import ./hearsay { Hearsay }
 import ./lies { Lie }
 import ./questions { Question }
-import ./things { Thing, news_of }
+import ./things { Thing }
 
 // The one of these things that has gone longest without a word in the standing lies.
 pub fn most_neglected(things: [Thing], standing: [Lie], known: Hearsay) -> Thing? {
@@ -56,14 +56,14 @@ pub fn ask_after(thing: Thing, standing: [Lie], known: Hearsay) -> Question? {
 
   listeners = Guest.all.filter(guest => known.has_heard_of(guest, thing))
   asker = try listeners.min_by(guest => standing.count(lie => known.knows(guest, lie)))
-  Question { detail: news_of(thing), asker, listeners }
+  Question { detail: thing.news, asker, listeners }
 }
 
 // Just those who have heard of the thing listen. The one who knows the fewest lies asks, and ties
 // go round the table from Nan.
 pub spec fn asks_after(question: Question, thing: Thing, standing: [Lie], known: Hearsay) -> Bool {
   fewest = standing.count(lie => known.knows(question.asker, lie))
-  question.detail == news_of(thing)
+  question.detail == thing.news
     and question.listeners.has(question.asker)
     and (every guest: Guest {
       question.listeners.has(guest) == known.has_heard_of(guest, question.detail.thing)

@@ -1,22 +1,119 @@
-// What can be invented over dinner, and what the guests will want to know about each invention.
+// What can be invented over dinner, and all that's said of each invention, apart from your lies.
+//
+// To add an invention:
+// 1. In this file, give it a row in `Thing`, its `words`, and three gaps and its news in `Detail`.
+// 2. In facts.stet, give it a row in `Topic`.
+// 3. In script/, write the answers to its gaps and its news, and a lie that mentions it.
+// 4. Draw it in public/things/, and give it a `spot` in figments.stet and a color in scaffold.css.
+// 5. Run `stet accept`, since a saved move can name a `Detail`.
 import json { Json }
 
-pub table Thing | title: Str {
-  dog           | "the dog"
-  condition     | "your condition"
-  ghost         | "the ghost"
-  band          | "your band"
-  vet           | "the vet"
-  specialist    | "the specialist"
-  cousin        | "your cousin"
-  nemesis       | "your nemesis"
-  medium        | "the medium"
-  goose         | "the goose"
-  rash          | "the rash"
-  trial         | "the trial"
+// `news` is the detail that's settled when a guest asks after the thing, and `naming` the one that
+// gives it a name.
+pub table Thing | title: Str       | news: Detail     | naming: Detail? {
+  dog           | "the dog"        | :dog_news        | :dog_name
+  condition     | "your condition" | :condition_news  | :condition_name
+  ghost         | "the ghost"      | :ghost_news      | :ghost_name
+  band          | "your band"      | :band_news       | :band_name
+  vet           | "the vet"        | :vet_news        | :vet_name
+  specialist    | "the specialist" | :specialist_news | :specialist_name
+  cousin        | "your cousin"    | :cousin_news     | :cousin_name
+  nemesis       | "your nemesis"   | :nemesis_news    | :nemesis_name
+  medium        | "the medium"     | :medium_news     | :medium_name
+  goose         | "the goose"      | :goose_news      | :goose_name
+  rash          | "the rash"       | :rash_news       | :rash_name
+  trial         | "the trial"      | :trial_news      | none
 }
 
+claim every thing: Thing { thing.news.thing == thing }
+
 pub Thing is Json
+
+pub data ThingWords {
+  // These two follow the word "you". The first is what its send-off says, and the second is what a
+  // later mention implies.
+  parting: Literal,
+  lingering: Literal,
+  // What a guest adds on catching you in both.
+  retort: Literal,
+  // What comes of it after dessert. As in a question, % stands for its name.
+  consequence: Literal,
+}
+
+pub table Thing.words(self) -> ThingWords {
+  :dog        => ThingWords {
+    parting: "sent the dog to a farm",
+    lingering: "still have the dog",
+    retort: "Does he commute?",
+    consequence: "Nan is knitting a coat for %.",
+  }
+  :condition  => ThingWords {
+    parting: "are cured of your condition",
+    lingering: "still have your condition",
+    retort: "That was a brisk relapse.",
+    consequence: "Gerald is running a marathon in aid of %.",
+  }
+  :ghost      => ThingWords {
+    parting: "saw the ghost go into the light",
+    lingering: "still have the ghost",
+    retort: "Did she forget her handbag?",
+    consequence: "A place will be laid for % at Christmas.",
+  }
+  :band       => ThingWords {
+    parting: "split up with your band",
+    lingering: "are still in your band",
+    retort: "Even the Eagles waited longer.",
+    consequence: "Margaret has booked % for her ruby wedding.",
+  }
+  :vet        => ThingWords {
+    parting: "lost the vet to the Antarctic",
+    lingering: "still see the vet",
+    retort: "And how were the penguins?",
+    consequence: "The family cat is being transferred to %.",
+  }
+  :specialist => ThingWords {
+    parting: "lost the specialist to the hills",
+    lingering: "still see the specialist",
+    retort: "They can't have been very big hills.",
+    consequence: "Gerald would like % to look at his knee.",
+  }
+  :cousin     => ThingWords {
+    parting: "had your cousin removed for good",
+    lingering: "still have your cousin",
+    retort: "Who put him back?",
+    consequence: "Nan has a friend who'd be perfect for %.",
+  }
+  :nemesis    => ThingWords {
+    parting: "were dumped by your nemesis",
+    lingering: "still have your nemesis",
+    retort: "You mustn't keep taking him back.",
+    consequence: "Kit is making a six-part series about %.",
+  }
+  :medium     => ThingWords {
+    parting: "lost the medium when she closed down",
+    lingering: "still use the medium",
+    retort: "Who do you go through to reach her?",
+    consequence: "Nan wants % to ask Grandad where the stopcock is.",
+  }
+  :goose      => ThingWords {
+    parting: "waved the goose off for good",
+    lingering: "still have the goose",
+    retort: "Was it a return ticket?",
+    consequence: "You're sent home with leftovers for %.",
+  }
+  :rash       => ThingWords {
+    parting: "are rid of the rash",
+    lingering: "still have the rash",
+    retort: "And you've been handling the napkins.",
+    consequence: "Your napkin has been burned, on account of %.",
+  }
+  :trial      => ThingWords {
+    parting: "had the trial called off",
+    lingering: "still face the trial",
+    retort: "Has anyone woken the judge?",
+    consequence: "Margaret has asked to preside at %.",
+  }
+}
 
 // The noise is the one thing that really happened, so it belongs to no invention. In a question,
 // % stands for whatever the thing is called by then. These words have to fit however the thing came
@@ -75,22 +172,4 @@ pub table Detail    | thing: Thing? | label: Str        | question: Str {
 
 pub Detail is Json
 
-// The detail that's settled when a guest asks after this thing.
-pub table news_of(thing: Thing) -> Detail {
-  :dog        => :dog_news
-  :condition  => :condition_news
-  :ghost      => :ghost_news
-  :band       => :band_news
-  :vet        => :vet_news
-  :specialist => :specialist_news
-  :cousin     => :cousin_news
-  :nemesis    => :nemesis_news
-  :medium     => :medium_news
-  :goose      => :goose_news
-  :rash       => :rash_news
-  :trial      => :trial_news
-}
-
-claim every thing: Thing { news_of(thing).thing == thing }
-
-pub fn Detail.is_news(self) -> Bool { @thing is some(thing) and news_of(thing) == self }
+pub fn Detail.is_news(self) -> Bool { @thing is some(thing) and thing.news == self }

@@ -16,22 +16,6 @@ table rank(feet: Int) -> Str {
   else    => "a hazard to aircraft"
 }
 
-// As in a question, % stands for the thing's name.
-table consequence(thing: Thing) -> Str {
-  :dog        => "Nan is knitting a coat for %."
-  :condition  => "Gerald is running a marathon in aid of %."
-  :ghost      => "A place will be laid for % at Christmas."
-  :band       => "Margaret has booked % for her ruby wedding."
-  :vet        => "The family cat is being transferred to %."
-  :specialist => "Gerald would like % to look at his knee."
-  :cousin     => "Nan has a friend who'd be perfect for %."
-  :nemesis    => "Kit is making a six-part series about %."
-  :medium     => "Nan wants % to ask Grandad where the stopcock is."
-  :goose      => "You're sent home with leftovers for %."
-  :rash       => "Your napkin has been burned, on account of %."
-  :trial      => "Margaret has asked to preside at %."
-}
-
 table denunciation(guest: Guest) -> Str {
   :nan      => "Nan pats your hand. “I was married to a bigamist, dear, and he kept notes.”"
   :margaret => "Margaret brings down the pepper mill like a gavel, and asks you to rise."
@@ -48,7 +32,7 @@ pub fn epilogue(ending: Ending, meal: Dinner) -> Epilogue {
       ],
     }
     :exposed(guest) => {
-      topics = meal.hearsay.doubts(guest).map(doubt => "{doubt.topic.title}")
+      topics = meal.hearsay.doubts(guest).map(doubt => "{doubt.topic.title()}")
       Epilogue {
         headline: "{guest.title} has found you out.",
         paragraphs: [
@@ -72,5 +56,9 @@ fn consequences(meal: Dinner) -> List<Text> {
   var things = meal.story.things().filter(thing => not meal.story.is_gone(thing))
   if things.is_empty() { return [] }
   things.truncate(most_consequences)
-  [things.map(thing => consequence(thing).replace("%", name_of(thing, meal.story.lies))).join(" ")]
+  [
+    things
+      .map(thing => thing.words().consequence.replace("%", name_of(thing, meal.story.lies)))
+      .join(" "),
+  ]
 }

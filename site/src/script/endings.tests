@@ -18,7 +18,8 @@ test "dessert speaks of the first four things that aren't gone, and of no other"
   var spoken_of = 0
   for thing in meal.story.things() {
     is_sent_off = meal.story.lies.any(lie => lie.is_send_off and lie.detail.thing == thing)
-    is_spoken_of = words.contains(consequence(thing).replace("%", name_of(thing, meal.story.lies)))
+    is_spoken_of =
+      words.contains(thing.words().consequence.replace("%", name_of(thing, meal.story.lies)))
     expect is_spoken_of == (not is_sent_off and spoken_of < 4)
     if is_spoken_of { spoken_of += 1 }
   }

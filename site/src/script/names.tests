@@ -51,7 +51,3 @@ test "a dog that's the excuse is still under the table, however else he comes up
     "I've looked everywhere. Why can't I see the dog?",
   ]
 }
-
-test "both accounts of a sent-off thing name it" (thing: Thing) {
-  expect parting(thing).contains(thing.title) and lingering(thing).contains(thing.title)
-}

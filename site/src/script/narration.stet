@@ -8,7 +8,7 @@ import ../rules/guests { Guest }
 import ../rules/hearsay { Hearsay }
 import ../rules/lies { Lie }
 import ../rules/questions { Question }
-import ./names { guest_list, in_a_list, lingering, name_of, parting, question_about, quoted }
+import ./names { guest_list, in_a_list, name_of, question_about, quoted }
 
 pub type Remark =
   | aside(Text)
@@ -168,12 +168,12 @@ fn put_into_words(accusation: Accusation, after: Hearsay) -> Remark {
     evidence.add(" {guest_list(accusation.others)} noticed too.")
   }
 
-  :accusation(guest, "{interruption(guest)} {charge} {topic.retort}", evidence)
+  :accusation(guest, "{interruption(guest)} {charge} {topic.retort()}", evidence)
 }
 
 fn version(lie: Lie, topic: Topic) -> Text {
   if topic.thing is some(thing) {
-    return if lie.is_send_off { parting(thing) } else { lingering(thing) }
+    return if lie.is_send_off { thing.words().parting } else { thing.words().lingering }
   }
 
   lie.facts.first_where(fact => fact.topic == topic)?.phrase else panic("the lie is on this topic")

@@ -36,7 +36,7 @@ test "a guest who speaks up quotes two lies that they know, and that clash" (see
       cited = after.hearsay.known_to(guest).filter(lie => evidence.contains("“{lie.label}”"))
       expect cited.size == 2
       if cited.first_where(lie => lie.is_send_off)?.detail.thing is some(thing) {
-        (gone, still) = (parting(thing), lingering(thing))
+        (gone, still) = (thing.words().parting, thing.words().lingering)
         (first, second) = if cited[0].is_send_off { (gone, still) } else { (still, gone) }
         expect cited.any(lie => lie.mentions == thing)
         expect words.contains("You {first}, but you {second}?")
@@ -59,8 +59,9 @@ test "each new doubt is spoken once, for just the guests who have newly come by 
       spotters = Guest.all.filter(
         guest => is_muddled(guest, topic, after) and not is_muddled(guest, topic, before)
       )
-      spoken =
-        said.filter(remark => remark is :accusation(_, words, _) and words.ends_with(topic.retort))
+      spoken = said.filter(
+        remark => remark is :accusation(_, words, _) and words.ends_with(topic.retort())
+      )
       expect spoken.size == min(spotters.size, 1)
       if spoken is [:accusation(speaker, _, evidence)] {
         expect speaker == spotters[0]

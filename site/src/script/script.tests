@@ -1,5 +1,5 @@
 import ../rules/facts { Fact }
-import ../rules/things { Thing, news_of }
+import ../rules/things { Thing }
 
 test "each excuse invents something different" {
   expect answers(:noise).filter_map(lie => lie.mentions) == [:dog, :condition, :ghost, :band]
@@ -27,7 +27,7 @@ test "every gap has a fib, a stretch and a whopper" {
 test "every thing has news, big news and a send-off, each with its feet and its facts" (
   thing: Thing,
 ) {
-  told = answers(news_of(thing))
+  told = answers(thing.news)
   expect told.map(lie => (Int(lie.feet), lie.facts.size)) == [(3, 1), (5, 2), (0, 0)]
   expect told.all(lie => lie.mentions is none)
   expect all_lies.filter(lie => lie.is_send_off and lie.detail.thing == thing) == [told[2]]

@@ -5,7 +5,6 @@ import ../evening
 import ../rules/facts { Fact }
 import ../rules/guests { Guest }
 import ../rules/lies { Lie }
-import ../script/names { lingering, parting }
 
 data Row { fact: Text, nan: Text, margaret: Text, gerald: Text, kit: Text }
 Row is fields.Fields
@@ -39,8 +38,10 @@ fn rows() -> List<Row> {
   for thing in evening.now.story.things() {
     send_off = told.first_where(lie => lie.sends_off(thing)) else continue
     later = told.filter(lie => evening.now.hearsay.revives(lie, send_off))
-    found.push(row_for(parting(thing), [send_off], later))
-    if not later.is_empty() { found.push(row_for(lingering(thing), later, [send_off])) }
+    found.push(row_for(thing.words().parting, [send_off], later))
+    if not later.is_empty() {
+      found.push(row_for(thing.words().lingering, later, [send_off]))
+    }
   }
 
   found

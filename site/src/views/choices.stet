@@ -5,7 +5,7 @@ import ../rules/dinner { Ending }
 import ../rules/lies { Lie }
 import ../rules/warnings { Warning }
 import ../script/endings
-import ../script/names { guest_list, parting }
+import ../script/names { guest_list }
 import ./house_rules { HouseRules }
 
 pub view Choices() {
@@ -100,7 +100,7 @@ view Answers() {
 view Kick(warning: Warning) {
   phrase = match warning.said {
     :fact(fact) => fact.phrase
-    :gone(thing) => parting(thing)
+    :gone(thing) => thing.words().parting
   }
 
   <span class="kick" class.sharp={not warning.listening.is_empty()}>

@@ -1,7 +1,7 @@
 // Where each part of the scaffold goes. The floor is at y = 0, and up is negative.
 import ../rules/lies { Lie }
 import ../rules/story { Story }
-import ../rules/things { Detail, Thing, news_of }
+import ../rules/things { Detail, Thing }
 
 pub const width = 560
 pub const plank_width = 128
@@ -47,7 +47,7 @@ pub data Layout { height: Int, top: Int, storeys: List<Storey>, bays: List<Bay>,
 pub fn Layout.new(story: Story, asked: Detail? = none) -> Layout {
   var storeys = List<Storey>(), top = first_deck_y
   for level, thing in story.things() {
-    has_shelf = asked == news_of(thing) or story.lie_about(news_of(thing)) is not none
+    has_shelf = asked == thing.news or story.lie_about(thing.news) is not none
     at = Point { x: (width - deck_width) / 2 + shoves[level % shoves.size], y: top }
     storeys.push(Storey { thing, at, has_shelf })
     top -= storey_height + (if has_shelf { shelf_height } else { 0 })
@@ -73,7 +73,7 @@ fn bays_on(storey: Storey, story: Story) -> List<Bay> {
   }
 
   if storey.has_shelf {
-    detail = news_of(storey.thing)
+    detail = storey.thing.news
     at = Point { x: bays[0].at.x, y: bays[0].at.y - shelf_height }
     bays.push(Bay { detail, lie: story.lie_about(detail), at })
   }

@@ -30,12 +30,12 @@ test "every lie and every gap gets a bay of its own, inside the picture" (picks:
 test "news gets a bay on its own storey, from the moment that it's asked for" (picks: [u8; 12]) {
   story = story_from(picks)
   for thing in story.things() {
-    plan = Layout(story, asked: news_of(thing))
+    plan = Layout(story, asked: thing.news)
     level = plan.storeys.find_where(storey => storey.thing == thing) else panic("it has a storey")
-    bay = plan.bays.first_where(it => it.detail == news_of(thing)) else panic("it has a bay")
+    bay = plan.bays.first_where(it => it.detail == thing.news) else panic("it has a bay")
     ceiling = (plan.storeys.get(level + 1)?.at.y else plan.top) + deck_height
     expect ceiling <= bay.at.y <= plan.storeys[level].at.y - 2 * plank_height
-    expect bay.lie == story.lie_about(news_of(thing))
+    expect bay.lie == story.lie_about(thing.news)
   }
 }
 
@@ -92,7 +92,7 @@ fn story_with(storeys: Int, shelves: Int) -> Story {
   }
 
   for thing in Thing.all[storeys - min(shelves, storeys)..storeys] {
-    if story.is_open(news_of(thing)) { story.tell(Lie(news_of(thing), 3, "", [], "")) }
+    if story.is_open(thing.news) { story.tell(Lie(thing.news, 3, "", [], "")) }
   }
 
   story
