@@ -1,8 +1,9 @@
 // How the evening is remembered.
 import ../rules/dinner { Dinner, Ending }
-import ../rules/guests { Guest }
 import ../rules/things { Thing }
-import ./names { in_a_list, name_of }
+import ./lists { in_a_list }
+import ./names { name_of }
+import ./voices { voice_of }
 
 pub data Epilogue { headline: Text, paragraphs: List<Text> }
 
@@ -14,13 +15,6 @@ table rank(feet: Int) -> Str {
   30..=44 => "a handsome folly"
   45..=57 => "a local landmark"
   else    => "a hazard to aircraft"
-}
-
-table denunciation(guest: Guest) -> Str {
-  :nan      => "Nan pats your hand. “I was married to a bigamist, dear, and he kept notes.”"
-  :margaret => "Margaret brings down the pepper mill like a gavel, and asks you to rise."
-  :gerald   => "Gerald turns his crossword round. It has been a diagram all along."
-  :kit      => "Kit takes a microphone out of the flowers. “And that's our season finale.”"
 }
 
 pub fn epilogue(ending: Ending, meal: Dinner) -> Epilogue {
@@ -36,7 +30,7 @@ pub fn epilogue(ending: Ending, meal: Dinner) -> Epilogue {
       Epilogue {
         headline: "{guest.title} has found you out.",
         paragraphs: [
-          denunciation(guest),
+          voice_of(guest).denunciation,
           "You've given two accounts of {in_a_list(topics)}. There will be no trifle.",
         ],
       }

@@ -1,5 +1,4 @@
 // What things and their gaps are called, which depends on what's been said about them.
-import ../rules/guests { Guest }
 import ../rules/lies { Lie }
 import ../rules/things { Detail, Thing }
 
@@ -28,19 +27,3 @@ pub fn question_about(detail: Detail, known: [Lie]) -> Text {
   thing = detail.thing else return detail.question
   wording_of(detail, known).question.replace("%", name_of(thing, known))
 }
-
-pub fn guest_list(some_guests: [Guest]) -> Text {
-  in_a_list(some_guests.map(guest => "{guest.title}"))
-}
-
-pub fn quoted(lies: [Lie]) -> Text { in_a_list(lies.map(lie => "“{lie.label}”")) }
-
-pub fn in_a_list(names: [Text]) -> Text {
-  if names.size < 2 { return names.join("") }
-  last = names.size - 1
-  "{names[..last].join(", ")} and {names[last]}"
-}
-
-expect in_a_list([]) == ""
-expect in_a_list(["Nan"]) == "Nan"
-expect in_a_list(["Nan", "Gerald", "Kit"]) == "Nan, Gerald and Kit"

@@ -8,7 +8,9 @@ import ../rules/guests { Guest }
 import ../rules/hearsay { Hearsay }
 import ../rules/lies { Lie }
 import ../rules/questions { Question }
-import ./names { guest_list, in_a_list, name_of, question_about, quoted }
+import ./lists { guest_list, in_a_list, quoted }
+import ./names { name_of, question_about }
+import ./voices { voice_of }
 
 pub type Remark =
   | aside(Text)
@@ -23,34 +25,6 @@ table arrival(course: Course) -> Str {
   :fish   => "The fish arrives with its head on. It doesn't seem to believe you either."
   :roast  => "The roast arrives. Gerald sharpens the knife for longer than it needs."
   :cheese => "The cheese arrives. From the kitchen comes the distant promise of trifle."
-}
-
-table interruption(guest: Guest) -> Str {
-  :nan      => "That's odd, dear."
-  :margaret => "One moment."
-  :gerald   => "Hold on."
-  :kit      => "Oh, this is good."
-}
-
-table turning_away(guest: Guest) -> Str {
-  :nan      => "Nan shakes her head, and is soon asleep."
-  :margaret => "Margaret makes a note, and sweeps off to the kitchen."
-  :gerald   => "Gerald goes back to his crossword."
-  :kit      => "Kit grins, and disappears into her headphones."
-}
-
-table persisting(guest: Guest) -> Str {
-  :nan      => "Nan is suddenly wide awake. She hasn't finished with you, dear."
-  :margaret => "Margaret hasn't finished with you. The witness will remain seated."
-  :gerald   => "Gerald turns to a clean page in his notebook. He hasn't finished with you."
-  :kit      => "Kit slides her phone a little closer. She hasn't finished with you, listeners."
-}
-
-table rejoining(guest: Guest) -> Str {
-  :nan      => "wakes with a start"
-  :margaret => "comes in from the kitchen"
-  :gerald   => "lowers his crossword"
-  :kit      => "slips off her headphones"
 }
 
 // The remarks that each move led to, ending with the next question if there was one.
@@ -85,7 +59,7 @@ fn remarks(before: Dinner, after: Dinner) -> List<Remark> {
 }
 
 fn pressure(after: Dinner) -> List<Remark> {
-  if after.event is :told(_, some(presser)) { [:aside(persisting(presser))] } else { [] }
+  if after.event is :told(_, some(presser)) { [:aside(voice_of(presser).persisting)] } else { [] }
 }
 
 // The room already shows who'll hear the next answer, so an accuser who won't has to turn away.
@@ -96,7 +70,7 @@ fn departures(charges: [Remark], after: Dinner) -> List<Remark> {
   )
   accusers
     .filter(guest => not question.listeners.has(guest))
-    .map(guest => Remark.aside(turning_away(guest)))
+    .map(guest => Remark.aside(voice_of(guest).turning_away))
 }
 
 // A question that wasn't answered, and is still open, may have passed to another guest.
@@ -104,7 +78,12 @@ fn handover(before: Dinner, after: Dinner) -> List<Remark> {
   (some(earlier), some(open)) = (before.question(), after.question()) else return []
   is_still_open = after.event is :steered or open.detail == earlier.detail
   if not is_still_open or open.asker == earlier.asker { return [] }
-  entrance = if earlier.listeners.has(open.asker) { "leans in" } else { rejoining(open.asker) }
+  entrance = if earlier.listeners.has(open.asker) {
+    "leans in"
+  } else {
+    voice_of(open.asker).rejoining
+  }
+
   [
     :aside(
       "{earlier.asker.title} looks blank. {open.asker.title} {entrance}, and takes over the question."
@@ -168,7 +147,7 @@ fn put_into_words(accusation: Accusation, after: Hearsay) -> Remark {
     evidence.add(" {guest_list(accusation.others)} noticed too.")
   }
 
-  :accusation(guest, "{interruption(guest)} {charge} {topic.retort()}", evidence)
+  :accusation(guest, "{voice_of(guest).interruption} {charge} {topic.retort()}", evidence)
 }
 
 fn version(lie: Lie, topic: Topic) -> Text {

@@ -5,7 +5,7 @@ import ../rules/dinner { Ending }
 import ../rules/lies { Lie }
 import ../rules/warnings { Warning }
 import ../script/endings
-import ../script/names { guest_list }
+import ../script/lists { guest_list }
 import ./house_rules { HouseRules }
 
 pub view Choices() {

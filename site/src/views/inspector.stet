@@ -5,7 +5,8 @@ import ../rules/dinner { Move }
 import ../rules/guests { Guest }
 import ../rules/lies { Lie }
 import ../rules/things { Detail }
-import ../script/names { guest_list, in_a_list, question_about, quoted }
+import ../script/lists { guest_list, in_a_list, quoted }
+import ../script/names { question_about }
 import ../script/narration { words_of }
 
 pub view Inspector(detail: Detail, on.decide: Move?) {
