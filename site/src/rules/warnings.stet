@@ -4,10 +4,7 @@ import ./facts { Fact }
 import ./guests { Guest }
 import ./hearsay { Hearsay }
 import ./lies { Lie }
-import ./things { Thing }
-
-// Something that you've claimed: a fact about your life, or that an invention has gone.
-pub type Statement = fact(Fact) | gone(Thing)
+import ./statements { Statement }
 
 // `aware` are the guests who know that you've made this statement, and `listening` are those of
 // them who would hear you deny it.
@@ -64,11 +61,12 @@ pub fn about(answer: Lie, meal: Dinner) -> List<Warning> {
 }
 
 // An answer comes after every send-off so far, so any mention of a gone thing denies that it's
-// gone.
+// gone. Nothing denies that a thing is still here, since a send-off lets earlier mentions be.
 spec fn denies(answer: Lie, said: Statement) -> Bool {
   match said {
     :fact(fact) => answer.denies(fact)
     :gone(thing) => answer.mentions == thing
+    :still_here(_) => false
   }
 }
 
@@ -84,6 +82,8 @@ fn is_aware(known: Hearsay, guest: Guest, said: Statement) -> Bool {
   match said {
     :fact(fact) => known.is_aware(guest, fact)
     :gone(thing) => known.knows_send_off(guest, thing)
+    // No answer denies this, so there's nobody to warn you of.
+    :still_here(_) => false
   }
 }
 

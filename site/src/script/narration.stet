@@ -3,11 +3,11 @@ import json { Json }
 import ../rules/accusations { Accusation }
 import ../rules/courses { Course }
 import ../rules/dinner { Dinner, Move }
-import ../rules/facts { Topic }
 import ../rules/guests { Guest }
 import ../rules/hearsay { Hearsay }
 import ../rules/lies { Lie }
 import ../rules/questions { Question }
+import ../rules/statements { Statement }
 import ./lists { guest_list, in_a_list, quoted }
 import ./names { name_of, question_about }
 import ./voices { voice_of }
@@ -140,7 +140,8 @@ fn comeback(confessed: Lie, after: Dinner) -> Text {
 fn put_into_words(accusation: Accusation, after: Hearsay) -> Remark {
   (guest, doubt) = (accusation.accuser, accusation.doubt)
   topic = doubt.topic
-  charge = "You {version(doubt.first, topic)}, but you {version(doubt.second, topic)}?"
+  (first, second) = (Statement.made_by(doubt.first, topic), Statement.made_by(doubt.second, topic))
+  charge = "You {first.phrase()}, but you {second.phrase()}?"
   var evidence =
     "{guest.title} {learned(guest, doubt.first, after)}, and {learned(guest, doubt.second, after)}."
   if accusation.others.size > 0 {
@@ -148,14 +149,6 @@ fn put_into_words(accusation: Accusation, after: Hearsay) -> Remark {
   }
 
   :accusation(guest, "{voice_of(guest).interruption} {charge} {topic.retort()}", evidence)
-}
-
-fn version(lie: Lie, topic: Topic) -> Text {
-  if topic.thing is some(thing) {
-    return if lie.is_send_off { thing.words().parting } else { thing.words().lingering }
-  }
-
-  lie.facts.first_where(fact => fact.topic == topic)?.phrase else panic("the lie is on this topic")
 }
 
 fn learned(guest: Guest, lie: Lie, hearsay: Hearsay) -> Text {

@@ -1,4 +1,4 @@
-import ../rules/facts { Fact }
+import ../rules/facts { Fact, Topic }
 import ../rules/player { random_moves, random_turns }
 import ./names { wording_of }
 

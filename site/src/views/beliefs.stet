@@ -5,14 +5,15 @@ import ../evening
 import ../rules/facts { Fact }
 import ../rules/guests { Guest }
 import ../rules/lies { Lie }
+import ../rules/statements { Statement }
 
 data Row { fact: Text, nan: Text, margaret: Text, gerald: Text, kit: Text }
 Row is fields.Fields
 
 // Something that these `lies` say about you, and that the `rivals` deny.
-fn row_for(phrase: Str, lies: [Lie], rivals: [Lie]) -> Row {
+fn row_for(said: Statement, lies: [Lie], rivals: [Lie]) -> Row {
   Row {
-    fact: phrase,
+    fact: said.phrase(),
     nan: belief(:nan, lies, rivals),
     margaret: belief(:margaret, lies, rivals),
     gerald: belief(:gerald, lies, rivals),
@@ -32,16 +33,14 @@ fn rows() -> List<Row> {
   for fact in Fact.all {
     lies = told.filter(lie => lie.facts.has(fact))
     if lies.is_empty() { continue }
-    found.push(row_for(fact.phrase, lies, told.filter(lie => lie.denies(fact))))
+    found.push(row_for(:fact(fact), lies, told.filter(lie => lie.denies(fact))))
   }
 
   for thing in evening.now.story.things() {
     send_off = told.first_where(lie => lie.sends_off(thing)) else continue
     later = told.filter(lie => evening.now.hearsay.revives(lie, send_off))
-    found.push(row_for(thing.words().parting, [send_off], later))
-    if not later.is_empty() {
-      found.push(row_for(thing.words().lingering, later, [send_off]))
-    }
+    found.push(row_for(:gone(thing), [send_off], later))
+    if not later.is_empty() { found.push(row_for(:still_here(thing), later, [send_off])) }
   }
 
   found

@@ -98,13 +98,8 @@ view Answers() {
 
 // Sam kicks you under the table when you're about to contradict yourself.
 view Kick(warning: Warning) {
-  phrase = match warning.said {
-    :fact(fact) => fact.phrase
-    :gone(thing) => thing.words().parting
-  }
-
   <span class="kick" class.sharp={not warning.listening.is_empty()}>
-    "You said you {phrase}. "
+    "You said you {warning.said.phrase()}. "
     if warning.listening.is_empty() {
       <b>"Keep this from {guest_list(warning.aware)}."</b>
     } else {
