@@ -7,6 +7,7 @@ import ./views/choices { Choices }
 import ./views/house_rules { HouseRules }
 import ./views/masthead { Masthead }
 import ./views/room { Room }
+import ./views/scrolling { FollowTheDinner }
 import ./views/story_panel { StoryPanel }
 import ./views/talk { Talk }
 
@@ -32,8 +33,10 @@ view Page() {
     <main>
       <section class="room" aria-label="The dining room">
         <Room/>
-        <Talk/>
-        <Choices/>
+        <FollowTheDinner>
+          <Talk/>
+          <Choices/>
+        </FollowTheDinner>
       </section>
       <StoryPanel/>
     </main>

@@ -7,6 +7,7 @@ import ./beliefs { Beliefs }
 import ./inspector { Inspector }
 import ./layout
 import ./scaffold { Scaffold }
+import ./scrolling
 import ./talk { Transcript }
 import ./viewfinder { Viewfinder }
 
@@ -22,16 +23,12 @@ pub view StoryPanel() {
   live plan = layout.Layout(evening.now.story, asked: evening.now.question()?.detail)
   live tallness = F64(@plan.height) / F64(layout.width)
 
-  // On a phone, the new question or the ending would be off the screen, so the focus goes there.
   action decide(move: Move?) {
     restart if running
 
     @inspected = none
     evening.play(move else return)
-    if evening.now.event is :steered or evening.now.stage is :over(_) {
-      await next_draw()
-      Window.focus("talk")
-    }
+    await scrolling.follow_a_move_from_the_closer_look()
   }
 
   <section class="story" style.--tallness={@tallness} aria-label="Your story">
