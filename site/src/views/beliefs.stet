@@ -51,15 +51,17 @@ pub view Beliefs() {
     + Guest.all.map(guest => data_table.column(guest.name, guest.title, sortable: false))
   live table = data_table.table(rows(), row => row.fact, @columns)
 
-  <data_table.Table
-    table={@table}
-    label="Who knows what"
-    empty="You haven't let anything slip about yourself yet."
-    cards={false}
-  >
-    view cell(row, field) {
-      text = @table.cell_text(row, field)
-      <span class.doubted={text == "doubts"} class.believed={text == "believes"}>{text}</span>
-    }
-  </data_table.Table>
+  <div class="beliefs">
+    <data_table.Table
+      table={@table}
+      label="Who knows what"
+      empty="You haven't let anything slip about yourself yet."
+      cards={false}
+    >
+      view cell(row, field) {
+        text = @table.cell_text(row, field)
+        <span class.doubted={text == "doubts"} class.believed={text == "believes"}>{text}</span>
+      }
+    </data_table.Table>
+  </div>
 }
