@@ -13,6 +13,24 @@ test "sitting down makes a noise, which has four excuses" {
     == ["invents the dog", "invents your condition", "invents the ghost", "invents your band"]
 }
 
+test "README.md's first course goes as it says, with any seed" (seed: u32) {
+  set_time_limit(120s)
+  tab = dine(seed, [])
+  expect tab.texts(css(".talk .question > *")) == ["Margaret", "Good heavens. What was that?"]
+
+  tab.press("1")
+  expect tab.texts(css(".height b, .plank text")) == ["2 ft", "It was my dog"]
+  expect tab.texts(css(".gap text")) == ["Name?", "Sees a vet?", "Why invisible?"]
+  for _ in 0..3 {
+    expect tab.count(css(".asked")) == 1
+    tab.press("1")
+  }
+
+  expect tab.has_text(css(".pause"), "The plates are cleared. Nan and Kit go")
+  for _ in 0..2 { tab.press("c") }
+  expect tab.has_text(css(".talk"), "The fish arrives")
+}
+
 test "once the dog has a name, the guests use it" {
   tab = blame_the_dog()
   expect tab.texts(css(".talk .question > *")) == ["Nan", "And what is this dog of yours called?"]

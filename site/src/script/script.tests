@@ -24,6 +24,13 @@ test "every gap has a fib, a stretch and a whopper" {
   }
 }
 
+// Three fibs can then give a guest only one doubt, which README.md's first course relies on.
+test "every answer to a gap gives something away, and a fib just one fact" {
+  for lie in all_lies.filter(lie => lie.detail != :noise and not lie.detail.is_news()) {
+    expect if lie.feet == 1 { lie.facts.size == 1 } else { lie.facts.size >= 1 }
+  }
+}
+
 test "every thing has news, big news and a send-off, each with its feet and its facts" (
   thing: Thing,
 ) {
