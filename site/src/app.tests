@@ -13,9 +13,9 @@ test "sitting down makes a noise, which has four excuses" {
     == ["invents the dog", "invents your condition", "invents the ghost", "invents your band"]
 }
 
-test "README.md's first course goes as it says, with any seed" (seed: u32) {
-  set_time_limit(120s)
-  tab = dine(seed, [])
+// dinner.tests plays it with any seed, which is too slow on the page.
+test "README.md's first course goes as it says" {
+  tab = dine(each(0, 1, 2, 999_999_999), [])
   expect tab.texts(css(".talk .question > *")) == ["Margaret", "Good heavens. What was that?"]
 
   tab.press("1")

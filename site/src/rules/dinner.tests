@@ -55,6 +55,18 @@ test "the whole table hears the excuse, and then asks about what it invented" (s
   expect dinner.height() == 2
 }
 
+test "README.md's first course reaches the fish, with any seed" (seed: Int) {
+  var dinner = after_answers(seed, [1])
+  for _ in 0..3 {
+    expect dinner.question() is not none
+    answer_all(edit dinner, [1])
+  }
+
+  expect (dinner.course, dinner.stage) == (:soup, :clearing)
+  for _ in 0..2 { dinner.play(:carry_on) }
+  expect dinner.course == :fish and dinner.stage is :asking(_)
+}
+
 test "a question can't be skipped, or given an answer that isn't on offer" {
   var dinner = Dinner(1)
   dinner.play(:carry_on)
